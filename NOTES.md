@@ -1,0 +1,22 @@
+# Notes
+
+## Open questions
+1. **What does backspace do just after a consonant has moved?** 닭 and ㅏ give 달가, and 달 is then
+   settled. We remove the ㅏ and show 달ㄱ, as desktop input methods do. Going back to 닭 would mean
+   taking back text that the tool was told is settled.
+2. **Do standalone letters combine with each other?** We never join consonants, so ㄱㅅ doesn't
+   become ㄳ. We do join the two halves of a compound vowel, so ㅗㅏ becomes ㅘ.
+3. **How is a sound effect told from a syllable?** The keystrokes of 와ㅋ and 왘 are the same, so we
+   form the syllable. The tool can settle the syllable first, to keep the next letter apart.
+4. **Which sound effects are spared suggestions?** One standalone letter, alone or repeated, and any
+   that's in the word list. Other runs of letters can be English in the wrong mode: ㅊㅁㅅ is "cat".
+
+## Rules that must always hold
+1. Every letter that I type appears once, in the order that I typed it.
+2. Backspace in an unfinished syllable removes my last keystroke, and nothing else.
+3. A vowel takes only the last part of a final consonant, and the rest stays where it was.
+4. Any Korean syllable can be typed, and comes out as one character.
+5. My sound effects, such as ㅋㅋㅋ, ㄱㅅ and ㅠㅠ, stay as I typed them.
+6. A suggestion never changes my text. Only the tool does, when I accept one.
+7. I'm only offered a listed word that takes the same keystrokes as mine, and never in place of a
+   word that's listed.
