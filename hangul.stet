@@ -1,3 +1,5 @@
 // Assembles keystrokes into Korean syllables, for a program that keeps the window and the text.
 
 pub module
+
+must not panic

@@ -1,0 +1,78 @@
+// The letters of modern Korean, and how they join. A letter is the character that shows it standing
+// alone, from ㄱ (U+3131) to ㅣ (U+3163).
+
+// A consonant that can begin a syllable. These are the ones that a key can type.
+pub type Consonant = Char where is_consonant(it)
+pub type Vowel = Char where is_vowel(it)
+
+// A consonant that can end a syllable, which may be a compound such as ㄺ.
+pub type Final = Char where is_final(it)
+
+// Both lists are in Unicode's order, which gives each syllable its number.
+const initials: [Char; 19] = [
+  'ㄱ', 'ㄲ', 'ㄴ', 'ㄷ', 'ㄸ', 'ㄹ', 'ㅁ', 'ㅂ', 'ㅃ', 'ㅅ', 'ㅆ', 'ㅇ', 'ㅈ', 'ㅉ', 'ㅊ', 'ㅋ',
+  'ㅌ', 'ㅍ', 'ㅎ',
+]
+
+const finals: [Char; 27] = [
+  'ㄱ', 'ㄲ', 'ㄳ', 'ㄴ', 'ㄵ', 'ㄶ', 'ㄷ', 'ㄹ', 'ㄺ', 'ㄻ', 'ㄼ', 'ㄽ', 'ㄾ', 'ㄿ', 'ㅀ', 'ㅁ',
+  'ㅂ', 'ㅄ', 'ㅅ', 'ㅆ', 'ㅇ', 'ㅈ', 'ㅊ', 'ㅋ', 'ㅌ', 'ㅍ', 'ㅎ',
+]
+
+const vowel_count = 21
+const ending_count = 28  // A syllable ends in one of the finals, or in none.
+
+pub fn is_consonant(char: Char) -> Bool { initials.has(char) }
+pub fn is_vowel(char: Char) -> Bool { char is 'ㅏ'..='ㅣ' }
+pub fn is_final(char: Char) -> Bool { finals.has(char) }
+
+pub table join_vowels(first: Vowel, second: Vowel) -> Vowel? {
+  'ㅗ' | 'ㅏ' => 'ㅘ'
+  'ㅗ' | 'ㅐ' => 'ㅙ'
+  'ㅗ' | 'ㅣ' => 'ㅚ'
+  'ㅜ' | 'ㅓ' => 'ㅝ'
+  'ㅜ' | 'ㅔ' => 'ㅞ'
+  'ㅜ' | 'ㅣ' => 'ㅟ'
+  'ㅡ' | 'ㅣ' => 'ㅢ'
+  _    | _    => none
+}
+
+// ㄲ and ㅆ are letters with keys of their own. If two ㄱ joined, 학교 couldn't be typed.
+pub table join_finals(first: Final, second: Consonant) -> Final? {
+  'ㄱ' | 'ㅅ' => 'ㄳ'
+  'ㄴ' | 'ㅈ' => 'ㄵ'
+  'ㄴ' | 'ㅎ' => 'ㄶ'
+  'ㄹ' | 'ㄱ' => 'ㄺ'
+  'ㄹ' | 'ㅁ' => 'ㄻ'
+  'ㄹ' | 'ㅂ' => 'ㄼ'
+  'ㄹ' | 'ㅅ' => 'ㄽ'
+  'ㄹ' | 'ㅌ' => 'ㄾ'
+  'ㄹ' | 'ㅍ' => 'ㄿ'
+  'ㄹ' | 'ㅎ' => 'ㅀ'
+  'ㅂ' | 'ㅅ' => 'ㅄ'
+  _    | _    => none
+}
+
+// Returns what's left of a final without its last consonant, and that consonant.
+pub table split_final(final: Final) -> (Final?, Consonant) {
+  'ㄳ' => ('ㄱ', 'ㅅ')
+  'ㄵ' => ('ㄴ', 'ㅈ')
+  'ㄶ' => ('ㄴ', 'ㅎ')
+  'ㄺ' => ('ㄹ', 'ㄱ')
+  'ㄻ' => ('ㄹ', 'ㅁ')
+  'ㄼ' => ('ㄹ', 'ㅂ')
+  'ㄽ' => ('ㄹ', 'ㅅ')
+  'ㄾ' => ('ㄹ', 'ㅌ')
+  'ㄿ' => ('ㄹ', 'ㅍ')
+  'ㅀ' => ('ㄹ', 'ㅎ')
+  'ㅄ' => ('ㅂ', 'ㅅ')
+  else => (none, final)
+}
+
+// Returns the one character that shows these letters as a syllable.
+pub fn syllable(initial: Consonant, vowel: Vowel, final: Final?) -> Char {
+  row = initials.find(initial) else never
+  column = Int(vowel) - Int('ㅏ')
+  ending = if final is some(letter) { 1 + (finals.find(letter) else never) } else { 0 }
+  Char.of(u32(Int('가') + (row * vowel_count + column) * ending_count + ending)) else never
+}
