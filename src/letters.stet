@@ -5,6 +5,9 @@
 pub type Consonant = Char where is_consonant(it)
 pub type Vowel = Char where is_vowel(it)
 
+// What one keystroke types.
+pub type Letter = consonant(Consonant) | vowel(Vowel)
+
 // A consonant that can end a syllable, which may be a compound such as ㄺ.
 pub type Final = Char where is_final(it)
 
@@ -25,6 +28,10 @@ const ending_count = 28  // A syllable ends in one of the finals, or in none.
 pub fn is_consonant(char: Char) -> Bool { initials.has(char) }
 pub fn is_vowel(char: Char) -> Bool { char is 'ㅏ'..='ㅣ' }
 pub fn is_final(char: Char) -> Bool { finals.has(char) }
+
+pub fn Letter.of(char: Char) -> Letter? {
+  if is_consonant(char) { :consonant(char) } else if is_vowel(char) { :vowel(char) } else { none }
+}
 
 pub table join_vowels(first: Vowel, second: Vowel) -> Vowel? {
   'ㅗ' | 'ㅏ' => 'ㅘ'

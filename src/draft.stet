@@ -1,0 +1,72 @@
+// The syllable that's still being formed, and what each keystroke does to it.
+
+import ./letters { Consonant, Final, Letter, Vowel }
+
+pub type Draft =
+  | empty
+  | consonant(Consonant)
+  | vowel(Medial)
+  | open(Consonant, Medial)
+  | closed(Consonant, Medial, Final)
+
+// A vowel as it was typed. A keyboard may have a key for ㅘ, so the vowel alone doesn't say how
+// much of it one backspace removes.
+pub type Medial { vowel: Vowel, first_half: Vowel? = none }
+
+// Returns the character to show for the draft, or none if it's empty.
+pub fn Draft.shown(self) -> Char? {
+  match self {
+    :empty => none
+    :consonant(consonant) => consonant
+    :vowel(medial) => medial.vowel
+    :open(initial, medial) => letters.syllable(initial, medial.vowel, none)
+    :closed(initial, medial, final) => letters.syllable(initial, medial.vowel, final)
+  }
+}
+
+// Adds a letter, and returns the character that this settles, if any.
+pub fn Draft.push(edit self, letter: Letter) -> Char? {
+  (settled, forming) = match letter {
+    :consonant(consonant) => @with_consonant(consonant)
+    :vowel(vowel) => @with_vowel(vowel)
+  }
+
+  self = forming
+  settled.shown()
+}
+
+// Returns the part that's settled, and the part that's still being formed.
+fn Draft.with_consonant(self, consonant: Consonant) -> (Draft, Draft) {
+  match self {
+    :open(initial, medial) if letters.is_final(consonant) =>
+      (:empty, :closed(initial, medial, consonant))
+    :closed(initial, medial, final) if letters.join_finals(final, consonant) is some(compound) =>
+      (:empty, :closed(initial, medial, compound))
+    // Consonants only join at the end of a syllable, so a sound effect such as ㄱㅅ stays apart.
+    else => (self, :consonant(consonant))
+  }
+}
+
+// Returns the part that's settled, and the part that's still being formed.
+fn Draft.with_vowel(self, vowel: Vowel) -> (Draft, Draft) {
+  fresh = Medial { vowel }
+  match self {
+    :consonant(initial) => (:empty, :open(initial, fresh))
+    :vowel(medial) if medial.joined(vowel) is some(compound) => (:empty, :vowel(compound))
+    :open(initial, medial) if medial.joined(vowel) is some(compound) =>
+      (:empty, :open(initial, compound))
+    :closed(initial, medial, final) => {
+      (kept, moved) = letters.split_final(final)
+      (ending_in(initial, medial, kept), :open(moved, fresh))
+    }
+    else => (self, :vowel(fresh))
+  }
+}
+
+fn ending_in(initial: Consonant, medial: Medial, final: Final?) -> Draft {
+  if final is some(letter) { :closed(initial, medial, letter) } else { :open(initial, medial) }
+}
+
+fn Medial.joined(self, second: Vowel) -> Medial? {
+  Medial { vowel: try letters.join_vowels(@vowel, second), first_half: @vowel }
+}
