@@ -27,6 +27,13 @@ export fn Composer.press(edit self, key: Char) -> Update {
   Update { settled: text_of(settled), forming: @forming() }
 }
 
+// Removes the last keystroke from the unfinished syllable. If there's no such syllable, it returns
+// none, and the caller should delete from its own text.
+export fn Composer.backspace(edit self) -> Update? {
+  @draft = try @draft.without_last()
+  Update { settled: "", forming: @forming() }
+}
+
 // Settles the unfinished syllable as it stands. Call this before the cursor moves, the mode changes
 // or the field loses the focus.
 export fn Composer.settle(edit self) -> Update {

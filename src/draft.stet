@@ -35,6 +35,23 @@ pub fn Draft.push(edit self, letter: Letter) -> Char? {
   settled.shown()
 }
 
+// Returns the draft without its last keystroke, or none if it's empty.
+pub fn Draft.without_last(self) -> Draft? {
+  match self {
+    :empty => none
+    :consonant(_) => Draft.empty
+    :vowel(medial) => match medial.first_half {
+      some(vowel) => :vowel(Medial { vowel })
+      none => Draft.empty
+    }
+    :open(initial, medial) => match medial.first_half {
+      some(vowel) => :open(initial, Medial { vowel })
+      none => :consonant(initial)
+    }
+    :closed(initial, medial, final) => ending_in(initial, medial, letters.split_final(final).0)
+  }
+}
+
 // Returns the part that's settled, and the part that's still being formed.
 fn Draft.with_consonant(self, consonant: Consonant) -> (Draft, Draft) {
   match self {

@@ -1,4 +1,4 @@
-import hangul { Composer, Update }
+import hangul { Composer, Key, Keyboard, Update }
 import ./two_set
 
 // Presses the keys in order, and returns all the text that they settle.
@@ -40,4 +40,38 @@ test "settling a syllable keeps a sound effect out of it" {
   expect press_all(edit composer, "dhk") == ""
   expect composer.settle().settled == "와"
   expect composer.press('z') == Update { settled: "", forming: "ㅋ" }
+}
+
+// Types the keys, and returns what's forming after each backspace, until one isn't used.
+fn unwound(keyboard: Keyboard, keys: Str) -> List<Text> {
+  var composer = Composer.new(keyboard), steps = List<Text>()
+  _ = press_all(edit composer, keys)
+  while composer.backspace() is some(update) {
+    expect update.settled == ""
+    steps.push(update.forming)
+  }
+
+  steps
+}
+
+test "backspace removes one keystroke at a time" {
+  keyboard = two_set.keyboard()
+  expect unwound(keyboard, "qnpfr") == ["뷀", "붸", "부", "ㅂ", ""]
+  expect unwound(keyboard, "RkR") == ["까", "ㄲ", ""]
+  expect unwound(keyboard, "ml") == ["ㅡ", ""]
+  expect unwound(keyboard, "dO") == ["ㅇ", ""]
+}
+
+test "backspace never reaches settled text" {
+  keyboard = two_set.keyboard()
+  expect unwound(keyboard, "").is_empty()
+  expect unwound(keyboard, "gks ").is_empty()
+  expect unwound(keyboard, "zzz") == [""]
+  expect unwound(keyboard, "ekfrk") == ["ㄱ", ""]
+}
+
+test "a compound vowel that has its own key is one keystroke" {
+  keyboard = Keyboard.new(two_set.rows() + [Key { key: ';', letter: 'ㅘ' }])
+  expect unwound(keyboard, "r;d") == ["과", "ㄱ", ""]
+  expect unwound(keyboard, "rhkd") == ["과", "고", "ㄱ", ""]
 }
