@@ -1,6 +1,7 @@
 // The syllable that's still being formed, and what each keystroke does to it.
 
 import ./letters { Consonant, Final, Letter, Vowel }
+import ./spelling
 
 pub type Draft =
   | empty
@@ -26,6 +27,10 @@ pub fn Draft.shown(self) -> Char? {
 
 // Adds a letter, and returns the character that this settles, if any.
 pub fn Draft.push(edit self, letter: Letter) -> Char? {
+  spec before = letters_in((old self).shown())
+
+  claim letters_in(result) + letters_in(@shown()) == before + spelling.parts(letter.code())
+
   (settled, forming) = match letter {
     :consonant(consonant) => @with_consonant(consonant)
     :vowel(vowel) => @with_vowel(vowel)
@@ -86,4 +91,9 @@ fn ending_in(initial: Consonant, medial: Medial, final: Final?) -> Draft {
 
 fn Medial.joined(self, second: Vowel) -> Medial? {
   Medial { vowel: try letters.join_vowels(@vowel, second), first_half: @vowel }
+}
+
+// Returns the simple letters of a character, if there is one.
+pub spec fn letters_in(shown: Char?) -> [Int] {
+  if shown is some(char) { spelling.spelling(Int(char)) } else { [] }
 }

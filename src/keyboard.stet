@@ -17,6 +17,17 @@ pub type Keyboard { letters: Map<Char, Letter> }
 
 // Checks a keyboard table, and copies it.
 export fn Keyboard.new(rows: [Key]) -> Keyboard fails BadTable {
+  claim succeeds == (rows.all(row => Letter.of(row.letter) is not none) and is_consistent(rows))
+  claim if succeeds {
+    every row in rows { result.types(row.key) == Int(row.letter) }
+  }
+
+  claim if succeeds {
+    every key: Char {
+      (result.letter(key) is not none) == rows.any(row => row.key == key)
+    }
+  }
+
   var letters = Map<Char, Letter>()
   for index, row in rows {
     letter = Letter.of(row.letter) else fail :not_a_letter(index)
@@ -28,3 +39,14 @@ export fn Keyboard.new(rows: [Key]) -> Keyboard fails BadTable {
 }
 
 internal fn Keyboard.letter(self, key: Char) -> Letter? { @letters.get(key) }
+
+// Returns the code of the character that a key types in Korean mode.
+internal spec fn Keyboard.types(self, key: Char) -> Int {
+  if @letter(key) is some(letter) { letter.code() } else { Int(key) }
+}
+
+spec fn is_consistent(rows: [Key]) -> Bool {
+  every a in rows {
+    every b in rows { a.key != b.key or a.letter == b.letter }
+  }
+}

@@ -1,6 +1,8 @@
 // The letters of modern Korean, and how they join. A letter is the character that shows it standing
 // alone, from ㄱ (U+3131) to ㅣ (U+3163).
 
+import ./spelling
+
 // A consonant that can begin a syllable. These are the ones that a key can type.
 pub type Consonant = Char where is_consonant(it)
 pub type Vowel = Char where is_vowel(it)
@@ -31,6 +33,13 @@ pub fn is_final(char: Char) -> Bool { finals.has(char) }
 
 pub fn Letter.of(char: Char) -> Letter? {
   if is_consonant(char) { :consonant(char) } else if is_vowel(char) { :vowel(char) } else { none }
+}
+
+pub spec fn Letter.code(self) -> Int {
+  match self {
+    :consonant(char) => Int(char)
+    :vowel(char) => Int(char)
+  }
 }
 
 pub table join_vowels(first: Vowel, second: Vowel) -> Vowel? {
@@ -78,6 +87,12 @@ pub table split_final(final: Final) -> (Final?, Consonant) {
 
 // Returns the one character that shows these letters as a syllable.
 pub fn syllable(initial: Consonant, vowel: Vowel, final: Final?) -> Char {
+  claim spelling.is_syllable(Int(result))
+  claim spelling.initial_of(Int(result)) == Int(initial)
+  claim spelling.vowel_of(Int(result)) == Int(vowel)
+  claim spelling.has_final(Int(result)) == (final is not none)
+  claim if final is some(letter) { spelling.final_of(Int(result)) == Int(letter) }
+
   row = initials.find(initial) else never
   column = Int(vowel) - Int('ㅏ')
   ending = if final is some(letter) { 1 + (finals.find(letter) else never) } else { 0 }

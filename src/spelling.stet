@@ -1,0 +1,101 @@
+// What it means for text to have certain letters, for the claims to use. This is written from the
+// Unicode standard, and shares nothing with the code that it judges. A character is its code point.
+
+// Returns the simple letters of a text, in order.
+pub spec fn spelled(text: [u8]) -> [Int] { utf8_chars(text).flat_map(code => spelling(code)) }
+
+// Returns the simple letters of a character, so that 뷁 gives ㅂ, ㅜ, ㅔ, ㄹ and ㄱ. A character
+// that isn't Korean stands for itself.
+pub spec fn spelling(code: Int) -> [Int] {
+  if not is_syllable(code) { return parts(code) }
+  [initial_of(code)]
+    + parts(vowel_of(code))
+    + if has_final(code) { parts(final_of(code)) } else { [] }
+}
+
+pub spec fn initial_of(syllable: Int) -> Int { initial_at((syllable - 0xAC00) / 588) }
+pub spec fn vowel_of(syllable: Int) -> Int { 0x314F + (syllable - 0xAC00) / 28 % 21 }
+pub spec fn final_of(syllable: Int) -> Int { final_at((syllable - 0xAC00) % 28) }
+
+pub spec fn is_syllable(code: Int) -> Bool { 0xAC00 <= code <= 0xD7A3 }
+pub spec fn has_final(code: Int) -> Bool { is_syllable(code) and (code - 0xAC00) % 28 != 0 }
+
+pub spec fn parts(letter: Int) -> [Int] {
+  match letter {
+    'ㅘ' => ['ㅗ', 'ㅏ']
+    'ㅙ' => ['ㅗ', 'ㅐ']
+    'ㅚ' => ['ㅗ', 'ㅣ']
+    'ㅝ' => ['ㅜ', 'ㅓ']
+    'ㅞ' => ['ㅜ', 'ㅔ']
+    'ㅟ' => ['ㅜ', 'ㅣ']
+    'ㅢ' => ['ㅡ', 'ㅣ']
+    'ㄳ' => ['ㄱ', 'ㅅ']
+    'ㄵ' => ['ㄴ', 'ㅈ']
+    'ㄶ' => ['ㄴ', 'ㅎ']
+    'ㄺ' => ['ㄹ', 'ㄱ']
+    'ㄻ' => ['ㄹ', 'ㅁ']
+    'ㄼ' => ['ㄹ', 'ㅂ']
+    'ㄽ' => ['ㄹ', 'ㅅ']
+    'ㄾ' => ['ㄹ', 'ㅌ']
+    'ㄿ' => ['ㄹ', 'ㅍ']
+    'ㅀ' => ['ㄹ', 'ㅎ']
+    'ㅄ' => ['ㅂ', 'ㅅ']
+    else => [letter]
+  }
+}
+
+spec fn initial_at(index: Int) -> Int {
+  match index {
+    0 => 'ㄱ'
+    1 => 'ㄲ'
+    2 => 'ㄴ'
+    3 => 'ㄷ'
+    4 => 'ㄸ'
+    5 => 'ㄹ'
+    6 => 'ㅁ'
+    7 => 'ㅂ'
+    8 => 'ㅃ'
+    9 => 'ㅅ'
+    10 => 'ㅆ'
+    11 => 'ㅇ'
+    12 => 'ㅈ'
+    13 => 'ㅉ'
+    14 => 'ㅊ'
+    15 => 'ㅋ'
+    16 => 'ㅌ'
+    17 => 'ㅍ'
+    else => 'ㅎ'
+  }
+}
+
+spec fn final_at(index: Int) -> Int {
+  match index {
+    1 => 'ㄱ'
+    2 => 'ㄲ'
+    3 => 'ㄳ'
+    4 => 'ㄴ'
+    5 => 'ㄵ'
+    6 => 'ㄶ'
+    7 => 'ㄷ'
+    8 => 'ㄹ'
+    9 => 'ㄺ'
+    10 => 'ㄻ'
+    11 => 'ㄼ'
+    12 => 'ㄽ'
+    13 => 'ㄾ'
+    14 => 'ㄿ'
+    15 => 'ㅀ'
+    16 => 'ㅁ'
+    17 => 'ㅂ'
+    18 => 'ㅄ'
+    19 => 'ㅅ'
+    20 => 'ㅆ'
+    21 => 'ㅇ'
+    22 => 'ㅈ'
+    23 => 'ㅊ'
+    24 => 'ㅋ'
+    25 => 'ㅌ'
+    26 => 'ㅍ'
+    else => 'ㅎ'
+  }
+}
