@@ -2,7 +2,7 @@
 
 import ./draft { Draft }
 import ./keyboard { Keyboard }
-import ./spelling { spelled, spelling }
+import ./spelling { is_one_syllable, shows_final, shows_lone_letter, spelled, spelling }
 
 // What to show after a keystroke.
 pub data Update {
@@ -23,10 +23,28 @@ export fn Composer.new(keyboard: Keyboard) -> Composer {
 
 // Types a key. One that isn't in the table, such as a space, settles the syllable and then itself.
 export fn Composer.press(edit self, key: Char) -> Update {
+  spec before = (old self).forming()
+
   // No letter is lost, repeated or moved past another.
   claim spelled(result.settled) + spelled(result.forming)
-    == spelled((old self).forming()) + spelling(@keyboard.types(key))
+    == spelled(before) + spelling(@keyboard.types(key))
   claim result.forming == @forming()
+
+  // A vowel takes the last consonant of a final, and both halves are whole syllables.
+  claim if @keyboard.letter(key) is some(:vowel(vowel)) and shows_final(before) {
+    is_one_syllable(result.settled)
+      and is_one_syllable(result.forming)
+      and spelled(result.forming)
+        == [spelled(before)[spelled(before).size - 1]] + spelling(Int(vowel))
+  }
+
+  // A consonant never joins a standalone letter, and a letter never joins a standalone copy of
+  // itself.
+  claim if shows_lone_letter(before) and @keyboard.letter(key) is some(letter) {
+    if letter is :consonant(_) or utf8_chars(before) == [letter.code()] {
+      result.settled == before and utf8_chars(result.forming) == [letter.code()]
+    }
+  }
 
   letter = @keyboard.letter(key) else {
     var update = @settle()
@@ -41,6 +59,10 @@ export fn Composer.press(edit self, key: Char) -> Update {
 // Removes the last keystroke from the unfinished syllable. If there's no such syllable, it returns
 // none, and the caller should delete from its own text.
 export fn Composer.backspace(edit self) -> Update? {
+  claim (result is none) == (old self).forming().is_empty()
+  claim if result is none { identical(self, old self) }
+  claim if result is some(update) { update.settled.is_empty() and update.forming == @forming() }
+
   @draft = try @draft.without_last()
   Update { settled: "", forming: @forming() }
 }

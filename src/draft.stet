@@ -13,6 +13,7 @@ pub type Draft =
 // A vowel as it was typed. A keyboard may have a key for ㅘ, so the vowel alone doesn't say how
 // much of it one backspace removes.
 pub type Medial { vowel: Vowel, first_half: Vowel? = none }
+  claim if @first_half is not none { spelling.parts(Int(@vowel)).size == 2 }
 
 // Returns the character to show for the draft, or none if it's empty.
 pub fn Draft.shown(self) -> Char? {
@@ -30,6 +31,8 @@ pub fn Draft.push(edit self, letter: Letter) -> Char? {
   spec before = letters_in((old self).shown())
 
   claim letters_in(result) + letters_in(@shown()) == before + spelling.parts(letter.code())
+  claim @without_last() is some(rest) and letters_in(result) + letters_in(rest.shown()) == before
+  claim if result is none { @without_last() == old self }
 
   (settled, forming) = match letter {
     :consonant(consonant) => @with_consonant(consonant)

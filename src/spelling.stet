@@ -13,6 +13,13 @@ pub spec fn spelling(code: Int) -> [Int] {
     + if has_final(code) { parts(final_of(code)) } else { [] }
 }
 
+pub spec fn is_one_syllable(text: [u8]) -> Bool { utf8_chars(text) is [code] and is_syllable(code) }
+pub spec fn shows_final(text: [u8]) -> Bool { utf8_chars(text) is [code] and has_final(code) }
+
+pub spec fn shows_lone_letter(text: [u8]) -> Bool {
+  utf8_chars(text) is [code] and not is_syllable(code)
+}
+
 pub spec fn initial_of(syllable: Int) -> Int { initial_at((syllable - 0xAC00) / 588) }
 pub spec fn vowel_of(syllable: Int) -> Int { 0x314F + (syllable - 0xAC00) / 28 % 21 }
 pub spec fn final_of(syllable: Int) -> Int { final_at((syllable - 0xAC00) % 28) }
