@@ -75,3 +75,36 @@ test "a compound vowel that has its own key is one keystroke" {
   expect unwound(keyboard, "r;d") == ["과", "ㄱ", ""]
   expect unwound(keyboard, "rhkd") == ["과", "고", "ㄱ", ""]
 }
+
+test "every syllable can be typed, and backspace retraces each of its keystrokes" {
+  var composer = Composer.new(two_set.keyboard())
+  for number in 0..two_set.syllable_count {
+    var earlier = List<Text>()
+    for key in two_set.keys_of(number).chars {
+      earlier.push(composer.forming())
+      expect composer.press(key).settled == ""
+    }
+
+    expect composer.forming() == two_set.syllable(number)
+    for forming in reverse earlier {
+      expect composer.backspace() == Update { settled: "", forming }
+    }
+
+    expect composer.backspace() is none
+  }
+}
+
+fn expect_round_trip(numbers: [two_set.SyllableNumber]) {
+  keys = numbers.map(two_set.keys_of).join("")
+  expect typed(keys) == numbers.map(two_set.syllable).join("")
+}
+
+test "every ending keeps its place before every initial" {
+  for ending in 0..28 {
+    for initial in 0..19 { expect_round_trip([ending, initial * 588]) }
+  }
+}
+
+test "any run of syllables comes out as it was meant" (numbers: List<two_set.SyllableNumber>) {
+  expect_round_trip(numbers)
+}
