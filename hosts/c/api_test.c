@@ -1,0 +1,73 @@
+// Tests what a C caller sees: the structs, who frees them, and what becomes of bad arguments.
+#include <stdio.h>
+#include <stdlib.h>
+#include <string.h>
+
+#include "hangul.h"
+#include "two_set.h"
+
+#define EXPECT(condition) expect(condition, #condition, __LINE__)
+
+static void expect(bool is_true, const char *condition, int line) {
+  if (is_true) return;
+  fprintf(stderr, "api_test.c:%d: failed: %s\n", line, condition);
+  exit(1);
+}
+
+static bool says(hangul_Text text, const char *expected) {
+  return text.size == strlen(expected) && (text.size == 0 || memcmp(text.data, expected, text.size) == 0);
+}
+
+// Compares an update, and frees it.
+static bool shows(hangul_Update update, const char *settled, const char *forming) {
+  bool is_same = says(update.settled, settled) && says(update.forming, forming);
+  hangul_drop_Update(&update);
+  return is_same;
+}
+
+static void test_two_fields_type_apart(const hangul_Keyboard *keyboard) {
+  hangul_Composer left, right;
+  hangul_Composer_new(keyboard, &left);
+  hangul_Composer_new(keyboard, &right);
+
+  EXPECT(shows(hangul_Composer_press(&left, 'r'), "", "ㄱ"));
+  EXPECT(shows(hangul_Composer_press(&right, 'z'), "", "ㅋ"));
+  EXPECT(shows(hangul_Composer_press(&left, 'k'), "", "가"));
+  EXPECT(shows(hangul_Composer_press(&left, 'q'), "", "갑"));
+  EXPECT(shows(hangul_Composer_press(&left, 't'), "", "값"));
+  EXPECT(shows(hangul_Composer_press(&left, 'l'), "갑", "시"));
+  EXPECT(shows(hangul_Composer_press(&right, U'💥'), "ㅋ💥", ""));
+
+  hangul_UpdateOrNone erased = hangul_Composer_backspace(&left);
+  EXPECT(erased.is_some && shows(erased.value, "", "ㅅ"));
+  EXPECT(!hangul_Composer_backspace(&right).is_some);
+  EXPECT(shows(hangul_Composer_settle(&left), "ㅅ", ""));
+
+  hangul_drop_Composer(&left);
+  hangul_drop_Composer(&right);
+}
+
+static void test_bad_tables_are_refused(void) {
+  hangul_Key rows[] = {{.key = 'r', .letter = U'ㄱ'}, {.key = 'r', .letter = U'ㄴ'}};
+  hangul_KeySlice table = {rows, 2};
+  hangul_KeyboardOrBadTable made = hangul_Keyboard_new(table);
+  EXPECT(made.kind == hangul_KeyboardOrBadTable_failed);
+  EXPECT(made.failed.kind == hangul_BadTable_conflicting_key && made.failed.conflicting_key == 1);
+
+  rows[0].letter = U'가';
+  made = hangul_Keyboard_new(table);
+  EXPECT(made.kind == hangul_KeyboardOrBadTable_failed);
+  EXPECT(made.failed.kind == hangul_BadTable_not_a_letter && made.failed.not_a_letter == 0);
+
+  rows[0].key = 0xd800;  // A surrogate isn't a character, so the call never starts.
+  EXPECT(hangul_TRY(NULL, hangul_Keyboard_new(table)) != hangul_RETURNED);
+}
+
+int main(void) {
+  hangul_KeyboardOrBadTable keyboard = hangul_Keyboard_new(two_set);
+  EXPECT(keyboard.kind == hangul_KeyboardOrBadTable_ok);
+
+  test_two_fields_type_apart(&keyboard.ok);
+  test_bad_tables_are_refused();
+  hangul_drop_Keyboard(&keyboard.ok);
+}

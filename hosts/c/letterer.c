@@ -1,0 +1,90 @@
+// A small lettering tool. It reads keystrokes from standard input, and prints each line as a balloon.
+// Tab switches between Korean and Latin mode, and | ends a syllable early.
+#include <stdio.h>
+#include <stdlib.h>
+#include <string.h>
+
+#include "hangul.h"
+#include "two_set.h"
+
+enum { DELETE = 0x7f };
+
+// The tool keeps the settled text. The library only keeps the unfinished syllable.
+typedef struct {
+  char *data;
+  size_t size;
+} Buffer;
+
+static _Noreturn void die(const char *what, const char *why) {
+  fprintf(stderr, "letterer: %s: %s\n", what, why);
+  exit(1);
+}
+
+static void *resize(void *block, size_t size) {
+  void *resized = realloc(block, size ? size : 1);
+  if (!resized) die("can't go on", "out of memory");
+  return resized;
+}
+
+static void append(Buffer *buffer, const char *bytes, size_t size) {
+  if (size == 0) return;
+  buffer->data = resize(buffer->data, buffer->size + size);
+  memcpy(buffer->data + buffer->size, bytes, size);
+  buffer->size += size;
+}
+
+static void delete_last_character(Buffer *buffer) {
+  while (buffer->size > 0 && (buffer->data[--buffer->size] & 0xc0) == 0x80) {}
+}
+
+// A tool with a window would also draw update.forming here, underlined, at the cursor.
+static void apply(Buffer *balloon, hangul_Update update) {
+  append(balloon, update.settled.data, update.settled.size);
+  hangul_drop_Update(&update);
+}
+
+static void print_balloon(const Buffer *balloon) {
+  if (balloon->size > 0) fwrite(balloon->data, 1, balloon->size, stdout);
+  putchar('\n');
+}
+
+static void letter_balloons(hangul_Composer *composer) {
+  Buffer balloon = {0};
+  bool is_korean = true;
+  for (int key; (key = getchar()) != EOF;) {
+    if (key == '\b' || key == DELETE) {
+      hangul_UpdateOrNone erased = hangul_Composer_backspace(composer);
+      if (erased.is_some) apply(&balloon, erased.value);
+      else delete_last_character(&balloon);
+    } else if (is_korean && key >= ' ' && key < DELETE && key != '|') {
+      apply(&balloon, hangul_Composer_press(composer, (uint32_t)key));
+    } else {
+      apply(&balloon, hangul_Composer_settle(composer));
+      if (key == '\n') {
+        print_balloon(&balloon);
+        balloon.size = 0;
+      } else if (key == '\t') {
+        is_korean = !is_korean;
+      } else if (key != '|') {
+        append(&balloon, &(char){(char)key}, 1);  // This is Latin mode, or a byte of pasted text.
+      }
+    }
+  }
+
+  apply(&balloon, hangul_Composer_settle(composer));
+  if (balloon.size > 0) print_balloon(&balloon);
+  free(balloon.data);
+}
+
+int main(void) {
+  hangul_KeyboardOrBadTable keyboard = hangul_Keyboard_new(two_set);
+  if (keyboard.kind != hangul_KeyboardOrBadTable_ok) die("can't start", "the keyboard table is bad");
+
+  hangul_Composer composer;
+  hangul_Composer_new(&keyboard.ok, &composer);
+  hangul_drop_Keyboard(&keyboard.ok);
+
+  letter_balloons(&composer);
+  hangul_drop_Composer(&composer);
+  if (ferror(stdin) || fflush(stdout) != 0 || ferror(stdout)) die("can't finish", "input or output failed");
+}

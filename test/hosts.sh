@@ -1,0 +1,28 @@
+#!/bin/sh
+# Builds the library and its C callers, and runs them. It starts in the package's folder.
+set -eu
+
+mkdir -p tmp
+work=$(mktemp -d tmp/hosts.XXXXXX)
+trap 'rm -rf "$work"' EXIT
+
+stet build --lib c hangul.stet -o "$work"
+for program in api_test letterer; do
+  cc -O2 -Wall -Wextra -Werror -iquote "$work" "hosts/c/$program.c" "$work/libhangul.a" -pthread \
+    -o "$work/$program"
+done
+
+"$work/api_test"
+
+# Types the first argument into the tool, and expects it to print the second. Both may have escapes.
+letters() {
+  printf '%b' "$1" | "$work/letterer" >"$work/printed"
+  printf '%b' "$2" | diff - "$work/printed"
+}
+
+letters '' ''
+letters 'dkssudgktpdy!\nekfrif zzz' '안녕하세요!\n달걀 ㅋㅋㅋ\n'
+letters 'dhkzz dhk|zz\n' '왘ㅋ 와ㅋㅋ\n'
+letters 'qnpfr\b\b\bs\n' '분\n'
+letters '\bgks 글\b\b\bz\n' 'ㅋ\n'
+letters '\tPC\tqkd\n' 'PC방\n'
