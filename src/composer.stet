@@ -41,8 +41,8 @@ export fn Composer.press(edit self, key: Char) -> Update {
   // A consonant never joins a standalone letter, and a letter never joins a standalone copy of
   // itself.
   claim if shows_lone_letter(before) and @keyboard.letter(key) is some(letter) {
-    if letter is :consonant(_) or utf8_chars(before) == [letter.code()] {
-      result.settled == before and utf8_chars(result.forming) == [letter.code()]
+    if letter is :consonant(_) or utf8_chars(before) == [Int(letter.char())] {
+      result.settled == before and utf8_chars(result.forming) == [Int(letter.char())]
     }
   }
 

@@ -30,7 +30,7 @@ pub fn Draft.shown(self) -> Char? {
 pub fn Draft.push(edit self, letter: Letter) -> Char? {
   spec before = letters_in((old self).shown())
 
-  claim letters_in(result) + letters_in(@shown()) == before + spelling.parts(letter.code())
+  claim letters_in(result) + letters_in(@shown()) == before + spelling.parts(Int(letter.char()))
   claim @without_last() is some(rest) and letters_in(result) + letters_in(rest.shown()) == before
   claim if result is none { @without_last() == old self }
 

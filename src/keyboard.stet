@@ -42,7 +42,7 @@ internal fn Keyboard.letter(self, key: Char) -> Letter? { @letters.get(key) }
 
 // Returns the code of the character that a key types in Korean mode.
 internal spec fn Keyboard.types(self, key: Char) -> Int {
-  if @letter(key) is some(letter) { letter.code() } else { Int(key) }
+  if @letter(key) is some(letter) { Int(letter.char()) } else { Int(key) }
 }
 
 spec fn is_consistent(rows: [Key]) -> Bool {

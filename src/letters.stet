@@ -30,15 +30,17 @@ const ending_count = 28  // A syllable ends in one of the finals, or in none.
 pub fn is_consonant(char: Char) -> Bool { initials.has(char) }
 pub fn is_vowel(char: Char) -> Bool { char is 'ㅏ'..='ㅣ' }
 pub fn is_final(char: Char) -> Bool { finals.has(char) }
+pub fn is_standalone(char: Char) -> Bool { char is 'ㄱ'..='ㅣ' }
+pub fn is_syllable(char: Char) -> Bool { char is '가'..='힣' }
 
 pub fn Letter.of(char: Char) -> Letter? {
   if is_consonant(char) { :consonant(char) } else if is_vowel(char) { :vowel(char) } else { none }
 }
 
-pub spec fn Letter.code(self) -> Int {
+pub fn Letter.char(self) -> Char {
   match self {
-    :consonant(char) => Int(char)
-    :vowel(char) => Int(char)
+    :consonant(char) => char
+    :vowel(char) => char
   }
 }
 
@@ -51,6 +53,17 @@ pub table join_vowels(first: Vowel, second: Vowel) -> Vowel? {
   'ㅜ' | 'ㅣ' => 'ㅟ'
   'ㅡ' | 'ㅣ' => 'ㅢ'
   _    | _    => none
+}
+
+table split_vowel(vowel: Vowel) -> (Vowel?, Vowel) {
+  'ㅘ' => ('ㅗ', 'ㅏ')
+  'ㅙ' => ('ㅗ', 'ㅐ')
+  'ㅚ' => ('ㅗ', 'ㅣ')
+  'ㅝ' => ('ㅜ', 'ㅓ')
+  'ㅞ' => ('ㅜ', 'ㅔ')
+  'ㅟ' => ('ㅜ', 'ㅣ')
+  'ㅢ' => ('ㅡ', 'ㅣ')
+  else => (none, vowel)
 }
 
 // ㄲ and ㅆ are letters with keys of their own. If two ㄱ joined, 학교 couldn't be typed.
@@ -97,4 +110,30 @@ pub fn syllable(initial: Consonant, vowel: Vowel, final: Final?) -> Char {
   column = Int(vowel) - Int('ㅏ')
   ending = if final is some(letter) { 1 + (finals.find(letter) else never) } else { 0 }
   Char.of(u32(Int('가') + (row * vowel_count + column) * ending_count + ending)) else never
+}
+
+// Appends the simple letters of a character, so that 뷁 adds ㅂㅜㅔㄹㄱ. A character that isn't
+// Korean is added as it is.
+pub fn spell(edit text: Text, char: Char) {
+  if not is_syllable(char) { return spell_letter(edit text, char) }
+
+  number = Int(char) - Int('가')
+  (row, ending) = (number / ending_count / vowel_count, number % ending_count)
+  column = number / ending_count % vowel_count
+  text.push_char(initials[row])
+  spell_letter(edit text, Char.of(u32(Int('ㅏ') + column)) else never)
+  if ending > 0 { spell_letter(edit text, finals[ending - 1]) }
+}
+
+fn spell_letter(edit text: Text, letter: Char) {
+  (first, last): (Char?, Char) = if is_vowel(letter) {
+    split_vowel(letter)
+  } else if is_final(letter) {
+    split_final(letter)
+  } else {
+    (none, letter)
+  }
+
+  if first is some(part) { text.push_char(part) }
+  text.push_char(last)
 }

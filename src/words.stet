@@ -1,0 +1,67 @@
+// Finds the words in a text, and works out how each one was typed.
+
+import unicode
+import ./keyboard { Keyboard }
+import ./letters
+
+// Where a word is in its text, in bytes.
+pub data Span { start: Size, end: Size } where start < end
+
+// The keyboard mode that shows a word as it stands. A word such as PC방 needs both.
+pub type Mode = latin | korean | mixed
+
+// Returns each run of letters and of the keyboard's keys. An apostrophe inside one is part of it,
+// so that "don't" is one word.
+pub fn find(keyboard: Keyboard, text: Str) -> List<Span> {
+  var spans = List<Span>(), word: Span? = none
+  for (at, char) in unicode.char_indices(text) {
+    if keyboard.letter(char) is not none or is_letter_or_mark(char) {
+      word = Span { start: word?.start else at, end: at + char.utf8_size() }
+    } else if word is some(span) and not (span.end == at and is_apostrophe(char)) {
+      spans.push(span)
+      word = none
+    }
+  }
+
+  if word is some(span) { spans.push(span) }
+  spans
+}
+
+fn is_letter_or_mark(char: Char) -> Bool {
+  unicode.is_letter(char) or unicode.category(char) is :nonspacing_mark | :spacing_mark
+}
+
+fn is_apostrophe(char: Char) -> Bool { char is '\'' | '’' }
+
+// Returns a word in the one form that the functions below expect. Some systems store a syllable as
+// separate parts, and editors curl apostrophes.
+pub fn normalize(word: Str) -> Text { unicode.nfc(word).replace("’", "'") }
+
+// Returns the simple Korean letters on the keys that type a word. They're the same for a word and
+// for what it becomes in the other mode, such as 안녕 and dkssud.
+pub fn keystrokes(keyboard: Keyboard, word: Str) -> Text {
+  var text = ""
+  for char in word.chars {
+    letter = if is_korean(char) { none } else { keyboard.letter(char) }
+    letters.spell(edit text, letter.map(it => it.char()) else char)
+  }
+
+  text
+}
+
+pub fn mode(word: Str) -> Mode {
+  var has_korean = false, has_latin = false
+  for char in word.chars {
+    if is_korean(char) { has_korean = true } else if not is_apostrophe(char) { has_latin = true }
+  }
+
+  if not has_korean { :latin } else if has_latin { :mixed } else { :korean }
+}
+
+fn is_korean(char: Char) -> Bool { letters.is_standalone(char) or letters.is_syllable(char) }
+
+// Returns true for one standalone letter, alone or repeated, such as ㅋ or ㅠㅠ.
+pub fn is_sound_effect(word: Str) -> Bool {
+  chars = word.char_list()
+  chars is [first, ..] and letters.is_standalone(first) and chars.all(char => char == first)
+}

@@ -1,0 +1,52 @@
+import ./keyboard { Key }
+import /tests/two_set
+
+fn words_in(text: Str, extra_rows: [Key] = []) -> List<Text> {
+  spans = find(Keyboard.new(two_set.rows() + extra_rows), text)
+  spans.map(span => "{text[span.start..span.end]}")
+}
+
+test "spaces, digits and punctuation separate words" {
+  expect words_in("").is_empty()
+  expect words_in("...dkssud, 100원!ㅋㅋ\nPC방") == ["dkssud", "원", "ㅋㅋ", "PC방"]
+}
+
+test "an accent or an inner apostrophe doesn't split a word" {
+  expect words_in("café cafe\u{301}s") == ["café", "cafe\u{301}s"]
+  expect words_in("'don't' 애ㅜ’ㅅ a''b") == ["don't", "애ㅜ’ㅅ", "a", "b"]
+}
+
+test "punctuation is part of a word if it's a key" {
+  expect words_in("r;d") == ["r", "d"]
+  expect words_in("r;d", [Key { key: ';', letter: 'ㅘ' }]) == ["r;d"]
+}
+
+test "every syllable has the same keystrokes as the keys that type it" {
+  keyboard = two_set.keyboard()
+  for number in 0..two_set.syllable_count {
+    keys = two_set.keys_of(number)
+    expect keystrokes(keyboard, two_set.syllable(number)) == keystrokes(keyboard, keys)
+  }
+
+  expect keystrokes(keyboard, "뷁ㄳㅘR'é") == "ㅂㅜㅔㄹㄱㄱㅅㅗㅏㄲ'é"
+}
+
+test normalize {
+  "\u{1112}\u{1161}\u{11ab}" => "한"
+  "ㅎㅏㄴ"                   => "ㅎㅏㄴ"
+  "don’t"                    => "don't"
+}
+
+test mode {
+  "don't"   => :latin
+  "애ㅜ'ㅅ" => :korean
+  "PC방"    => :mixed
+}
+
+test is_sound_effect {
+  "ㅋ"     => true
+  "ㅠㅠㅠ" => true
+  "ㅊㅁㅅ" => false
+  "하하"   => false
+  "zzz"    => false
+}
