@@ -1,4 +1,5 @@
-// Assembles keystrokes into Korean syllables, for a program that keeps the window and the text.
+// Assembles keystrokes into Korean syllables, and suggests repairs for words that were typed in the
+// wrong keyboard mode. The caller keeps the window and the text.
 
 pub module
 
@@ -6,6 +7,7 @@ must not panic
 
 import ./src/composer
 import ./src/keyboard
+import ./src/word_list
 
 pub type Key = keyboard.Key
 pub type BadTable = keyboard.BadTable
@@ -13,3 +15,6 @@ pub type Keyboard = keyboard.Keyboard
 
 pub type Composer = composer.Composer
 pub type Update = composer.Update
+
+pub type WordList = word_list.WordList
+pub type Suggestion = word_list.Suggestion

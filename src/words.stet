@@ -7,6 +7,8 @@ import ./letters
 // Where a word is in its text, in bytes.
 pub data Span { start: Size, end: Size } where start < end
 
+pub fn Span.of(self, text: Str) -> Str { text[@start..@end] }
+
 // The keyboard mode that shows a word as it stands. A word such as PC방 needs both.
 pub type Mode = latin | korean | mixed
 

@@ -3,7 +3,7 @@ import /tests/two_set
 
 fn words_in(text: Str, extra_rows: [Key] = []) -> List<Text> {
   spans = find(Keyboard.new(two_set.rows() + extra_rows), text)
-  spans.map(span => "{text[span.start..span.end]}")
+  spans.map(span => "{span.of(text)}")
 }
 
 test "spaces, digits and punctuation separate words" {

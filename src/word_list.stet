@@ -1,0 +1,56 @@
+// Suggests repairs for words that were typed in the wrong keyboard mode.
+
+import unicode
+import ./keyboard { Keyboard }
+import ./words
+
+// An offer to replace part of a text. Nothing changes unless the caller makes that replacement.
+pub data Suggestion {
+  start: Size,  // The offset of the word's first byte.
+  end: Size,    // The offset just after its last byte.
+  replacement: Text,
+}
+
+// The words that a writer is expected to use, in Korean and in the keyboard's other language.
+pub type WordList {
+  keyboard: Keyboard,
+  folded_words: Set<Text> = Set(),
+  by_keystrokes: Map<Text, List<Text>> = Map(),
+}
+
+// Makes a word list from the words in `list`, which may be a file's contents with one on each line.
+// It keeps its own copy of them, and of the keyboard.
+export fn WordList.new(keyboard: Keyboard, list: Str) -> WordList {
+  var word_list = WordList { keyboard }
+  for span in words.find(keyboard, list) { word_list.add(words.normalize(span.of(list))) }
+  word_list
+}
+
+fn WordList.add(edit self, word: Str) {
+  @folded_words.add(unicode.fold_simple(word))
+  @by_keystrokes.get_or_insert(words.keystrokes(@keyboard, word), []).push_unique(word)
+}
+
+// Suggests repairs for the words of `text`, in order. If several listed words fit one of them, each
+// has a suggestion, and those come in the list's order.
+export fn WordList.suggest(self, text: Str) -> List<Suggestion> {
+  var suggestions = List<Suggestion>()
+  for span in words.find(@keyboard, text) {
+    for replacement in take @repairs(words.normalize(span.of(text))) {
+      suggestions.push(Suggestion { start: span.start, end: span.end, replacement })
+    }
+  }
+
+  suggestions
+}
+
+fn WordList.repairs(self, word: Str) -> List<Text> {
+  if @has(word) or words.is_sound_effect(word) { return [] }
+  candidates = @by_keystrokes.get(words.keystrokes(@keyboard, word)) else return []
+
+  // ㅇㅏㄴ has the keystrokes of 안, but the writer kept its letters apart on purpose.
+  mode = words.mode(word)
+  candidates.filter(candidate => words.mode(candidate) != mode)
+}
+
+fn WordList.has(self, word: Str) -> Bool { @folded_words.has(unicode.fold_simple(word)) }

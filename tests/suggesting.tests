@@ -1,0 +1,66 @@
+import hangul { Key, Keyboard, Suggestion, WordList }
+import ./two_set
+
+fn suggestions(list: Str, text: Str) -> List<Suggestion> {
+  WordList.new(two_set.keyboard(), list).suggest(text)
+}
+
+// Returns each suggestion as the word, a > and its replacement.
+fn offers(list: Str, text: Str) -> Text {
+  suggestions(list, text).map(it => "{text[it.start..it.end]}>{it.replacement}").join(" ")
+}
+
+test "a word in either wrong mode is found, at its offset in bytes" {
+  expect suggestions("안녕\nhello\n", "야, dkssud! ㅗ디ㅣㅐ?") == [
+    Suggestion { start: 5, end: 11, replacement: "안녕" },
+    Suggestion { start: 13, end: 25, replacement: "hello" },
+  ]
+}
+
+test "only whole listed words are offered" {
+  expect offers("", "dkssud") == ""
+  expect offers("안녕", "") == ""
+  expect offers("안녕", "dkssudgktpdy dkssu édkssud") == ""
+  expect offers("원", "100dnjs") == "dnjs>원"
+}
+
+test "a listed word is left alone, whatever its case" {
+  expect offers("해", "go") == "go>해"
+  expect offers("해 go", "go Go GO 해") == ""
+}
+
+test "shift counts only where the table says so" {
+  expect offers("또 도 안녕", "Eh eh DKSSUD") == "Eh>또 eh>도 DKSSUD>안녕"
+}
+
+test "sound effects are left alone" {
+  expect offers("z zzz bb", "ㅋ ㅋㅋㅋ ㅠㅠ") == ""
+  expect offers("gee ㅎㄷㄷ", "ㅎㄷㄷ") == ""
+  expect offers("안 왘", "ㅇㅏㄴ 와ㅋ") == ""
+}
+
+test "standalone letters can still be a wrong mode, or a repair" {
+  expect offers("cat", "ㅊㅁㅅ") == "ㅊㅁㅅ>cat"
+  expect offers("ㅋㅋㅋ", "zzz") == "zzz>ㅋㅋㅋ"
+}
+
+test "a word may mix the modes, or have an apostrophe" {
+  expect offers("안녕하세요", "dkssud하세요") == "dkssud하세요>안녕하세요"
+  expect offers("PC방", "PCqkd ㅖㅊ방") == "PCqkd>PC방 ㅖㅊ방>PC방"
+  expect offers("don't", "애ㅜ’ㅅ don’t") == "애ㅜ’ㅅ>don't"
+}
+
+test "every word that fits is offered once, in the list's order" {
+  expect offers("us US us", "ㅕㄴ") == "ㅕㄴ>us ㅕㄴ>US"
+}
+
+test "a list may come from any editor" {
+  list = "\u{feff}안녕\r\n\r\n  \u{1112}\u{1161}\u{11ab}\t52\r\n"
+  expect offers(list, "dkssud gks 한") == "dkssud>안녕 gks>한"
+}
+
+test "suggestions follow the supplied table" {
+  keyboard = Keyboard.new([Key { key: '1', letter: 'ㄱ' }, Key { key: ';', letter: 'ㅘ' }])
+  expect WordList.new(keyboard, "과").suggest("rhk 1;")
+    == [Suggestion { start: 4, end: 6, replacement: "과" }]
+}
