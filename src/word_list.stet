@@ -28,7 +28,17 @@ export fn WordList.new(keyboard: Keyboard, list: Str) -> WordList {
 
 fn WordList.add(edit self, word: Str) {
   @folded_words.add(unicode.fold_simple(word))
-  @by_keystrokes.get_or_insert(words.keystrokes(@keyboard, word), []).push_unique(word)
+
+  // Shift can change a letter, so "the", "The" and "THE" come out as 솓, 쏟 and 쏘ㄸ. Each is
+  // repaired with its own capitals. Where shift leaves no trace, the plainer form is the only one
+  // offered.
+  var seen = List<Text>()
+  for form in [copy word, words.capitalize(word), unicode.upper(word)] {
+    keystrokes = words.keystrokes(@keyboard, form)
+    if seen.has(keystrokes) { continue }
+    @by_keystrokes.get_or_insert(keystrokes, []).push_unique(form)
+    seen.push(keystrokes)
+  }
 }
 
 // Suggests repairs for the words of `text`, in order. If several listed words fit one of them, each

@@ -39,6 +39,11 @@ fn is_apostrophe(char: Char) -> Bool { char is '\'' | '’' }
 // separate parts, and editors curl apostrophes.
 pub fn normalize(word: Str) -> Text { unicode.nfc(word).replace("’", "'") }
 
+pub fn capitalize(word: Str) -> Text {
+  (first, size) = word.decode_char(0) else return ""
+  "{unicode.title_char(first)}{word[size..]}"
+}
+
 // Returns the simple Korean letters on the keys that type a word. They're the same for a word and
 // for what it becomes in the other mode, such as 안녕 and dkssud.
 pub fn keystrokes(keyboard: Keyboard, word: Str) -> Text {
@@ -62,8 +67,11 @@ pub fn mode(word: Str) -> Mode {
 
 fn is_korean(char: Char) -> Bool { letters.is_standalone(char) or letters.is_syllable(char) }
 
-// Returns true for one standalone letter, alone or repeated, such as ㅋ or ㅠㅠ.
+// Returns true for one standalone letter, alone or repeated, such as ㅋ or ㅠㅠ. A compound counts
+// as two different letters, since ㅙ is more likely to be "ho".
 pub fn is_sound_effect(word: Str) -> Bool {
-  chars = word.char_list()
+  var spelling = ""
+  for char in word.chars { letters.spell(edit spelling, char) }
+  chars = spelling.char_list()
   chars is [first, ..] and letters.is_standalone(first) and chars.all(char => char == first)
 }

@@ -1,4 +1,4 @@
-import hangul { Key, Keyboard, Suggestion, WordList }
+import hangul { Composer, Key, Keyboard, Suggestion, WordList }
 import ./two_set
 
 fn suggestions(list: Str, text: Str) -> List<Suggestion> {
@@ -40,7 +40,7 @@ test "sound effects are left alone" {
 }
 
 test "standalone letters can still be a wrong mode, or a repair" {
-  expect offers("cat", "ㅊㅁㅅ") == "ㅊㅁㅅ>cat"
+  expect offers("cat ho", "ㅊㅁㅅ ㅙ") == "ㅊㅁㅅ>cat ㅙ>ho"
   expect offers("ㅋㅋㅋ", "zzz") == "zzz>ㅋㅋㅋ"
 }
 
@@ -63,4 +63,30 @@ test "suggestions follow the supplied table" {
   keyboard = Keyboard.new([Key { key: '1', letter: 'ㄱ' }, Key { key: ';', letter: 'ㅘ' }])
   expect WordList.new(keyboard, "과").suggest("rhk 1;")
     == [Suggestion { start: 4, end: 6, replacement: "과" }]
+}
+
+test "a repair keeps the capitals that shift left a trace of" {
+  expect offers("the", "솓 쏟 쏘ㄸ") == "솓>the 쏟>The 쏘ㄸ>THE"
+  expect offers("the The", "쏟") == "쏟>The"
+  expect offers("go", "해 ㅎㅒ") == "해>go ㅎㅒ>GO"
+}
+
+test "any Korean word that's typed in Latin mode is repaired" (
+  first: two_set.SyllableNumber,
+  rest: List<two_set.SyllableNumber>,
+) {
+  numbers = [first] + rest
+  (word, keys) = (numbers.map(two_set.syllable).join(""), numbers.map(two_set.keys_of).join(""))
+  expect offers(word, "({keys}) {word}") == "{keys}>{word}"
+}
+
+type LatinLetter = Char where it is 'a'..='z' | 'A'..='Z'
+
+test "any Latin word that's typed in Korean mode is repaired" (rest: List<LatinLetter>) {
+  // Two different letters come first, so that the word isn't a sound effect.
+  word = each("ab", "ak", "ha", "hk") + Text.from_chars(rest)
+  var composer = Composer.new(two_set.keyboard()), typed = ""
+  for key in word.chars { typed.add(composer.press(key).settled) }
+  typed.add(composer.settle().settled)
+  expect offers(word, "({typed}) {word}") == "{typed}>{word}"
 }
