@@ -17,6 +17,9 @@ pub type WordList {
   folded_words: Set<Text> = Set(),
   by_keystrokes: Map<Text, List<Text>> = Map(),
 }
+  claim every keystrokes, forms in @by_keystrokes {
+    every form in forms { words.keystrokes(@keyboard, form) == keystrokes }
+  }
 
 // Makes a word list from the words in `list`, which may be a file's contents with one on each line.
 // It keeps its own copy of them, and of the keyboard.
@@ -44,6 +47,8 @@ fn WordList.add(edit self, word: Str) {
 // Suggests repairs for the words of `text`, in order. If several listed words fit one of them, each
 // has a suggestion, and those come in the list's order.
 export fn WordList.suggest(self, text: Str) -> List<Suggestion> {
+  claim every suggestion in result { @is_fair(suggestion, text) }
+
   var suggestions = List<Suggestion>()
   for span in words.find(@keyboard, text) {
     for replacement in take @repairs(words.normalize(span.of(text))) {
@@ -55,6 +60,8 @@ export fn WordList.suggest(self, text: Str) -> List<Suggestion> {
 }
 
 fn WordList.repairs(self, word: Str) -> List<Text> {
+  claim every repair in result { @may_replace(word, repair) }
+
   if @has(word) or words.is_sound_effect(word) { return [] }
   candidates = @by_keystrokes.get(words.keystrokes(@keyboard, word)) else return []
 
@@ -64,3 +71,20 @@ fn WordList.repairs(self, word: Str) -> List<Text> {
 }
 
 fn WordList.has(self, word: Str) -> Bool { @folded_words.has(unicode.fold_simple(word)) }
+
+// The suggestion covers whole characters of the text, and may replace them.
+spec fn WordList.is_fair(self, suggestion: Suggestion, text: Str) -> Bool {
+  suggestion.start < suggestion.end <= text.size
+    and text.is_boundary(suggestion.start)
+    and text.is_boundary(suggestion.end)
+    and @may_replace(
+      words.normalize(text[suggestion.start..suggestion.end]),
+      suggestion.replacement,
+    )
+}
+
+spec fn WordList.may_replace(self, word: Str, repair: Str) -> Bool {
+  not @has(word)
+    and not words.is_sound_effect(word)
+    and words.keystrokes(@keyboard, repair) == words.keystrokes(@keyboard, word)
+}

@@ -7,7 +7,15 @@ import ./letters
 // Where a word is in its text, in bytes.
 pub data Span { start: Size, end: Size } where start < end
 
-pub fn Span.of(self, text: Str) -> Str { text[@start..@end] }
+pub fn Span.fits(self, text: Str) -> Bool {
+  @end <= text.size and text.is_boundary(@start) and text.is_boundary(@end)
+}
+
+pub fn Span.of(self, text: Str) -> Str {
+  require @fits(text)
+
+  text[@start..@end]
+}
 
 // The keyboard mode that shows a word as it stands. A word such as PC방 needs both.
 pub type Mode = latin | korean | mixed
@@ -15,6 +23,8 @@ pub type Mode = latin | korean | mixed
 // Returns each run of letters and of the keyboard's keys. An apostrophe inside one is part of it,
 // so that "don't" is one word.
 pub fn find(keyboard: Keyboard, text: Str) -> List<Span> {
+  claim every span in result { span.fits(text) }
+
   var spans = List<Span>(), word: Span? = none
   for (at, char) in unicode.char_indices(text) {
     if keyboard.letter(char) is not none or is_letter_or_mark(char) {
