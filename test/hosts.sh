@@ -16,7 +16,7 @@ done
 
 # Types the first argument into the tool, and expects it to print the second. Both may have escapes.
 letters() {
-  printf '%b' "$1" | "$work/letterer" >"$work/printed"
+  printf '%b' "$1" | "$work/letterer" hosts/c/words.txt >"$work/printed"
   printf '%b' "$2" | diff - "$work/printed"
 }
 
@@ -26,3 +26,7 @@ letters 'dhkzz dhk|zz\n' '왘ㅋ 와ㅋㅋ\n'
 letters 'qnpfr\b\b\bs\n' '분\n'
 letters '\bgks 글\b\b\bz\n' 'ㅋ\n'
 letters '\tPC\tqkd\n' 'PC방\n'
+letters '\tdkssud, \thello zzz\n' 'dkssud, ㅗ디ㅣㅐ ㅋㅋㅋ\n  dkssud -> 안녕?\n  ㅗ디ㅣㅐ -> hello?\n'
+
+if "$work/letterer" "$work/missing.txt" </dev/null 2>/dev/null; then exit 1; fi
+python3 hosts/c/large_test.py "$work/letterer" "$work/large_list.txt"

@@ -63,11 +63,33 @@ static void test_bad_tables_are_refused(void) {
   EXPECT(hangul_TRY(NULL, hangul_Keyboard_new(table)) != hangul_RETURNED);
 }
 
+static void test_suggestions_change_nothing(const hangul_Keyboard *keyboard) {
+  char list[] = "안녕\nhello\n";
+  hangul_WordList words;
+  hangul_WordList_new(keyboard, (hangul_Str){list, strlen(list)}, &words);
+  memset(list, 0, sizeof list);  // The library has its own copy.
+
+  char text[] = "야 dkssud";
+  hangul_SuggestionList found = hangul_WordList_suggest(&words, (hangul_Str){text, strlen(text)});
+  EXPECT(found.size == 1 && found.data[0].start == 4 && found.data[0].end == 10);
+  EXPECT(says(found.data[0].replacement, "안녕"));
+  EXPECT(strcmp(text, "야 dkssud") == 0);
+  hangul_drop_SuggestionList(&found);
+
+  // Text that's cut inside a character is refused, and the list can still be used.
+  EXPECT(hangul_TRY(NULL, hangul_WordList_suggest(&words, (hangul_Str){text, 2})) != hangul_RETURNED);
+  found = hangul_WordList_suggest(&words, (hangul_Str){"dkssud", 6});
+  EXPECT(found.size == 1);
+  hangul_drop_SuggestionList(&found);
+  hangul_drop_WordList(&words);
+}
+
 int main(void) {
   hangul_KeyboardOrBadTable keyboard = hangul_Keyboard_new(two_set);
   EXPECT(keyboard.kind == hangul_KeyboardOrBadTable_ok);
 
   test_two_fields_type_apart(&keyboard.ok);
   test_bad_tables_are_refused();
+  test_suggestions_change_nothing(&keyboard.ok);
   hangul_drop_Keyboard(&keyboard.ok);
 }

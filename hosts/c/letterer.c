@@ -1,5 +1,7 @@
 // A small lettering tool. It reads keystrokes from standard input, and prints each line as a balloon.
 // Tab switches between Korean and Latin mode, and | ends a syllable early.
+// Given a file of words, it also lists its suggestions under each balloon.
+#include <errno.h>
 #include <stdio.h>
 #include <stdlib.h>
 #include <string.h>
@@ -43,12 +45,27 @@ static void apply(Buffer *balloon, hangul_Update update) {
   hangul_drop_Update(&update);
 }
 
-static void print_balloon(const Buffer *balloon) {
+static void print_balloon(const Buffer *balloon, const hangul_WordList *words) {
   if (balloon->size > 0) fwrite(balloon->data, 1, balloon->size, stdout);
   putchar('\n');
+
+  // Pasted text may not be UTF-8, which would abort the process outside hangul_TRY.
+  hangul_Str text = {balloon->data, balloon->size};
+  hangul_SuggestionList suggestions;
+  if (hangul_TRY(NULL, suggestions = hangul_WordList_suggest(words, text)) != hangul_RETURNED) {
+    fprintf(stderr, "letterer: no suggestions: %s\n", hangul_stopped());
+    return;
+  }
+
+  for (size_t i = 0; i < suggestions.size; i++) {
+    const hangul_Suggestion *offer = &suggestions.data[i];
+    printf("  %.*s -> %.*s?\n", (int)(offer->end - offer->start), text.data + offer->start,
+           (int)offer->replacement.size, offer->replacement.data);
+  }
+  hangul_drop_SuggestionList(&suggestions);
 }
 
-static void letter_balloons(hangul_Composer *composer) {
+static void letter_balloons(hangul_Composer *composer, const hangul_WordList *words) {
   Buffer balloon = {0};
   bool is_korean = true;
   for (int key; (key = getchar()) != EOF;) {
@@ -61,7 +78,7 @@ static void letter_balloons(hangul_Composer *composer) {
     } else {
       apply(&balloon, hangul_Composer_settle(composer));
       if (key == '\n') {
-        print_balloon(&balloon);
+        print_balloon(&balloon, words);
         balloon.size = 0;
       } else if (key == '\t') {
         is_korean = !is_korean;
@@ -72,19 +89,46 @@ static void letter_balloons(hangul_Composer *composer) {
   }
 
   apply(&balloon, hangul_Composer_settle(composer));
-  if (balloon.size > 0) print_balloon(&balloon);
+  if (balloon.size > 0) print_balloon(&balloon, words);
   free(balloon.data);
 }
 
-int main(void) {
+static Buffer read_file(const char *path) {
+  FILE *file = fopen(path, "rb");
+  if (!file) die(path, strerror(errno));
+
+  Buffer contents = {0};
+  char chunk[65536];
+  for (size_t size; (size = fread(chunk, 1, sizeof chunk, file)) > 0;) append(&contents, chunk, size);
+  if (ferror(file)) die(path, strerror(errno));
+  fclose(file);
+  return contents;
+}
+
+// With no path, the list is empty.
+static void load_words(const hangul_Keyboard *keyboard, const char *path, hangul_WordList *words) {
+  Buffer list = path ? read_file(path) : (Buffer){0};
+  hangul_Str text = {list.data, list.size};
+  if (hangul_TRY(NULL, hangul_WordList_new(keyboard, text, words)) != hangul_RETURNED) {
+    die("can't load the words", hangul_stopped());
+  }
+  free(list.data);
+}
+
+int main(int argc, char **argv) {
+  if (argc > 2) die("usage", "letterer [WORD_FILE] < KEYSTROKES");
+
   hangul_KeyboardOrBadTable keyboard = hangul_Keyboard_new(two_set);
   if (keyboard.kind != hangul_KeyboardOrBadTable_ok) die("can't start", "the keyboard table is bad");
 
   hangul_Composer composer;
   hangul_Composer_new(&keyboard.ok, &composer);
+  hangul_WordList words;
+  load_words(&keyboard.ok, argc == 2 ? argv[1] : NULL, &words);
   hangul_drop_Keyboard(&keyboard.ok);
 
-  letter_balloons(&composer);
+  letter_balloons(&composer, &words);
+  hangul_drop_WordList(&words);
   hangul_drop_Composer(&composer);
   if (ferror(stdin) || fflush(stdout) != 0 || ferror(stdout)) die("can't finish", "input or output failed");
 }

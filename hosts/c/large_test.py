@@ -1,0 +1,43 @@
+"""Runs the built letterer on half a million words. Python's Unicode data says what's right."""
+import random
+import subprocess
+import sys
+import unicodedata
+
+letterer, list_path = sys.argv[1:]
+
+# The keys of the standard keyboard, by each letter's name in Unicode.
+KEYS = dict(pair.split("=") for pair in """
+    KIYEOK=r SSANGKIYEOK=R NIEUN=s TIKEUT=e SSANGTIKEUT=E RIEUL=f MIEUM=a PIEUP=q SSANGPIEUP=Q SIOS=t
+    SSANGSIOS=T IEUNG=d CIEUC=w SSANGCIEUC=W CHIEUCH=c KHIEUKH=z THIEUTH=x PHIEUPH=v HIEUH=g
+    A=k AE=o YA=i YAE=O EO=j E=p YEO=u YE=P O=h WA=hk WAE=ho OE=hl YO=y U=n WEO=nj WE=np WI=nl YU=b
+    EU=m YI=ml I=l""".split())
+
+
+def keys_of(syllable):
+    names = [unicodedata.name(part).split()[-1] for part in unicodedata.normalize("NFD", syllable)]
+    return "".join(KEYS[letter] for name in names for letter in name.split("-"))
+
+
+def expect_output(keystrokes, expected):
+    run = subprocess.run([letterer, list_path], input=keystrokes.encode(), stdout=subprocess.PIPE, check=True)
+    if run.stdout.decode() != expected:
+        sys.exit(f"wrong output for the input that starts with {keystrokes[:40]!r}")
+
+
+syllable_keys = {chr(code): keys_of(chr(code)) for code in range(0xAC00, 0xD7A4)}
+syllables = list(syllable_keys)
+rng = random.Random(1)
+words = syllables + ["".join(rng.choices(syllables, k=rng.randint(2, 5))) for _ in range(500_000)]
+words.append("".join(syllables * 10))
+typed = ["".join(syllable_keys[syllable] for syllable in word) for word in words]
+
+with open(list_path, "w", encoding="utf-8") as file:
+    file.write("\n".join(words))
+
+# In Korean mode, every word comes out right and needs no repair.
+expect_output("\n".join(typed) + "\n", "\n".join(words) + "\n")
+
+# In Latin mode, every word is left as it is, with one suggestion.
+line = " ".join(typed) + "\n"
+expect_output("\t" + line, line + "".join(f"  {keys} -> {word}?\n" for keys, word in zip(typed, words)))
