@@ -30,6 +30,10 @@ export fn Composer.press(edit self, key: Char) -> Update {
     == spelled(before) + spelling(@keyboard.types(key))
   claim result.forming == @forming()
 
+  // A letter is always left unfinished, where backspace can reach it. Any other key ends the
+  // syllable.
+  claim result.forming.is_empty() == (@keyboard.letter(key) is none)
+
   // A vowel takes the last consonant of a final, and both halves are whole syllables.
   claim if @keyboard.letter(key) is some(:vowel(vowel)) and shows_final(before) {
     is_one_syllable(result.settled)

@@ -17,3 +17,14 @@ test "splitting a compound final undoes joining it" {
 
   expect compound_count == 11
 }
+
+test "a key can type the 19 initials and the 21 vowels, and nothing else" {
+  var accepted = ""
+  for code in 0..=0x10FFFF {
+    char = Char.of(u32(code)) else continue
+    if Letter.of(char) is some(letter) { accepted.push_char(letter.char()) }
+  }
+
+  expect accepted
+    == "ㄱㄲㄴㄷㄸㄹㅁㅂㅃㅅㅆㅇㅈㅉㅊㅋㅌㅍㅎㅏㅐㅑㅒㅓㅔㅕㅖㅗㅘㅙㅚㅛㅜㅝㅞㅟㅠㅡㅢㅣ"
+}
