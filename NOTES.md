@@ -20,3 +20,17 @@
 6. A suggestion never changes my text. Only the tool does, when I accept one.
 7. I'm only offered a listed word that takes the same keystrokes as mine, and never in place of a
    word that's listed.
+
+## Other rules
+- ㄲ and ㅆ are single letters. They move whole, and pressing ㄱ or ㅅ twice doesn't make them.
+- Keyboards are two-set: a key for a compound final such as ㄳ is refused. A key for a compound vowel
+  is allowed, and one backspace removes all of it.
+- Shift and Caps Lock mean nothing by themselves. R and r are different keys in the table.
+- A word, in the text or the list, is a run of letters and table keys, with any apostrophes inside
+  it. Digits, hyphens and everything else separate words.
+- Only whole words match, so 학교에 has to be listed as well as 학교.
+- A word counts as listed whatever its case, the curl of its apostrophes or its Unicode normal form.
+- A repair may be a listed word with its first letter or all its letters in capitals, if the
+  keystrokes show that shift was held: 쏟 gives "The".
+- A word is Korean, Latin or mixed, and a repair is always of another kind. So ㅇㅏㄴ isn't offered 안.
+- A lone compound such as ㅙ doesn't count as a sound effect, since it's also "ho".

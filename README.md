@@ -1,3 +1,98 @@
 # hangul
 A library for C that assembles keystrokes into Korean syllables, and suggests repairs for words
-that were typed in the wrong keyboard mode.
+that were typed in the wrong keyboard mode. Your program keeps the window and the text, and supplies
+the keyboard table and the word list.
+
+## Build it and try it
+```sh
+stet build --lib c hangul.stet -o dist/c
+cc -O2 -iquote dist/c hosts/c/letterer.c dist/c/libhangul.a -pthread -o dist/letterer
+printf 'ekfrif zzz\nWhat? \tdkssud\n' | dist/letterer hosts/c/words.txt
+```
+```text
+달걀 ㅋㅋㅋ
+쫌ㅅ? dkssud
+  쫌ㅅ -> What?
+  dkssud -> 안녕?
+```
+The letterer prints each line of keystrokes as a balloon. Tab switches its mode, backspace works,
+and `|` ends a syllable early.
+
+## Call it from C
+Save this as hosts/c/example.c, and compile it as you did the letterer. two_set.h has the table of
+the standard keyboard, and dist/c/hangul.h describes each call.
+```c
+#include <stdio.h>
+#include <string.h>
+#include "hangul.h"
+#include "two_set.h"
+
+static hangul_Str str(const char *text) { return (hangul_Str){text, strlen(text)}; }
+
+int main(void) {
+  hangul_KeyboardOrBadTable keyboard = hangul_Keyboard_new(two_set);
+  if (keyboard.kind != hangul_KeyboardOrBadTable_ok) return 1;
+
+  hangul_Composer composer;
+  hangul_Composer_new(&keyboard.ok, &composer);
+  for (const char *key = "ekfri"; *key; key++) {
+    hangul_Update update = hangul_Composer_press(&composer, *key);
+    printf("%.*s[%.*s]\n", (int)update.settled.size, update.settled.data,
+           (int)update.forming.size, update.forming.data);  // [ㄷ] [다] [달] [닭] 달[갸]
+    hangul_drop_Update(&update);
+  }
+
+  hangul_WordList words;
+  hangul_WordList_new(&keyboard.ok, str("안녕\nhello\n"), &words);
+  hangul_SuggestionList found = hangul_WordList_suggest(&words, str("dkssud!"));
+  for (size_t i = 0; i < found.size; i++) {
+    const hangul_Suggestion *offer = &found.data[i];
+    printf("bytes %d to %d: %.*s?\n", (int)offer->start, (int)offer->end,
+           (int)offer->replacement.size, offer->replacement.data);  // bytes 0 to 6: 안녕?
+  }
+
+  hangul_drop_SuggestionList(&found);
+  hangul_drop_WordList(&words);
+  hangul_drop_Composer(&composer);
+  hangul_drop_Keyboard(&keyboard.ok);
+}
+```
+
+| Call | What it does |
+|-|-|
+| `Keyboard_new` | Checks your table. A row gives a key's Latin character, and the Korean letter that it types: one of the 19 initial consonants or 21 vowels. |
+| `Composer_press` | Types a key in Korean mode. Insert `settled`, and draw `forming` after it. A key that isn't in the table ends the syllable and types itself. |
+| `Composer_backspace` | Removes the last keystroke of the unfinished syllable. If it gives none, delete from your own text. |
+| `Composer_settle` | Ends the syllable. Call it before the cursor moves or the mode changes, or to get 와ㅋ and not 왘. |
+| `Composer_forming` | Gives the unfinished syllable again, for a redraw. |
+| `WordList_new` | Reads a list of words, in both languages. Half a million took 0.6 s and 190 MB. |
+| `WordList_suggest` | Offers replacements for ranges of bytes in a text. If the writer accepts one, make the edit yourself and ask again, since the offsets may have moved. |
+
+Text is UTF-8, with no zero byte after it, and a key is a code point. Free each result with its
+`hangul_drop_` function. Invalid UTF-8, an invalid code point or a lack of memory aborts the process,
+unless the call is inside `hangul_TRY`, as the letterer shows. Use a composer from one thread at a time.
+
+## What's proved
+These hold for every keyboard table and every sequence of keys.
+- A table is refused exactly when a row has no usable letter or contradicts another. Otherwise each
+  key types the letter in its row.
+- A keystroke adds its own letters at the end, and no letter is lost, repeated or reordered.
+- Backspace after a letter removes that key's letters and no others. If the key had settled nothing,
+  the composer is exactly as it was before the key.
+- A vowel after a final consonant takes just its last part, and leaves two whole syllables.
+- A consonant never joins a standalone letter, and a standalone letter never joins a copy of itself.
+- A suggestion covers whole characters, and has the same keystrokes as the word that it would
+  replace. That word isn't one that the list was found to have, or one found to be a sound effect.
+- No call panics on valid arguments.
+
+Suggestions can't apply themselves, since the call only reads your text and never sees a composer.
+
+## What's only tested
+- Which characters are usable as a key's letter. The tests try every one.
+- That letters do join when they should. The tests type all 11,172 syllables, and every ending
+  before every initial.
+- The rest of suggestions: finding words, working out their keystrokes, recognizing sound effects
+  and listed words, offering only listed words, and not missing a repair.
+- The C interface and the letterer, which also runs on half a million words.
+
+Characters and UTF-8 from C are checked on every call.
