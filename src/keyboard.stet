@@ -1,6 +1,7 @@
 // The table that says which Korean letter each key types.
 
 import ./letters { Letter }
+import ./spelling
 
 // One row of a keyboard table.
 pub data Key {
@@ -17,7 +18,17 @@ pub type Keyboard { letters: Map<Char, Letter> }
 
 // Checks a keyboard table, and copies it.
 export fn Keyboard.new(rows: [Key]) -> Keyboard fails BadTable {
-  claim succeeds == (rows.all(row => Letter.of(row.letter) is not none) and is_consistent(rows))
+  claim succeeds == (rows.all(row => has_a_letter(row)) and is_consistent(rows))
+
+  // A refusal names the first faulty row. If that row has both faults, it's :not_a_letter.
+  claim if fails :not_a_letter(index) {
+    is_sound_before(rows, index) and not has_a_letter(rows[index])
+  }
+
+  claim if fails :conflicting_key(index) {
+    is_sound_before(rows, index) and has_a_letter(rows[index]) and conflicts(rows, index)
+  }
+
   claim if succeeds {
     every row in rows { result.types(row.key) == Int(row.letter) }
   }
@@ -43,6 +54,25 @@ internal fn Keyboard.letter(self, key: Char) -> Letter? { @letters.get(key) }
 // Returns the code of the character that a key types in Korean mode.
 internal spec fn Keyboard.types(self, key: Char) -> Int {
   if @letter(key) is some(letter) { Int(letter.char()) } else { Int(key) }
+}
+
+spec fn has_a_letter(row: Key) -> Bool {
+  spelling.is_initial(Int(row.letter)) or spelling.is_vowel(Int(row.letter))
+}
+
+// An earlier row gives this row's key another letter.
+spec fn conflicts(rows: [Key], index: Int) -> Bool {
+  require 0 <= index < rows.size
+
+  any earlier in 0..index {
+    rows[earlier].key == rows[index].key and rows[earlier].letter != rows[index].letter
+  }
+}
+
+// The table has a row at this index, and none of the rows before it is faulty.
+spec fn is_sound_before(rows: [Key], index: Int) -> Bool {
+  0 <= index < rows.size
+    and every earlier in 0..index { has_a_letter(rows[earlier]) and not conflicts(rows, earlier) }
 }
 
 spec fn is_consistent(rows: [Key]) -> Bool {

@@ -24,6 +24,10 @@ pub spec fn initial_of(syllable: Int) -> Int { initial_at((syllable - 0xAC00) / 
 pub spec fn vowel_of(syllable: Int) -> Int { 0x314F + (syllable - 0xAC00) / 28 % 21 }
 pub spec fn final_of(syllable: Int) -> Int { final_at((syllable - 0xAC00) % 28) }
 
+// Any consonant can begin a syllable, except for a compound such as ㄳ.
+pub spec fn is_initial(code: Int) -> Bool { 0x3131 <= code <= 0x314E and parts(code).size == 1 }
+
+pub spec fn is_vowel(code: Int) -> Bool { 0x314F <= code <= 0x3163 }
 pub spec fn is_syllable(code: Int) -> Bool { 0xAC00 <= code <= 0xD7A3 }
 pub spec fn has_final(code: Int) -> Bool { is_syllable(code) and (code - 0xAC00) % 28 != 0 }
 
