@@ -2,7 +2,9 @@
 
 import ./draft { Draft }
 import ./keyboard { Keyboard }
-import ./spelling { is_one_syllable, shows_final, shows_lone_letter, spelled, spelling }
+import ./spelling {
+  has_room, is_korean, is_one_syllable, shows_final, shows_lone_letter, spelled, spelling,
+}
 
 // What to show after a keystroke.
 pub data Update {
@@ -33,6 +35,12 @@ export fn Composer.press(edit self, key: Char) -> Update {
   // A letter is always left unfinished, where backspace can reach it. Any other key ends the
   // syllable.
   claim result.forming.is_empty() == (@keyboard.letter(key) is none)
+
+  // A letter joins the unfinished character whenever it can, and settles something only if it
+  // can't.
+  claim if @keyboard.letter(key) is some(letter) {
+    result.settled.is_empty() == has_room(utf8_chars(before), Int(letter.char()))
+  }
 
   // A vowel takes the last consonant of a final, and both halves are whole syllables.
   claim if @keyboard.letter(key) is some(:vowel(vowel)) and shows_final(before) {
@@ -83,7 +91,11 @@ export fn Composer.settle(edit self) -> Update {
 }
 
 // Returns the unfinished syllable, or an empty text if there's none.
-export fn Composer.forming(self) -> Text { text_of(@draft.shown()) }
+export fn Composer.forming(self) -> Text {
+  claim result.is_empty() or utf8_chars(result) is [code] and is_korean(code)
+
+  text_of(@draft.shown())
+}
 
 fn text_of(char: Char?) -> Text {
   claim utf8_chars(result) == if char is some(only) { [Int(only)] } else { [] }

@@ -33,6 +33,11 @@ pub fn Draft.push(edit self, letter: Letter) -> Char? {
   claim letters_in(result) + letters_in(@shown()) == before + spelling.parts(Int(letter.char()))
   claim @without_last() is some(rest) and letters_in(result) + letters_in(rest.shown()) == before
   claim if result is none { @without_last() == old self }
+  claim if (old self).shown() is some(shown) {
+    (result is none) == spelling.joins(Int(shown), Int(letter.char()))
+  } else {
+    result is none
+  }
 
   (settled, forming) = match letter {
     :consonant(consonant) => @with_consonant(consonant)

@@ -20,6 +20,25 @@ pub spec fn shows_lone_letter(text: [u8]) -> Bool {
   utf8_chars(text) is [code] and not is_syllable(code)
 }
 
+// The letter can be typed without settling any of the characters that are shown.
+pub spec fn has_room(shown: [Int], letter: Int) -> Bool {
+  shown.is_empty() or joins(shown[0], letter)
+}
+
+// A character and the letter after it make one character. Standalone consonants never do.
+pub spec fn joins(shown: Int, letter: Int) -> Bool {
+  if has_final(shown) { return make_a_compound(final_of(shown), letter) }
+  if is_syllable(shown) {
+    return make_a_compound(vowel_of(shown), letter) or is_final(letter)
+  }
+
+  if is_vowel(shown) { make_a_compound(shown, letter) } else { is_vowel(letter) }
+}
+
+spec fn make_a_compound(first: Int, second: Int) -> Bool {
+  any compound in 0x3131..=0x3163 { parts(compound) == [first, second] }
+}
+
 pub spec fn initial_of(syllable: Int) -> Int { initial_at((syllable - 0xAC00) / 588) }
 pub spec fn vowel_of(syllable: Int) -> Int { 0x314F + (syllable - 0xAC00) / 28 % 21 }
 pub spec fn final_of(syllable: Int) -> Int { final_at((syllable - 0xAC00) % 28) }
@@ -27,8 +46,14 @@ pub spec fn final_of(syllable: Int) -> Int { final_at((syllable - 0xAC00) % 28) 
 // Any consonant can begin a syllable, except for a compound such as ㄳ.
 pub spec fn is_initial(code: Int) -> Bool { 0x3131 <= code <= 0x314E and parts(code).size == 1 }
 
+spec fn is_final(code: Int) -> Bool {
+  0x3131 <= code <= 0x314E and code is not ('ㄸ' | 'ㅃ' | 'ㅉ')
+}
+
 pub spec fn is_vowel(code: Int) -> Bool { 0x314F <= code <= 0x3163 }
 pub spec fn is_syllable(code: Int) -> Bool { 0xAC00 <= code <= 0xD7A3 }
+pub spec fn is_standalone(code: Int) -> Bool { 0x3131 <= code <= 0x3163 }
+pub spec fn is_korean(code: Int) -> Bool { is_standalone(code) or is_syllable(code) }
 pub spec fn has_final(code: Int) -> Bool { is_syllable(code) and (code - 0xAC00) % 28 != 0 }
 
 pub spec fn parts(letter: Int) -> [Int] {
