@@ -2,7 +2,7 @@
 // return true.
 
 import ./src/composer { Composer }
-import ./src/keyboard { Keyboard }
+import ./src/keyboard { Key, Keyboard }
 import ./src/spelling { spelled }
 
 // If a key settled nothing, backspace puts the composer back exactly as it was.
@@ -23,4 +23,38 @@ pub fn backspace_removes_only_the_key(before: Composer, key: Char) -> ProofOnly<
   pressed = composer.press(key)
   erased = composer.backspace() else return proof_only(pressed.forming.is_empty())
   proof_only(spelled(pressed.settled) + spelled(erased.forming) == spelled(before.forming()))
+}
+
+// Any keys that spell a syllable give that one character, and settle nothing on the way. Each press
+// is given as its row of the table.
+pub fn any_syllable_can_be_typed(rows: [Key], presses: [Key], syllable: Char) -> ProofOnly<Bool> {
+  proved require spelling.is_syllable(Int(syllable))
+  proved require every press in presses { rows.has(press) }
+  proved require letters_of(presses) == spelling.spelling(Int(syllable))
+
+  claim if succeeds { result }
+
+  keyboard = Keyboard.new(rows)
+  var composer = Composer.new(keyboard)
+  for done, press in presses {
+    invariant spelled(composer.forming()) == letters_of(presses[..done])
+
+    spec shown = utf8_chars(composer.forming())
+    prove letters_of(presses[..done + 1])
+      == letters_of(presses[..done]) + spelling.parts(Int(press.letter))
+    prove letters_of(presses) == letters_of(presses[..done + 1]) + letters_of(presses[done + 1..])
+    proof if shown.size > 0 {
+      spelling.joins_on_the_way(shown[0], Int(press.letter), Int(syllable))
+    }
+
+    if not composer.press(press.key).settled.is_empty() { return proof_only(false) }
+  }
+
+  spec shown = utf8_chars(composer.forming())
+  proof spelling.one_character_has_each_spelling(shown[0], Int(syllable))
+  proof_only(utf8_chars(composer.forming()) == [Int(syllable)])
+}
+
+spec fn letters_of(presses: [Key]) -> [Int] {
+  presses.flat_map(press => spelling.parts(Int(press.letter)))
 }

@@ -135,3 +135,17 @@ spec fn final_at(index: Int) -> Int {
     else => 'ㅎ'
   }
 }
+
+// While the letters so far are the start of a syllable, the latest one joins those before it.
+pub proof fn joins_on_the_way(shown: Int, letter: Int, syllable: Int) {
+  require is_korean(shown), is_initial(letter) or is_vowel(letter), is_syllable(syllable)
+  require (spelling(shown) + parts(letter)).is_prefix_of(spelling(syllable))
+
+  claim joins(shown, letter)
+}
+
+pub proof fn one_character_has_each_spelling(shown: Int, syllable: Int) {
+  require is_korean(shown), is_syllable(syllable), spelling(shown) == spelling(syllable)
+
+  claim shown == syllable
+}
