@@ -75,6 +75,12 @@ export fn Composer.backspace(edit self) -> Update? {
   claim if result is none { identical(self, old self) }
   claim if result is some(update) { update.settled.is_empty() and update.forming == @forming() }
 
+  // However the syllable came about, backspace shortens it and changes none of the letters left.
+  claim if result is some(update) {
+    spelled(update.forming).is_prefix_of(spelled((old self).forming()))
+      and spelled(update.forming) != spelled((old self).forming())
+  }
+
   @draft = try @draft.without_last()
   Update { settled: "", forming: @forming() }
 }

@@ -13,7 +13,9 @@ pub type Draft =
 // A vowel as it was typed. A keyboard may have a key for ㅘ, so the vowel alone doesn't say how
 // much of it one backspace removes.
 pub type Medial { vowel: Vowel, first_half: Vowel? = none }
-  claim if @first_half is not none { spelling.parts(Int(@vowel)).size == 2 }
+  claim if @first_half is some(half) {
+    spelling.parts(Int(@vowel)) is [first, _] and first == Int(half)
+  }
 
 // Returns the character to show for the draft, or none if it's empty.
 pub fn Draft.shown(self) -> Char? {
@@ -50,6 +52,11 @@ pub fn Draft.push(edit self, letter: Letter) -> Char? {
 
 // Returns the draft without its last keystroke, or none if it's empty.
 pub fn Draft.without_last(self) -> Draft? {
+  claim if result is some(rest) {
+    letters_in(rest.shown()).is_prefix_of(letters_in(@shown()))
+      and letters_in(rest.shown()).size < letters_in(@shown()).size
+  }
+
   match self {
     :empty => none
     :consonant(_) => Draft.empty
