@@ -27,7 +27,7 @@
   is allowed, and one backspace removes all of it.
 - Shift and Caps Lock mean nothing by themselves. R and r are different keys in the table.
 - A word, in the text or the list, is a run of letters and table keys, with any apostrophes inside
-  it. Digits, hyphens and everything else separate words.
+  it and any combining marks on its letters. Digits, hyphens, emoji and all else separate words.
 - Only whole words match, so 학교에 has to be listed as well as 학교.
 - A word counts as listed whatever its case, the curl of its apostrophes or its Unicode normal form.
 - A repair may be a listed word with its first letter or all its letters in capitals, if the

@@ -21,15 +21,19 @@ pub fn Span.of(self, text: Str) -> Str {
 pub type Mode = latin | korean | mixed
 
 // Returns each run of letters and of the keyboard's keys. An apostrophe inside one is part of it,
-// so that "don't" is one word.
+// so that "don't" is one word. A combining mark belongs to the character before it, so the
+// invisible one that ends ❤️ doesn't start a word.
 pub fn find(keyboard: Keyboard, text: Str) -> List<Span> {
   claim every span in result { span.fits(text) }
 
   var spans = List<Span>(), word: Span? = none
   for (at, char) in unicode.char_indices(text) {
-    if keyboard.letter(char) is not none or is_letter_or_mark(char) {
+    follows_word = word?.end == at
+    if keyboard.letter(char) is not none
+        or unicode.is_letter(char)
+        or follows_word and is_mark(char) {
       word = Span { start: word?.start else at, end: at + char.utf8_size() }
-    } else if word is some(span) and not (span.end == at and is_apostrophe(char)) {
+    } else if word is some(span) and not (follows_word and is_apostrophe(char)) {
       spans.push(span)
       word = none
     }
@@ -39,9 +43,7 @@ pub fn find(keyboard: Keyboard, text: Str) -> List<Span> {
   spans
 }
 
-fn is_letter_or_mark(char: Char) -> Bool {
-  unicode.is_letter(char) or unicode.category(char) is :nonspacing_mark | :spacing_mark
-}
+fn is_mark(char: Char) -> Bool { unicode.category(char) is :nonspacing_mark | :spacing_mark }
 
 fn is_apostrophe(char: Char) -> Bool { char is '\'' | '’' }
 

@@ -24,6 +24,12 @@ test "only whole listed words are offered" {
   expect offers("원", "100dnjs") == "dnjs>원"
 }
 
+test "a word that touches an emoji is still found" {
+  heart = "\u{2764}\u{fe0f}"
+  expect offers("안녕", "{heart}dkssud{heart}dkssud") == "dkssud>안녕 dkssud>안녕"
+  expect offers("{heart}안녕", "dkssud") == "dkssud>안녕"
+}
+
 test "a listed word is left alone, whatever its case" {
   expect offers("해", "go") == "go>해"
   expect offers("해 go", "go Go GO 해") == ""
