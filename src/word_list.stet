@@ -30,13 +30,14 @@ export fn WordList.new(keyboard: Keyboard, list: Str) -> WordList {
 }
 
 fn WordList.add(edit self, word: Str) {
-  @folded_words.add(unicode.fold_simple(word))
+  @folded_words.add(words.caseless(word))
 
   // Shift can change a letter, so "the", "The" and "THE" come out as 솓, 쏟 and 쏘ㄸ. Each is
   // repaired with its own capitals. Where shift leaves no trace, the plainer form is the only one
   // offered.
   var seen = List<Text>()
   for form in [copy word, words.capitalize(word), unicode.upper(word)] {
+    if not seen.is_empty() and form == word { continue }  // This saves time on a Korean word.
     keystrokes = words.keystrokes(@keyboard, form)
     if seen.has(keystrokes) { continue }
     @by_keystrokes.get_or_insert(keystrokes, []).push_unique(form)
@@ -70,7 +71,7 @@ fn WordList.repairs(self, word: Str) -> List<Text> {
   candidates.filter(candidate => words.mode(candidate) != mode)
 }
 
-fn WordList.has(self, word: Str) -> Bool { @folded_words.has(unicode.fold_simple(word)) }
+fn WordList.has(self, word: Str) -> Bool { @folded_words.has(words.caseless(word)) }
 
 // The suggestion covers whole characters of the text, and may replace them.
 spec fn WordList.is_fair(self, suggestion: Suggestion, text: Str) -> Bool {

@@ -51,6 +51,10 @@ fn is_apostrophe(char: Char) -> Bool { char is '\'' | '’' }
 // separate parts, and editors curl apostrophes.
 pub fn normalize(word: Str) -> Text { unicode.nfc(word).replace("’", "'") }
 
+// Returns a text that's the same for a word in any case. Capitals come first since ß and ı don't
+// fold to what their capitals do, and a change of case can undo the normal form.
+pub fn caseless(word: Str) -> Text { unicode.nfc(unicode.fold_full(unicode.upper(word))) }
+
 pub fn capitalize(word: Str) -> Text {
   (first, size) = word.decode_char(0) else return ""
   "{unicode.title_char(first)}{word[size..]}"

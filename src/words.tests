@@ -42,6 +42,21 @@ test normalize {
   "don’t"                    => "don't"
 }
 
+test "no change of case or normal form changes what a character is listed as" {
+  for code in 0..=0x1FFFF {
+    word = normalize("{Char.of(u32(code)) else continue}")
+    for form in [capitalize(word), unicode.upper(word), unicode.lower(word), unicode.nfd(word)] {
+      expect caseless(normalize(form)) == caseless(word)
+    }
+  }
+}
+
+test caseless {
+  "Don't"  => "don't"
+  "CAFÉ"   => "café"
+  "ㅇㅏ안" => "ㅇㅏ안"
+}
+
 test mode {
   "don't"   => :latin
   "애ㅜ'ㅅ" => :korean

@@ -35,6 +35,11 @@ test "a listed word is left alone, whatever its case" {
   expect offers("해 go", "go Go GO 해") == ""
 }
 
+test "a word is listed in capitals too, even if they spell it differently" {
+  expect offers("ㅡㅁㄴㄴㄸ ㅑㅣㅑㅏ", "MASSE ILIK") == "MASSE>ㅡㅁㄴㄴㄸ ILIK>ㅑㅣㅑㅏ"
+  expect offers("ㅡㅁㄴㄴㄸ ㅑㅣㅑㅏ maße ılık", "MASSE ILIK") == ""
+}
+
 test "shift counts only where the table says so" {
   expect offers("또 도 안녕", "Eh eh DKSSUD") == "Eh>또 eh>도 DKSSUD>안녕"
 }
