@@ -31,6 +31,8 @@
 - Only whole words match, so 학교에 has to be listed as well as 학교.
 - A word counts as listed whatever its case, the curl of its apostrophes or its Unicode normal form.
   Words with the same capitals count as one, so listing "maße" also spares MASSE and "masse".
+- A word's keystrokes are those of its composed form (NFC), so e with a combining accent is the key é.
+  A ’ counts as ', unless the table has a key for it.
 - A repair may be a listed word with its first letter or all its letters in capitals, if the
   keystrokes show that shift was held: 쏟 gives "The".
 - A word is Korean, Latin or mixed, and a repair is always of another kind. So ㅇㅏㄴ isn't offered 안.

@@ -25,12 +25,12 @@ pub type WordList {
 // It keeps its own copy of them, and of the keyboard.
 export fn WordList.new(keyboard: Keyboard, list: Str) -> WordList {
   var word_list = WordList { keyboard }
-  for span in words.find(keyboard, list) { word_list.add(words.normalize(span.of(list))) }
+  for span in words.find(keyboard, list) { word_list.add(words.normalize(keyboard, span.of(list))) }
   word_list
 }
 
 fn WordList.add(edit self, word: Str) {
-  @folded_words.add(words.caseless(word))
+  @folded_words.add(words.fold(word))
 
   // Shift can change a letter, so "the", "The" and "THE" come out as 솓, 쏟 and 쏘ㄸ. Each is
   // repaired with its own capitals. Where shift leaves no trace, the plainer form is the only one
@@ -52,7 +52,7 @@ export fn WordList.suggest(self, text: Str) -> List<Suggestion> {
 
   var suggestions = List<Suggestion>()
   for span in words.find(@keyboard, text) {
-    for replacement in take @repairs(words.normalize(span.of(text))) {
+    for replacement in take @repairs(words.normalize(@keyboard, span.of(text))) {
       suggestions.push(Suggestion { start: span.start, end: span.end, replacement })
     }
   }
@@ -71,7 +71,7 @@ fn WordList.repairs(self, word: Str) -> List<Text> {
   candidates.filter(candidate => words.mode(candidate) != mode)
 }
 
-fn WordList.has(self, word: Str) -> Bool { @folded_words.has(words.caseless(word)) }
+fn WordList.has(self, word: Str) -> Bool { @folded_words.has(words.fold(word)) }
 
 // The suggestion covers whole characters of the text, and may replace them.
 spec fn WordList.is_fair(self, suggestion: Suggestion, text: Str) -> Bool {
@@ -79,7 +79,7 @@ spec fn WordList.is_fair(self, suggestion: Suggestion, text: Str) -> Bool {
     and text.is_boundary(suggestion.start)
     and text.is_boundary(suggestion.end)
     and @may_replace(
-      words.normalize(text[suggestion.start..suggestion.end]),
+      words.normalize(@keyboard, text[suggestion.start..suggestion.end]),
       suggestion.replacement,
     )
 }

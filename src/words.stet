@@ -48,12 +48,23 @@ fn is_mark(char: Char) -> Bool { unicode.category(char) is :nonspacing_mark | :s
 fn is_apostrophe(char: Char) -> Bool { char is '\'' | '’' }
 
 // Returns a word in the one form that the functions below expect. Some systems store a syllable as
-// separate parts, and editors curl apostrophes.
-pub fn normalize(word: Str) -> Text { unicode.nfc(word).replace("’", "'") }
+// separate parts, and editors curl apostrophes. But on a keyboard with a key for ’, such as BÉPO,
+// that is what the writer pressed.
+pub fn normalize(keyboard: Keyboard, word: Str) -> Text {
+  composed = unicode.nfc(word)
+  if keyboard.letter('’') is none { straighten(composed) } else { composed }
+}
 
-// Returns a text that's the same for a word in any case. Capitals come first since ß and ı don't
-// fold to what their capitals do, and a change of case can undo the normal form.
-pub fn caseless(word: Str) -> Text { unicode.nfc(unicode.fold_full(unicode.upper(word))) }
+fn straighten(take word: Text) -> Text {
+  if word.contains("’") { word.replace("’", "'") } else { word }
+}
+
+// Returns a text that's the same for a word in any case, with either apostrophe. Capitals come
+// first since ß and ı don't fold to what their capitals do, and a change of case can undo the
+// normal form.
+pub fn fold(word: Str) -> Text {
+  straighten(unicode.nfc(unicode.fold_full(unicode.upper(word))))
+}
 
 pub fn capitalize(word: Str) -> Text {
   (first, size) = word.decode_char(0) else return ""

@@ -36,23 +36,26 @@ test "every syllable has the same keystrokes as the keys that type it" {
   expect keystrokes(keyboard, "뷁ㄳㅘR'é") == "ㅂㅜㅔㄹㄱㄱㅅㅗㅏㄲ'é"
 }
 
-test normalize {
+fn normalized(word: Str) -> Text { normalize(two_set.keyboard(), word) }
+
+test normalized {
   "\u{1112}\u{1161}\u{11ab}" => "한"
   "ㅎㅏㄴ"                   => "ㅎㅏㄴ"
   "don’t"                    => "don't"
 }
 
 test "no change of case or normal form changes what a character is listed as" {
+  keyboard = two_set.keyboard()
   for code in 0..=0x1FFFF {
-    word = normalize("{Char.of(u32(code)) else continue}")
+    word = normalize(keyboard, "{Char.of(u32(code)) else continue}")
     for form in [capitalize(word), unicode.upper(word), unicode.lower(word), unicode.nfd(word)] {
-      expect caseless(normalize(form)) == caseless(word)
+      expect fold(normalize(keyboard, form)) == fold(word)
     }
   }
 }
 
-test caseless {
-  "Don't"  => "don't"
+test fold {
+  "Don’t"  => "don't"
   "CAFÉ"   => "café"
   "ㅇㅏ안" => "ㅇㅏ안"
 }

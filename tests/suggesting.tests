@@ -76,6 +76,12 @@ test "suggestions follow the supplied table" {
     == [Suggestion { start: 4, end: 6, replacement: "과" }]
 }
 
+test "a curled apostrophe that has its own key isn't taken for a straight one" {
+  rows = [Key { key: '’', letter: 'ㅜ' }, Key { key: '\'', letter: 'ㅏ' }] + two_set.rows()
+  word_list = WordList.new(Keyboard.new(rows), "구 가 눈 s's")
+  expect word_list.suggest("r’ r' s’s").map(it => it.replacement) == ["구", "가"]
+}
+
 test "a repair keeps the capitals that shift left a trace of" {
   expect offers("the", "솓 쏟 쏘ㄸ") == "솓>the 쏟>The 쏘ㄸ>THE"
   expect offers("the The", "쏟") == "쏟>The"
