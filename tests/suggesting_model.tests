@@ -1,0 +1,143 @@
+// Compares suggestions with a model, on drawn tables, lists and texts. All the words of one run
+// come from three runs of keys, so that they often match each other.
+
+import hangul { Composer, Key, Keyboard, Suggestion, WordList }
+import unicode
+import ./alphabet
+import ./two_set
+
+// The model is given its words already separated, and searches the whole list for each one.
+type Model { rows: List<Key>, listed: List<Text> }
+
+fn Model.letter(self, key: Char) -> Char? { @rows.first_where(row => row.key == key)?.letter }
+
+fn Model.plain(self, word: Str) -> Text {
+  unicode.nfc(word).replace("’", if @letter('’') is none { "'" } else { "’" })
+}
+
+fn Model.keystrokes(self, word: Str) -> Text {
+  word.chars.map(char => alphabet.letters_of.get(@letter(char) else char) else "{char}").join("")
+}
+
+// Returns whether a word has anything Korean, and whether it has anything else.
+fn kind(word: Str) -> (Bool, Bool) {
+  chars = word.chars.filter(char => char is not ('\'' | '’'))
+  has_korean = chars.any(char => alphabet.letters_of.has(char))
+  (has_korean, not has_korean or chars.any(char => not alphabet.letters_of.has(char)))
+}
+
+fn in_capitals(word: Str) -> Text { unicode.upper(word).replace("’", "'") }
+
+fn Model.is_spared(self, word: Str) -> Bool {
+  chars = word.char_list()
+  is_simple_letter = alphabet.letters_of.get(chars[0]) == "{chars[0]}"
+  is_simple_letter and chars.all(char => char == chars[0])
+    or @listed.any(entry => in_capitals(@plain(entry)) == in_capitals(word))
+}
+
+fn Model.repairs(self, written: Str) -> List<Text> {
+  word = @plain(written)
+  if @is_spared(word) { return [] }
+
+  var repairs = List<Text>()
+  for entry in @listed.map(entry => @plain(entry)) {
+    forms: List<Text> = [entry, capitalized(entry), unicode.upper(entry)]
+    form = forms.first_where(form => @keystrokes(form) == @keystrokes(word)) else continue
+    if kind(form) != kind(word) { repairs.push_unique(form) }
+  }
+
+  repairs
+}
+
+fn capitalized(word: Str) -> Text {
+  chars = word.char_list()
+  Text.from_chars([unicode.upper_char(chars[0])] + chars[1..])
+}
+
+const pieces: List<Text> = ["r", "k", "h", "t", "R", "k't", "h’r", "é", "ß"]
+const layout_keys: List<Char> = "rkhtRKHé'’".char_list()
+const layout_letters: List<Char> = "ㄱㅏㅗㅅㄲㅘ".char_list()
+const gaps: List<Text> = [" ", "\r\n", "-", "7", "… ", "\u{2764}\u{fe0f}"]
+
+type Piece = Int where 0 <= it < 9
+type Stem = List<Piece> where 1 <= it.size <= 4
+type StemNumber = Int where 0 <= it < 3
+type LetterNumber = Int where 0 <= it < 6
+type Gap = Int where 0 <= it < 6
+
+// A drawn layout may leave keys out, share a letter among several, or have a key for a compound.
+type Layout = standard | drawn([LetterNumber?; 10])
+
+fn Layout.rows(self) -> List<Key> {
+  :drawn(choices) = self else return two_set.rows()
+  var rows = List<Key>()
+  for at, choice in choices {
+    if choice is some(number) {
+      rows.push(Key { key: layout_keys[at], letter: layout_letters[number] })
+    }
+  }
+
+  rows
+}
+
+type Mode = latin | korean | korean_then_latin | latin_then_korean | letters_apart
+type Shift = as_given | first_letter | all_letters
+data Word { stem: StemNumber, mode: Mode, shift: Shift, is_decomposed: Bool, gap: Gap }
+type Words = List<Word> where it.size <= 12
+
+fn Word.written(self, keyboard: Keyboard, stems: [Stem; 3]) -> Text {
+  stem = stems[@stem].map(piece => pieces[piece]).join("")
+  keys = match @shift {
+    :as_given => stem
+    :first_letter => capitalized(stem)
+    :all_letters => unicode.upper(stem)
+  }
+
+  var composer = Composer.new(keyboard), text = ""
+  for at, key in keys.char_list() {
+    is_korean = match @mode {
+      :latin => false
+      :korean | :letters_apart => true
+      :korean_then_latin => at < 2
+      :latin_then_korean => at >= 1
+    }
+
+    if not is_korean or @mode is :letters_apart { text.add(composer.settle().settled) }
+    if is_korean { text.add(composer.press(key).settled) } else { text.push_char(key) }
+  }
+
+  text.add(composer.settle().settled)
+  if @is_decomposed { unicode.nfd(text) } else { text }
+}
+
+// Returns the word in each mode, with each use of shift.
+fn variants(word: Word) -> List<Word> {
+  Mode.all.flat_map(mode => Shift.all.map(shift => Word { ..word, mode, shift }))
+}
+
+test "suggestions agree with the model" (
+  layout: Layout,
+  stems: [Stem; 3],
+  listed: Words,
+  others: Words,
+) {
+  keyboard = Keyboard.new(layout.rows())
+  model = Model { rows: layout.rows(), listed: listed.map(word => word.written(keyboard, stems)) }
+  list = listed.map(word => word.written(keyboard, stems) + gaps[word.gap]).join("")
+  word_list = WordList.new(keyboard, list)
+
+  var text = "", expected = List<Suggestion>()
+  for word in others + listed.flat_map(variants) {
+    (start, written) = (text.size, word.written(keyboard, stems))
+    for replacement in model.repairs(written) {
+      expected.push(Suggestion { start, end: start + written.size, replacement })
+    }
+
+    text.add(written + gaps[word.gap])
+  }
+
+  expect word_list.suggest(text) == expected
+
+  // Whatever the model says, a writer who accepts a repair is never asked to change it again.
+  for suggestion in expected { expect word_list.suggest(suggestion.replacement).is_empty() }
+}
