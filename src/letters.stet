@@ -115,6 +115,8 @@ pub fn syllable(initial: Consonant, vowel: Vowel, final: Final?) -> Char {
 // Appends the simple letters of a character, so that 뷁 adds ㅂㅜㅔㄹㄱ. A character that isn't
 // Korean is added as it is.
 pub fn spell(edit text: Text, char: Char) {
+  claim utf8_chars(text) == utf8_chars(old text) + spelling.spelling(Int(char))
+
   if not is_syllable(char) { return spell_letter(edit text, char) }
 
   number = Int(char) - Int('가')
@@ -126,6 +128,8 @@ pub fn spell(edit text: Text, char: Char) {
 }
 
 fn spell_letter(edit text: Text, letter: Char) {
+  claim utf8_chars(text) == utf8_chars(old text) + spelling.parts(Int(letter))
+
   (first, last): (Char?, Char) = if is_vowel(letter) {
     split_vowel(letter)
   } else if is_final(letter) {

@@ -2,6 +2,7 @@
 
 import unicode
 import ./keyboard { Keyboard }
+import ./word_rules { differ_in_kind, keystrokes_of, repeats_one_letter }
 import ./words
 
 // An offer to replace part of a text. Nothing changes unless the caller makes that replacement.
@@ -18,7 +19,7 @@ pub type WordList {
   by_keystrokes: Map<Text, List<Text>> = Map(),
 }
   claim every keystrokes, forms in @by_keystrokes {
-    every form in forms { words.keystrokes(@keyboard, form) == keystrokes }
+    every form in forms { keystrokes_of(@keyboard, form) == utf8_chars(keystrokes) }
   }
 
 // Makes a word list from the words in `list`, which may be a file's contents with one on each line.
@@ -86,6 +87,7 @@ spec fn WordList.is_fair(self, suggestion: Suggestion, text: Str) -> Bool {
 
 spec fn WordList.may_replace(self, word: Str, repair: Str) -> Bool {
   not @has(word)
-    and not words.is_sound_effect(word)
-    and words.keystrokes(@keyboard, repair) == words.keystrokes(@keyboard, word)
+    and not repeats_one_letter(word)
+    and keystrokes_of(@keyboard, repair) == keystrokes_of(@keyboard, word)
+    and differ_in_kind(word, repair)
 }

@@ -3,6 +3,8 @@
 import unicode
 import ./keyboard { Keyboard }
 import ./letters
+import ./spelling { spelled }
+import ./word_rules
 
 // Where a word is in its text, in bytes.
 pub data Span { start: Size, end: Size } where start < end
@@ -74,8 +76,13 @@ pub fn capitalize(word: Str) -> Text {
 // Returns the simple Korean letters on the keys that type a word. They're the same for a word and
 // for what it becomes in the other mode, such as 안녕 and dkssud.
 pub fn keystrokes(keyboard: Keyboard, word: Str) -> Text {
+  claim utf8_chars(result) == word_rules.keystrokes_of(keyboard, word)
+
   var text = ""
   for char in word.chars {
+    invariant utf8_chars(text) + word_rules.keystrokes_of(keyboard, _rest)
+      == word_rules.keystrokes_of(keyboard, word)
+
     letter = if is_korean(char) { none } else { keyboard.letter(char) }
     letters.spell(edit text, letter.map(it => it.char()) else char)
   }
@@ -84,8 +91,14 @@ pub fn keystrokes(keyboard: Keyboard, word: Str) -> Text {
 }
 
 pub fn mode(word: Str) -> Mode {
+  claim (result is :latin) == not word_rules.has_korean(word)
+  claim (result is :mixed) == (word_rules.has_korean(word) and word_rules.has_latin(word))
+
   var has_korean = false, has_latin = false
   for char in word.chars {
+    invariant (has_korean or word_rules.has_korean(_rest)) == word_rules.has_korean(word)
+    invariant (has_latin or word_rules.has_latin(_rest)) == word_rules.has_latin(word)
+
     if is_korean(char) { has_korean = true } else if not is_apostrophe(char) { has_latin = true }
   }
 
@@ -97,8 +110,17 @@ fn is_korean(char: Char) -> Bool { letters.is_standalone(char) or letters.is_syl
 // Returns true for one standalone letter, alone or repeated, such as ㅋ or ㅠㅠ. A compound counts
 // as two different letters, since ㅙ is more likely to be "ho".
 pub fn is_sound_effect(word: Str) -> Bool {
-  var spelling = ""
-  for char in word.chars { letters.spell(edit spelling, char) }
-  chars = spelling.char_list()
+  claim result == word_rules.repeats_one_letter(word)
+
+  var text = ""
+  for char in word.chars {
+    invariant utf8_chars(text) + spelled(_rest) == spelled(word)
+
+    letters.spell(edit text, char)
+  }
+
+  chars = text.char_list()
+  prove chars.size == spelled(word).size
+  prove every at in 0..chars.size { Int(chars[at]) == spelled(word)[at] }
   chars is [first, ..] and letters.is_standalone(first) and chars.all(char => char == first)
 }
