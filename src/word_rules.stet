@@ -1,8 +1,44 @@
 // What the rules in NOTES.md say about a word, for the claims to use. Like spelling.stet, this
 // calls none of the code that it judges.
 
+import unicode
 import ./keyboard { Keyboard }
 import ./spelling { is_korean, is_standalone, spelled, spelling }
+
+// The bytes from `start` to `end` are a word, and the bytes on either side aren't part of one.
+pub spec fn is_whole_word(keyboard: Keyboard, text: Str, start: Int, end: Int) -> Bool {
+  0 <= start < end <= text.size
+    and text.is_boundary(start)
+    and text.is_boundary(end)
+    and not is_in_a_word(keyboard, text, start - 1)
+    and not is_in_a_word(keyboard, text, end)
+    and every at in start..end { is_in_a_word(keyboard, text, at) }
+}
+
+// Letters and keys are always in a word. So is a mark that follows a word's character, and an
+// apostrophe that follows one and has a letter or a key after it.
+pub spec fn is_in_a_word(keyboard: Keyboard, text: Str, at: Int) -> Bool {
+  decreases at + 1
+
+  if not (0 <= at < text.size) { return false }
+  follows_word = is_in_a_word(keyboard, text, at - 1)
+  (char, size) = text.decode_char(at) else return follows_word  // It's a later byte of a character.
+  is_letter_or_key(keyboard, char)
+    or follows_word and is_mark(char)
+    or follows_word and is_apostrophe(char) and has_letter_or_key_at(keyboard, text, at + size)
+}
+
+pub spec fn has_letter_or_key_at(keyboard: Keyboard, text: Str, at: Int) -> Bool {
+  0 <= at < text.size
+    and text.decode_char(at) is some((char, _))
+    and is_letter_or_key(keyboard, char)
+}
+
+spec fn is_letter_or_key(keyboard: Keyboard, char: Char) -> Bool {
+  unicode.is_letter(char) or keyboard.letter(char) is not none
+}
+
+spec fn is_mark(char: Char) -> Bool { unicode.category(char) is :nonspacing_mark | :spacing_mark }
 
 // Returns the simple letters on the keys that type a word. Korean stands for its own letters, and a
 // character with no key stands for itself.
@@ -35,3 +71,20 @@ pub spec fn has_latin(word: Str) -> Bool {
 }
 
 spec fn is_apostrophe(char: Char) -> Bool { Int(char) is 0x27 | 0x2019 }
+
+// All the bytes of a character are in a word, or none of them is.
+pub proof fn bytes_go_together(keyboard: Keyboard, text: Str, at: Int) {
+  require 0 <= at < text.size, text.is_boundary(at)
+
+  spec end = at + utf8_width(text[at])
+
+  claim utf8_whole(text, at) and text.is_boundary(end)
+  claim every byte in at..end {
+    is_in_a_word(keyboard, text, byte) == is_in_a_word(keyboard, text, at)
+  }
+
+  utf8_chars_cut(text, at)
+  utf8_rest(text[at..])
+  prove utf8_whole(text, at)
+  if end < text.size { utf8_rest(text[at..][end - at..]) }
+}

@@ -4,7 +4,7 @@ import unicode
 import ./keyboard { Keyboard }
 import ./letters
 import ./spelling { spelled }
-import ./word_rules
+import ./word_rules { is_in_a_word, is_whole_word, has_letter_or_key_at }
 
 // Where a word is in its text, in bytes.
 pub data Span { start: Size, end: Size } where start < end
@@ -27,22 +27,57 @@ pub type Mode = latin | korean | mixed
 // invisible one that ends ❤️ doesn't start a word.
 pub fn find(keyboard: Keyboard, text: Str) -> List<Span> {
   claim every span in result { span.fits(text) }
+  claim every span in result { is_whole_word(keyboard, text, span.start, span.end) }
+  claim covers_words_before(keyboard, text, result, text.size)
+  claim every i in 1..result.size { result[i - 1].end < result[i].start }
 
-  var spans = List<Span>(), word: Span? = none
-  for (at, char) in unicode.char_indices(text) {
+  var spans = List<Span>(), word: Span? = none, at: Size = 0
+  while text.decode_char(at) is some((char, size)) {
+    invariant text.is_boundary(at)
+    invariant every span in spans { is_whole_word(keyboard, text, span.start, span.end) }
+    invariant every span in spans { span.end < (word?.start else at) }
+    invariant every i in 1..spans.size { spans[i - 1].end < spans[i].start }
+    invariant covers_words_before(keyboard, text, spans, word?.start else at)
+    invariant not is_in_a_word(keyboard, text, (word?.start else at) - 1)
+    invariant if word is some(span) {
+      span.fits(text)
+        and span.end <= at
+        and every byte in span.start..span.end { is_in_a_word(keyboard, text, byte) }
+    }
+
+    // An apostrophe after the word is waiting to see what comes next.
+    invariant if word is some(span) {
+      every byte in span.end..at {
+        is_in_a_word(keyboard, text, byte) == has_letter_or_key_at(keyboard, text, at)
+      }
+    }
+
+    proof word_rules.bytes_go_together(keyboard, text, at)
     follows_word = word?.end == at
     if keyboard.letter(char) is not none
         or unicode.is_letter(char)
         or follows_word and is_mark(char) {
-      word = Span { start: word?.start else at, end: at + char.utf8_size() }
+      word = Span { start: word?.start else at, end: at + size }
     } else if word is some(span) and not (follows_word and is_apostrophe(char)) {
       spans.push(span)
       word = none
     }
+
+    at += size
   }
 
+  proof if at < text.size { word_rules.bytes_go_together(keyboard, text, at) }
+  prove at == text.size
   if word is some(span) { spans.push(span) }
   spans
+}
+
+spec fn covers_words_before(keyboard: Keyboard, text: Str, spans: [Span], end: Int) -> Bool {
+  every byte in 0..end {
+    if is_in_a_word(keyboard, text, byte) {
+      any span in spans { span.start <= byte < span.end }
+    }
+  }
 }
 
 fn is_mark(char: Char) -> Bool { unicode.category(char) is :nonspacing_mark | :spacing_mark }
