@@ -2,7 +2,7 @@
 
 import unicode
 import ./keyboard { Keyboard }
-import ./word_rules { differ_in_kind, keystrokes_of, repeats_one_letter }
+import ./word_rules { as_read, differ_in_kind, folded, keystrokes_of, repeats_one_letter }
 import ./words
 
 // An offer to replace part of a text. Nothing changes unless the caller makes that replacement.
@@ -80,13 +80,13 @@ spec fn WordList.is_fair(self, suggestion: Suggestion, text: Str) -> Bool {
     and text.is_boundary(suggestion.start)
     and text.is_boundary(suggestion.end)
     and @may_replace(
-      words.normalize(@keyboard, text[suggestion.start..suggestion.end]),
+      as_read(@keyboard, text[suggestion.start..suggestion.end]),
       suggestion.replacement,
     )
 }
 
 spec fn WordList.may_replace(self, word: Str, repair: Str) -> Bool {
-  not @has(word)
+  not @folded_words.has(folded(word))
     and not repeats_one_letter(word)
     and keystrokes_of(@keyboard, repair) == keystrokes_of(@keyboard, word)
     and differ_in_kind(word, repair)

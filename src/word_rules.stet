@@ -40,6 +40,21 @@ spec fn is_letter_or_key(keyboard: Keyboard, char: Char) -> Bool {
 
 spec fn is_mark(char: Char) -> Bool { unicode.category(char) is :nonspacing_mark | :spacing_mark }
 
+// Returns a word as it's read: composed, and with straight apostrophes unless ’ has a key.
+pub spec fn as_read(keyboard: Keyboard, word: Str) -> Text {
+  if keyboard.letter('’') is none { unicode.nfc(word).replace("’", "'") } else { unicode.nfc(word) }
+}
+
+// Words count as the same if this is, whatever their case, apostrophes or normal form.
+pub spec fn folded(word: Str) -> Text {
+  unicode.nfc(unicode.fold_full(unicode.upper(word))).replace("’", "'")
+}
+
+pub spec fn with_a_capital(word: Str) -> [u8] {
+  (first, size) = word.decode_char(0) else return []
+  utf8_of(Int(unicode.title_char(first))) + word.bytes[size..]
+}
+
 // Returns the simple letters on the keys that type a word. Korean stands for its own letters, and a
 // character with no key stands for itself.
 pub spec fn keystrokes_of(keyboard: Keyboard, word: Str) -> [Int] {

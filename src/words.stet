@@ -88,11 +88,15 @@ fn is_apostrophe(char: Char) -> Bool { char is '\'' | '’' }
 // separate parts, and editors curl apostrophes. But on a keyboard with a key for ’, such as BÉPO,
 // that is what the writer pressed.
 pub fn normalize(keyboard: Keyboard, word: Str) -> Text {
+  claim result == word_rules.as_read(keyboard, word)
+
   composed = unicode.nfc(word)
   if keyboard.letter('’') is none { straighten(composed) } else { composed }
 }
 
 fn straighten(take word: Text) -> Text {
+  claim result == word.replace("’", "'")
+
   if word.contains("’") { word.replace("’", "'") } else { word }
 }
 
@@ -100,10 +104,14 @@ fn straighten(take word: Text) -> Text {
 // first since ß and ı don't fold to what their capitals do, and a change of case can undo the
 // normal form.
 pub fn fold(word: Str) -> Text {
+  claim result == word_rules.folded(word)
+
   straighten(unicode.nfc(unicode.fold_full(unicode.upper(word))))
 }
 
 pub fn capitalize(word: Str) -> Text {
+  claim result.bytes == word_rules.with_a_capital(word)
+
   (first, size) = word.decode_char(0) else return ""
   "{unicode.title_char(first)}{word[size..]}"
 }
