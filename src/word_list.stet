@@ -2,8 +2,11 @@
 
 import unicode
 import ./keyboard { Keyboard }
-import ./word_rules { as_read, differ_in_kind, folded, keystrokes_of, repeats_one_letter }
-import ./words
+import ./word_rules {
+  as_read, is_form_of, is_whole_word, differ_in_kind, folded, keystrokes_of, repeats_one_letter,
+  type_alike,
+}
+import ./words { Span }
 
 // An offer to replace part of a text. Nothing changes unless the caller makes that replacement.
 pub data Suggestion {
@@ -16,11 +19,22 @@ pub data Suggestion {
 pub type WordList {
   keyboard: Keyboard,
   folded_words: Set<Text> = Set(),
-  by_keystrokes: Map<Text, List<Text>> = Map(),
+  by_keystrokes: Index = Map(),
+  entries: ProofOnly<List<Text>> = proof_only([]),  // The words that were listed, as they're read.
 }
-  claim every keystrokes, forms in @by_keystrokes {
-    every form in forms { keystrokes_of(@keyboard, form) == utf8_chars(keystrokes) }
+  claim every entry in @entries { entry.size <= Size.max_items() }
+  claim every key: Text {
+    @folded_words.has(key) == any entry in @entries { folded(entry) == key }
   }
+  claim every form: Form {
+    holds(@by_keystrokes, form) == (@can_offer(form.text) and form.is_keyed_right(@keyboard))
+  }
+
+// The texts that may be offered for each run of keystrokes.
+type Index = Map<Text, List<Text>>
+
+// A way that a listed word may be offered.
+data Form { text: Text, keystrokes: Text }
 
 // Makes a word list from the words in `list`, which may be a file's contents with one on each line.
 // It keeps its own copy of them, and of the keyboard.
@@ -31,19 +45,67 @@ export fn WordList.new(keyboard: Keyboard, list: Str) -> WordList {
 }
 
 fn WordList.add(edit self, word: Str) {
-  @folded_words.add(words.fold(word))
+  claim @entries == old @entries + [word] and identical(@keyboard, old @keyboard)
 
-  // Shift can change a letter, so "the", "The" and "THE" come out as 솓, 쏟 and 쏘ㄸ. Each is
-  // repaired with its own capitals. Where shift leaves no trace, the plainer form is the only one
-  // offered.
-  var seen = List<Text>()
-  for form in [copy word, words.capitalize(word), unicode.upper(word)] {
-    if not seen.is_empty() and form == word { continue }  // This saves time on a Korean word.
-    keystrokes = words.keystrokes(@keyboard, form)
-    if seen.has(keystrokes) { continue }
-    @by_keystrokes.get_or_insert(keystrokes, []).push_unique(form)
-    seen.push(keystrokes)
+  @entries = proof_only(@entries + [word])
+  @folded_words.add(words.fold(word))
+  insert_all(edit @by_keystrokes, forms_of(@keyboard, word))
+}
+
+fn insert_all(edit index: Index, take forms: List<Form>) {
+  claim every form: Form {
+    holds(index, form) == (holds(old index, form) or (old forms).has(form))
   }
+
+  for done, added in take forms {
+    invariant every form: Form {
+      holds(index, form) == (holds(old index, form) or (old forms)[..done].has(form))
+    }
+
+    index.get_or_insert(added.keystrokes, []).push_unique(added.text)
+  }
+}
+
+spec fn holds(index: Index, form: Form) -> Bool {
+  index.get(form.keystrokes) is some(texts) and texts.has(form.text)
+}
+
+// Shift can change a letter, so "the", "The" and "THE" come out as 솓, 쏟 and 쏘ㄸ. Each is
+// repaired with its own capitals. Where shift leaves no trace, the plainer form is the only one
+// offered.
+fn forms_of(keyboard: Keyboard, word: Str) -> List<Form> {
+  claim every form: Form {
+    result.has(form) == (is_form_of(keyboard, form.text, word) and form.is_keyed_right(keyboard))
+  }
+
+  var forms = List<Form>()
+  add_form(edit forms, keyboard, word)
+  add_form(edit forms, keyboard, words.capitalize(word))
+  add_form(edit forms, keyboard, unicode.upper(word))
+  forms
+}
+
+fn add_form(edit forms: List<Form>, keyboard: Keyboard, take text: Text) {
+  proved require every form in forms { form.is_keyed_right(keyboard) }
+
+  claim every form in forms { form.is_keyed_right(keyboard) }
+  claim every form: Form {
+    forms.has(form)
+      == ((old forms).has(form)
+        or form.text == old text
+          and form.is_keyed_right(keyboard)
+          and every earlier in old forms { not type_alike(keyboard, form.text, earlier.text) })
+  }
+
+  if forms.any(form => form.text == text) { return }  // This saves time on a Korean word.
+  keystrokes = words.keystrokes(keyboard, text)
+  prove every other: Text {
+    (utf8_chars(other) == utf8_chars(keystrokes)) == (other == keystrokes)
+  } by {
+    utf8_back(other, keystrokes)
+  }
+
+  if not forms.any(form => form.keystrokes == keystrokes) { forms.push(Form { text, keystrokes }) }
 }
 
 // Suggests repairs for the words of `text`, in order. If several listed words fit one of them, each
@@ -63,9 +125,18 @@ export fn WordList.suggest(self, text: Str) -> List<Suggestion> {
 
 fn WordList.repairs(self, word: Str) -> List<Text> {
   claim every repair in result { @may_replace(word, repair) }
+  claim every repair: Text {
+    if @may_replace(word, repair) { result.has(repair) }
+  }
 
   if @has(word) or words.is_sound_effect(word) { return [] }
-  candidates = @by_keystrokes.get(words.keystrokes(@keyboard, word)) else return []
+  keystrokes = words.keystrokes(@keyboard, word)
+  prove every repair: Text {
+    holds(@by_keystrokes, Form { text: repair, keystrokes })
+      == (@can_offer(repair) and type_alike(@keyboard, repair, word))
+  }
+
+  candidates = @by_keystrokes.get(keystrokes) else return []
 
   // ㅇㅏㄴ has the keystrokes of 안, but the writer kept its letters apart on purpose.
   mode = words.mode(word)
@@ -86,8 +157,17 @@ spec fn WordList.is_fair(self, suggestion: Suggestion, text: Str) -> Bool {
 }
 
 spec fn WordList.may_replace(self, word: Str, repair: Str) -> Bool {
-  not @folded_words.has(folded(word))
+  @can_offer(repair)
+    and not (any entry in @entries { folded(entry) == folded(word) })
     and not repeats_one_letter(word)
-    and keystrokes_of(@keyboard, repair) == keystrokes_of(@keyboard, word)
+    and type_alike(@keyboard, repair, word)
     and differ_in_kind(word, repair)
+}
+
+spec fn WordList.can_offer(self, form: Str) -> Bool {
+  any entry in @entries { is_form_of(@keyboard, form, entry) }
+}
+
+spec fn Form.is_keyed_right(self, keyboard: Keyboard) -> Bool {
+  utf8_chars(@keystrokes) == keystrokes_of(keyboard, @text)
 }

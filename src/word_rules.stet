@@ -50,6 +50,20 @@ pub spec fn folded(word: Str) -> Text {
   unicode.nfc(unicode.fold_full(unicode.upper(word))).replace("’", "'")
 }
 
+// A listed word is offered as it stands, or with capitals if they take other keystrokes.
+pub spec fn is_form_of(keyboard: Keyboard, form: Str, listed: Str) -> Bool {
+  if form == listed { return true }
+  if type_alike(keyboard, form, listed) { return false }
+  if form.bytes == with_a_capital(listed) { return true }
+  form == unicode.upper(listed) and every plainer: Text {
+    if plainer.bytes == with_a_capital(listed) { not type_alike(keyboard, form, plainer) }
+  }
+}
+
+pub spec fn type_alike(keyboard: Keyboard, a: Str, b: Str) -> Bool {
+  keystrokes_of(keyboard, a) == keystrokes_of(keyboard, b)
+}
+
 pub spec fn with_a_capital(word: Str) -> [u8] {
   (first, size) = word.decode_char(0) else return []
   utf8_of(Int(unicode.title_char(first))) + word.bytes[size..]
