@@ -39,8 +39,23 @@ data Form { text: Text, keystrokes: Text }
 // Makes a word list from the words in `list`, which may be a file's contents with one on each line.
 // It keeps its own copy of them, and of the keyboard.
 export fn WordList.new(keyboard: Keyboard, list: Str) -> WordList {
+  claim identical(result.keyboard, keyboard)
+  claim every entry: Text {
+    result.entries.has(entry)
+      == any span: Span { reads_as(keyboard, list, span.start, span.end, entry) }
+  }
+
   var word_list = WordList { keyboard }
-  for span in words.find(keyboard, list) { word_list.add(words.normalize(keyboard, span.of(list))) }
+  spans = words.find(keyboard, list)
+  for done, span in spans {
+    invariant identical(word_list.keyboard, keyboard) and word_list.entries.size == done
+    invariant every at in 0..done {
+      word_list.entries[at] == as_read(keyboard, list[spans[at].start..spans[at].end])
+    }
+
+    word_list.add(words.normalize(keyboard, span.of(list)))
+  }
+
   word_list
 }
 
@@ -112,10 +127,29 @@ fn add_form(edit forms: List<Form>, keyboard: Keyboard, take text: Text) {
 // has a suggestion, and those come in the list's order.
 export fn WordList.suggest(self, text: Str) -> List<Suggestion> {
   claim every suggestion in result { @is_fair(suggestion, text) }
+  claim every suggestion: Suggestion {
+    if @is_fair(suggestion, text) { result.has(suggestion) }
+  }
 
   var suggestions = List<Suggestion>()
-  for span in words.find(@keyboard, text) {
-    for replacement in take @repairs(words.normalize(@keyboard, span.of(text))) {
+  spans = words.find(@keyboard, text)
+  for done, span in spans {
+    invariant every suggestion in suggestions { @is_fair(suggestion, text) }
+    invariant every suggestion: Suggestion {
+      if @is_fair(suggestion, text)
+          and spans[..done].has(Span { start: suggestion.start, end: suggestion.end }) {
+        suggestions.has(suggestion)
+      }
+    }
+
+    repairs = @repairs(words.normalize(@keyboard, span.of(text)))
+    spec earlier = suggestions
+    spec all = repairs
+    for count, replacement in take repairs {
+      invariant suggestions
+        == earlier
+          + all[..count].map(it => Suggestion { start: span.start, end: span.end, replacement: it })
+
       suggestions.push(Suggestion { start: span.start, end: span.end, replacement })
     }
   }
@@ -145,11 +179,9 @@ fn WordList.repairs(self, word: Str) -> List<Text> {
 
 fn WordList.has(self, word: Str) -> Bool { @folded_words.has(words.fold(word)) }
 
-// The suggestion covers whole characters of the text, and may replace them.
+// The suggestion covers a whole word of the text, and may replace it.
 spec fn WordList.is_fair(self, suggestion: Suggestion, text: Str) -> Bool {
-  suggestion.start < suggestion.end <= text.size
-    and text.is_boundary(suggestion.start)
-    and text.is_boundary(suggestion.end)
+  is_whole_word(@keyboard, text, suggestion.start, suggestion.end)
     and @may_replace(
       as_read(@keyboard, text[suggestion.start..suggestion.end]),
       suggestion.replacement,
@@ -170,4 +202,8 @@ spec fn WordList.can_offer(self, form: Str) -> Bool {
 
 spec fn Form.is_keyed_right(self, keyboard: Keyboard) -> Bool {
   utf8_chars(@keystrokes) == keystrokes_of(keyboard, @text)
+}
+
+spec fn reads_as(keyboard: Keyboard, text: Str, start: Int, end: Int, word: Str) -> Bool {
+  is_whole_word(keyboard, text, start, end) and as_read(keyboard, text[start..end]) == word
 }

@@ -117,3 +117,19 @@ pub proof fn bytes_go_together(keyboard: Keyboard, text: Str, at: Int) {
   prove utf8_whole(text, at)
   if end < text.size { utf8_rest(text[at..][end - at..]) }
 }
+
+// A word that starts inside another is that same word.
+pub proof fn words_never_overlap(
+  keyboard: Keyboard,
+  text: Str,
+  start: Int,
+  end: Int,
+  other_start: Int,
+  other_end: Int,
+) {
+  require is_whole_word(keyboard, text, start, end),
+    is_whole_word(keyboard, text, other_start, other_end)
+  require start <= other_start < end
+
+  claim start == other_start and end == other_end
+}

@@ -27,8 +27,10 @@ pub type Mode = latin | korean | mixed
 // invisible one that ends ❤️ doesn't start a word.
 pub fn find(keyboard: Keyboard, text: Str) -> List<Span> {
   claim every span in result { span.fits(text) }
-  claim every span in result { is_whole_word(keyboard, text, span.start, span.end) }
-  claim covers_words_before(keyboard, text, result, text.size)
+  claim every span: Span {
+    result.has(span) == is_whole_word(keyboard, text, span.start, span.end)
+  }
+
   claim every i in 1..result.size { result[i - 1].end < result[i].start }
 
   var spans = List<Span>(), word: Span? = none, at: Size = 0
@@ -69,6 +71,17 @@ pub fn find(keyboard: Keyboard, text: Str) -> List<Span> {
   proof if at < text.size { word_rules.bytes_go_together(keyboard, text, at) }
   prove at == text.size
   if word is some(span) { spans.push(span) }
+  prove every span in spans { is_whole_word(keyboard, text, span.start, span.end) }
+  prove covers_words_before(keyboard, text, spans, text.size)
+  prove every whole: Span {
+    if is_whole_word(keyboard, text, whole.start, whole.end) { spans.has(whole) }
+  } by {
+    prove is_in_a_word(keyboard, text, whole.start)
+    if spans.first_where(span => span.start <= whole.start < span.end) is some(span) {
+      word_rules.words_never_overlap(keyboard, text, span.start, span.end, whole.start, whole.end)
+    }
+  }
+
   spans
 }
 
