@@ -1,9 +1,12 @@
-// Rules of typing that compare several calls. Each function makes the real calls, and is proved to
+// Rules that compare several calls. Each function makes the real calls, and is proved to
 // return true.
 
 import ./src/composer { Composer }
 import ./src/keyboard { Key, Keyboard }
 import ./src/spelling { spelled }
+import ./src/word_list { WordList }
+import ./src/word_rules { is_whole_word }
+import ./src/words { Span }
 
 // If a key settled nothing, backspace puts the composer back exactly as it was.
 pub fn backspace_undoes_a_key(before: Composer, key: Char) -> ProofOnly<Bool> {
@@ -57,4 +60,27 @@ pub fn any_syllable_can_be_typed(rows: [Key], presses: [Key], syllable: Char) ->
 
 spec fn letters_of(presses: [Key]) -> [Int] {
   presses.flat_map(press => spelling.parts(Int(press.letter)))
+}
+
+// Text that's copied from the list is never offered a replacement.
+pub proof fn the_list_needs_no_repair(keyboard: Keyboard, list: Str) {
+  spec word_list = WordList.new(keyboard, list)
+
+  claim word_list.suggest(list).is_empty()
+
+  if word_list.suggest(list).first() is some(first) {
+    spec span = Span { start: first.start, end: first.end }
+    prove is_whole_word(keyboard, list, span.start, span.end)
+  }
+}
+
+// Two suggestions are choices for the same word, or else their ranges don't even touch.
+pub proof fn suggestions_never_overlap(word_list: WordList, text: Str) {
+  spec suggestions = word_list.suggest(text)
+
+  claim every a in suggestions {
+    every b in suggestions {
+      a.start == b.start and a.end == b.end or a.end < b.start or b.end < a.start
+    }
+  }
 }

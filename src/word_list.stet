@@ -40,9 +40,19 @@ data Form { text: Text, keystrokes: Text }
 // It keeps its own copy of them, and of the keyboard.
 export fn WordList.new(keyboard: Keyboard, list: Str) -> WordList {
   claim identical(result.keyboard, keyboard)
-  claim every entry: Text {
-    result.entries.has(entry)
-      == any span: Span { reads_as(keyboard, list, span.start, span.end, entry) }
+
+  // The entries are the words of `list`, with none added and none left out.
+  claim every entry in result.entries {
+    any span: Span {
+      is_whole_word(keyboard, list, span.start, span.end)
+        and entry == as_read(keyboard, list[span.start..span.end])
+    }
+  }
+
+  claim every span: Span {
+    if is_whole_word(keyboard, list, span.start, span.end) {
+      result.entries.has(as_read(keyboard, list[span.start..span.end]))
+    }
   }
 
   var word_list = WordList { keyboard }
@@ -202,8 +212,4 @@ spec fn WordList.can_offer(self, form: Str) -> Bool {
 
 spec fn Form.is_keyed_right(self, keyboard: Keyboard) -> Bool {
   utf8_chars(@keystrokes) == keystrokes_of(keyboard, @text)
-}
-
-spec fn reads_as(keyboard: Keyboard, text: Str, start: Int, end: Int, word: Str) -> Bool {
-  is_whole_word(keyboard, text, start, end) and as_read(keyboard, text[start..end]) == word
 }
