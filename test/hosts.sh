@@ -22,6 +22,9 @@ letters() {
 
 letters '' ''
 letters 'dkssudgktpdy!\nekfrif zzz' '안녕하세요!\n달걀 ㅋㅋㅋ\n'
+letters 'Q W E R T Y U I O P\n' 'ㅃ ㅉ ㄸ ㄲ ㅆ ㅛ ㅕ ㅑ ㅒ ㅖ\n'
+letters 'A S D F G H J K L\n' 'ㅁ ㄴ ㅇ ㄹ ㅎ ㅗ ㅓ ㅏ ㅣ\n'
+letters 'Z X C V B N M\n' 'ㅋ ㅌ ㅊ ㅍ ㅠ ㅜ ㅡ\n'
 letters 'dhkzz dhk|zz\n' '왘ㅋ 와ㅋㅋ\n'
 letters 'qnpfr\b\b\bs\n' '분\n'
 letters '\bgks 글\b\b\bz\n' 'ㅋ\n'
