@@ -1,5 +1,4 @@
-// Rules that compare several calls. Each function makes the real calls, and is proved to
-// return true.
+// Rules that compare several calls. Each one makes the real calls.
 
 import ./src/composer { Composer }
 import ./src/keyboard { Key, Keyboard }

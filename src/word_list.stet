@@ -3,7 +3,7 @@
 import unicode
 import ./keyboard { Keyboard }
 import ./word_rules {
-  as_read, is_form_of, is_whole_word, differ_in_kind, folded, keystrokes_of, repeats_one_letter,
+  as_read, differ_in_kind, folded, is_form_of, is_whole_word, keystrokes_of, repeats_one_letter,
   type_alike,
 }
 import ./words { Span }
@@ -23,11 +23,12 @@ pub type WordList {
   entries: ProofOnly<List<Text>> = proof_only([]),  // The words that were listed, as they're read.
 }
   claim every entry in @entries { entry.size <= Size.max_items() }
+  // The set and the index hold all that the entries call for, and nothing else.
   claim every key: Text {
     @folded_words.has(key) == any entry in @entries { folded(entry) == key }
   }
   claim every form: Form {
-    holds(@by_keystrokes, form) == (@can_offer(form.text) and form.is_keyed_right(@keyboard))
+    holds(@by_keystrokes, form) == (@can_offer(form.text) and form.has_its_keystrokes(@keyboard))
   }
 
 // The texts that may be offered for each run of keystrokes.
@@ -100,7 +101,8 @@ spec fn holds(index: Index, form: Form) -> Bool {
 // offered.
 fn forms_of(keyboard: Keyboard, word: Str) -> List<Form> {
   claim every form: Form {
-    result.has(form) == (is_form_of(keyboard, form.text, word) and form.is_keyed_right(keyboard))
+    result.has(form)
+      == (is_form_of(keyboard, form.text, word) and form.has_its_keystrokes(keyboard))
   }
 
   var forms = List<Form>()
@@ -110,15 +112,16 @@ fn forms_of(keyboard: Keyboard, word: Str) -> List<Form> {
   forms
 }
 
+// Adds a form, unless an earlier one has its keystrokes.
 fn add_form(edit forms: List<Form>, keyboard: Keyboard, take text: Text) {
-  proved require every form in forms { form.is_keyed_right(keyboard) }
+  proved require every form in forms { form.has_its_keystrokes(keyboard) }
 
-  claim every form in forms { form.is_keyed_right(keyboard) }
+  claim every form in forms { form.has_its_keystrokes(keyboard) }
   claim every form: Form {
     forms.has(form)
       == ((old forms).has(form)
         or form.text == old text
-          and form.is_keyed_right(keyboard)
+          and form.has_its_keystrokes(keyboard)
           and every earlier in old forms { not type_alike(keyboard, form.text, earlier.text) })
   }
 
@@ -136,6 +139,7 @@ fn add_form(edit forms: List<Form>, keyboard: Keyboard, take text: Text) {
 // Suggests repairs for the words of `text`, in order. If several listed words fit one of them, each
 // has a suggestion, and those come in the list's order.
 export fn WordList.suggest(self, text: Str) -> List<Suggestion> {
+  // Every suggestion is a fair one, and no fair one is missed.
   claim every suggestion in result { @is_fair(suggestion, text) }
   claim every suggestion: Suggestion {
     if @is_fair(suggestion, text) { result.has(suggestion) }
@@ -206,10 +210,11 @@ spec fn WordList.may_replace(self, word: Str, repair: Str) -> Bool {
     and differ_in_kind(word, repair)
 }
 
+// The text is a listed word, perhaps with capitals.
 spec fn WordList.can_offer(self, form: Str) -> Bool {
   any entry in @entries { is_form_of(@keyboard, form, entry) }
 }
 
-spec fn Form.is_keyed_right(self, keyboard: Keyboard) -> Bool {
+spec fn Form.has_its_keystrokes(self, keyboard: Keyboard) -> Bool {
   utf8_chars(@keystrokes) == keystrokes_of(keyboard, @text)
 }

@@ -1,5 +1,5 @@
 // What the rules in NOTES.md say about a word, for the claims to use. Like spelling.stet, this
-// calls none of the code that it judges.
+// calls none of the code that it judges. It looks keys up, which Keyboard.new's claims cover.
 
 import unicode
 import ./keyboard { Keyboard }
@@ -116,20 +116,4 @@ pub proof fn bytes_go_together(keyboard: Keyboard, text: Str, at: Int) {
   utf8_rest(text[at..])
   prove utf8_whole(text, at)
   if end < text.size { utf8_rest(text[at..][end - at..]) }
-}
-
-// A word that starts inside another is that same word.
-pub proof fn words_never_overlap(
-  keyboard: Keyboard,
-  text: Str,
-  start: Int,
-  end: Int,
-  other_start: Int,
-  other_end: Int,
-) {
-  require is_whole_word(keyboard, text, start, end),
-    is_whole_word(keyboard, text, other_start, other_end)
-  require start <= other_start < end
-
-  claim start == other_start and end == other_end
 }

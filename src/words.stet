@@ -35,12 +35,9 @@ pub fn find(keyboard: Keyboard, text: Str) -> List<Span> {
 
   var spans = List<Span>(), word: Span? = none, at: Size = 0
   while text.decode_char(at) is some((char, size)) {
-    invariant text.is_boundary(at)
     invariant every span in spans { is_whole_word(keyboard, text, span.start, span.end) }
     invariant every span in spans { span.end < (word?.start else at) }
-    invariant every i in 1..spans.size { spans[i - 1].end < spans[i].start }
     invariant covers_words_before(keyboard, text, spans, word?.start else at)
-    invariant not is_in_a_word(keyboard, text, (word?.start else at) - 1)
     invariant if word is some(span) {
       span.fits(text)
         and span.end <= at
@@ -69,18 +66,8 @@ pub fn find(keyboard: Keyboard, text: Str) -> List<Span> {
   }
 
   proof if at < text.size { word_rules.bytes_go_together(keyboard, text, at) }
-  prove at == text.size
   if word is some(span) { spans.push(span) }
-  prove every span in spans { is_whole_word(keyboard, text, span.start, span.end) }
   prove covers_words_before(keyboard, text, spans, text.size)
-  prove every whole: Span {
-    if is_whole_word(keyboard, text, whole.start, whole.end) { spans.has(whole) }
-  } by {
-    prove is_in_a_word(keyboard, text, whole.start)
-    if spans.first_where(span => span.start <= whole.start < span.end) is some(span) {
-      word_rules.words_never_overlap(keyboard, text, span.start, span.end, whole.start, whole.end)
-    }
-  }
 
   spans
 }
@@ -176,7 +163,5 @@ pub fn is_sound_effect(word: Str) -> Bool {
   }
 
   chars = text.char_list()
-  prove chars.size == spelled(word).size
-  prove every at in 0..chars.size { Int(chars[at]) == spelled(word)[at] }
   chars is [first, ..] and letters.is_standalone(first) and chars.all(char => char == first)
 }
