@@ -46,7 +46,7 @@ test normalized {
 
 test "no change of case or normal form changes what a character is listed as" {
   keyboard = two_set.keyboard()
-  for code in 0..=0x1FFFF {
+  for code in 0..=0x10FFFF {
     word = normalize(keyboard, "{Char.of(u32(code)) else continue}")
     for form in [capitalize(word), unicode.upper(word), unicode.lower(word), unicode.nfd(word)] {
       expect fold(normalize(keyboard, form)) == fold(word)
