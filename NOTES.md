@@ -20,20 +20,23 @@
 6. A suggestion never changes my text. Only the tool does, when I accept one.
 7. I'm only offered a listed word that takes the same keystrokes as mine, and never in place of a
    word that's listed.
+8. A suggestion covers a whole word, and I'm offered every repair that fits it.
 
 ## Other rules
 - ㄲ and ㅆ are single letters. They move whole, and pressing ㄱ or ㅅ twice doesn't make them.
 - Keyboards are two-set: a key for a compound final such as ㄳ is refused. A key for a compound vowel
   is allowed, and one backspace removes all of it.
+- A refused table names its first faulty row. A row with both faults is refused for its letter.
 - Shift and Caps Lock mean nothing by themselves. R and r are different keys in the table.
 - A word, in the text or the list, is a run of letters and table keys, with any apostrophes inside
   it and any combining marks on its letters. Digits, hyphens, emoji and all else separate words.
 - Only whole words match, so 학교에 has to be listed as well as 학교.
 - A word counts as listed whatever its case, the curl of its apostrophes or its Unicode normal form.
   Words with the same capitals count as one, so listing "maße" also spares MASSE and "masse".
-- A word's keystrokes are those of its composed form (NFC), so e with a combining accent is the key é.
-  A ’ counts as ', unless the table has a key for it.
+- A word's keystrokes are those of its composed form (NFC), so e with a combining accent is the key
+  é. A ’ counts as ', unless the table has a key for it.
 - A repair may be a listed word with its first letter or all its letters in capitals, if the
   keystrokes show that shift was held: 쏟 gives "The".
 - A word is Korean, Latin or mixed, and a repair is always of another kind. So ㅇㅏㄴ isn't offered 안.
+  Apostrophes don't affect a word's kind, even if they're keys.
 - A lone compound such as ㅙ doesn't count as a sound effect, since it's also "ho".

@@ -65,7 +65,7 @@ int main(void) {
 | `Composer_backspace` | Removes the last keystroke of the unfinished syllable. If it gives none, delete from your own text. |
 | `Composer_settle` | Ends the syllable. Call it before the cursor moves or the mode changes, or to get 와ㅋ and not 왘. |
 | `Composer_forming` | Gives the unfinished syllable again, for a redraw. |
-| `WordList_new` | Reads a list of words, in both languages. Half a million took 0.6 s and 190 MB. |
+| `WordList_new` | Reads a list of words, in both languages. Half a million Korean words took 0.5 s and 190 MB, and as many Latin ones 0.8 s and 300 MB. |
 | `WordList_suggest` | Offers replacements for ranges of bytes in a text. If the writer accepts one, make the edit yourself and ask again, since the offsets may have moved. |
 
 Text is UTF-8, with no zero byte after it, and a key is a code point. Free each result with its
@@ -73,26 +73,47 @@ Text is UTF-8, with no zero byte after it, and a key is a code point. Free each 
 unless the call is inside `hangul_TRY`, as the letterer shows. Use a composer from one thread at a time.
 
 ## What's proved
-These hold for every keyboard table and every sequence of keys.
-- A table is refused exactly when a row has no usable letter or contradicts another. Otherwise each
-  key types the letter in its row.
+These hold for every keyboard table, sequence of keys, word list and text. The claims take their
+terms from src/spelling.stet and src/word_rules.stet, which are written apart from the code.
+
+**Tables**
+- A table is refused exactly when a row has no usable letter or contradicts an earlier one. The
+  refusal names the first such row, and its fault. Otherwise each key types the letter in its row.
+
+**Typing**
 - A keystroke adds its own letters at the end, and no letter is lost, repeated or reordered.
+- A letter joins the unfinished character whenever it can. On a new composer, any keys that spell a
+  syllable give that one character.
 - Backspace after a letter removes that key's letters and no others. If the key had settled nothing,
-  the composer is exactly as it was before the key.
+  the composer is exactly as it was before the key. Any other backspace in an unfinished syllable
+  also removes letters only from its end.
 - A vowel after a final consonant takes just its last part, and leaves two whole syllables.
 - A consonant never joins a standalone letter, and a standalone letter never joins a copy of itself.
-- A suggestion covers whole characters, and has the same keystrokes as the word that it would
-  replace. That word isn't one that the list was found to have, or one found to be a sound effect.
-- No call panics on valid arguments.
 
-Suggestions can't apply themselves, since the call only reads your text and never sees a composer.
+**Suggestions**
+- A suggestion covers one whole word. Two suggestions cover the same word or don't touch.
+- It offers a word from your list, perhaps with capitals that take other keystrokes. The offer has
+  the same keystrokes as the word that it would replace, and is of another kind: Korean, Latin or
+  mixed.
+- A listed word is never offered a replacement, and nor is one simple letter, alone or repeated.
+- Every other word gets all the repairs that fit it.
+
+No call panics on valid arguments. Suggestions can't apply themselves, since the call only reads
+your text and never sees a composer.
+
+### Where the proofs stop
+- They're about calls that return, so they don't cover running out of memory.
+- They trust Stet's unicode package for what a letter, a mark, a capital and the composed form are.
+  Keystrokes are compared in that form, with apostrophes as NOTES.md says.
+- A word counts as listed if it folds to the same text as a listed one. The claims have their own
+  copy of that formula. That it ignores case and normal form is only tested, on every character.
 
 ## What's only tested
-- Which characters are usable as a key's letter. The tests try every one.
-- That letters do join when they should. The tests type all 11,172 syllables, and every ending
-  before every initial.
-- The rest of suggestions: finding words, working out their keystrokes, recognizing sound effects
-  and listed words, offering only listed words, and not missing a repair.
-- The C interface and the letterer, which also runs on half a million words.
+- That a run of several syllables comes out as it was meant. The tests type every ending before
+  every initial, and drawn runs.
+- Whole runs that mix keys, backspaces and settles, against a model, on drawn layouts.
+- The order of suggestions, and that none is repeated, against a model, on drawn tables, lists and
+  mixed words. That test also checks that an accepted repair is never offered another.
+- The C interface, the table in two_set.h and the letterer, which also runs on half a million words.
 
 Characters and UTF-8 from C are checked on every call.
