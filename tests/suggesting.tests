@@ -61,6 +61,11 @@ test "a word may mix the modes, or have an apostrophe" {
   expect offers("don't", "애ㅜ’ㅅ don’t") == "애ㅜ’ㅅ>don't"
 }
 
+test "a mixed word is repaired when its modes were swapped" {
+  expect offers("PC방 T셔츠 비타민C", "ㅖㅊqkd ㅆtucm qlxkalsㅊ")
+    == "ㅖㅊqkd>PC방 ㅆtucm>T셔츠 qlxkalsㅊ>비타민C"
+}
+
 test "every word that fits is offered once, in the list's order" {
   expect offers("us US us", "ㅕㄴ") == "ㅕㄴ>us ㅕㄴ>US"
 }
