@@ -3,7 +3,7 @@
 import unicode
 import ./keyboard { Keyboard }
 import ./word_rules {
-  as_read, differ_in_kind, folded, is_form_of, is_whole_word, keystrokes_of, repeats_one_letter,
+  as_read, folded, is_form_of, is_whole_word, keystrokes_of, modes_of, repeats_one_letter,
   type_alike,
 }
 import ./words { Span }
@@ -207,7 +207,7 @@ spec fn WordList.may_replace(self, word: Str, repair: Str) -> Bool {
     and not (any entry in @entries { folded(entry) == folded(word) })
     and not repeats_one_letter(word)
     and type_alike(@keyboard, repair, word)
-    and differ_in_kind(word, repair)
+    and modes_of(@keyboard, repair) != modes_of(@keyboard, word)
 }
 
 // The text is a listed word, perhaps with capitals.

@@ -85,9 +85,13 @@ pub spec fn repeats_one_letter(word: Str) -> Bool {
   letters.size > 0 and is_standalone(letters[0]) and letters.all(letter => letter == letters[0])
 }
 
-// The two words aren't both Latin, both Korean or both mixed.
-pub spec fn differ_in_kind(a: Str, b: Str) -> Bool {
-  has_korean(a) != has_korean(b) or has_korean(a) and has_latin(a) != has_latin(b)
+// Returns, for each letter of `keystrokes_of`, whether the word shows it in Korean.
+pub spec fn modes_of(keyboard: Keyboard, word: Str) -> [Bool] {
+  word.chars.remaining().flat_map(char => modes_of_char(keyboard, char))
+}
+
+spec fn modes_of_char(keyboard: Keyboard, char: Char) -> [Bool] {
+  keystrokes_of_char(keyboard, char).map(_ => is_korean(Int(char)))
 }
 
 pub spec fn has_korean(word: Str) -> Bool {

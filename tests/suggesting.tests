@@ -112,3 +112,30 @@ test "any Latin word that's typed in Korean mode is repaired" (rest: List<LatinL
   typed.add(composer.settle().settled)
   expect offers(word, "({typed}) {word}") == "{typed}>{word}"
 }
+
+// A key, the mode that the writer meant it for, and the mode that it was typed in.
+data Press { key: LatinLetter, is_meant_korean: Bool, is_typed_korean: Bool }
+
+fn written(presses: [Press], is_korean: fn(Press) -> Bool) -> Text {
+  var composer = Composer.new(two_set.keyboard()), text = ""
+  for press in presses {
+    if is_korean(press) {
+      text.add(composer.press(press.key).settled)
+    } else {
+      text.add("{composer.settle().settled}{press.key}")
+    }
+  }
+
+  text + composer.settle().settled
+}
+
+test "a word is repaired whichever of its keys were in the wrong mode" (rest: List<Press>) {
+  // The first two letters differ, so that the word isn't a sound effect.
+  presses = [
+    Press { key: 'r', is_meant_korean: each(false, true), is_typed_korean: each(false, true) },
+    Press { key: 'k', is_meant_korean: each(false, true), is_typed_korean: each(false, true) },
+  ] + rest
+  meant = written(presses, press => press.is_meant_korean)
+  typed = written(presses, press => press.is_typed_korean)
+  expect offers(meant, typed) == if typed == meant { "" } else { "{typed}>{meant}" }
+}

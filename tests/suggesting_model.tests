@@ -19,11 +19,15 @@ fn Model.keystrokes(self, word: Str) -> Text {
   word.chars.map(char => alphabet.letters_of.get(@letter(char) else char) else "{char}").join("")
 }
 
-// Returns whether a word has anything Korean, and whether it has anything else.
-fn kind(word: Str) -> (Bool, Bool) {
-  chars = word.chars.filter(char => char is not ('\'' | '’'))
-  has_korean = chars.any(char => alphabet.letters_of.has(char))
-  (has_korean, not has_korean or chars.any(char => not alphabet.letters_of.has(char)))
+// Returns a K for each letter that a word shows in Korean, and an L for each of the others.
+fn Model.modes(self, word: Str) -> Text {
+  word.chars
+    .map(char => {
+      (if alphabet.letters_of.has(char) { "K" } else { "L" }).repeat(
+        @keystrokes("{char}").char_count()
+      )
+    })
+    .join("")
 }
 
 fn in_capitals(word: Str) -> Text { unicode.upper(word).replace("’", "'") }
@@ -43,7 +47,7 @@ fn Model.repairs(self, written: Str) -> List<Text> {
   for entry in @listed.map(entry => @plain(entry)) {
     forms: List<Text> = [entry, capitalized(entry), unicode.upper(entry)]
     form = forms.first_where(form => @keystrokes(form) == @keystrokes(word)) else continue
-    if kind(form) != kind(word) { repairs.push_unique(form) }
+    if @modes(form) != @modes(word) { repairs.push_unique(form) }
   }
 
   repairs
