@@ -37,6 +37,6 @@
   é. A ’ counts as ', unless the table has a key for it.
 - A repair may be a listed word with its first letter or all its letters in capitals, if the
   keystrokes show that shift was held: 쏟 gives "The".
-- A word is Korean, Latin or mixed, and a repair is always of another kind. So ㅇㅏㄴ isn't offered 안.
-  Apostrophes don't affect a word's kind, even if they're keys.
+- A repair puts at least one keystroke in the other mode. So ㅖㅊqkd is offered PC방, but ㅇㅏㄴ isn't
+  offered 안.
 - A lone compound such as ㅙ doesn't count as a sound effect, since it's also "ho".

@@ -93,8 +93,8 @@ terms from src/spelling.stet and src/word_rules.stet, which are written apart fr
 **Suggestions**
 - A suggestion covers one whole word. Two suggestions cover the same word or don't touch.
 - It offers a word from your list, perhaps with capitals that take other keystrokes. The offer has
-  the same keystrokes as the word that it would replace, and is of another kind: Korean, Latin or
-  mixed.
+  the same keystrokes as the word that it would replace, and at least one of them is in the other
+  mode.
 - A listed word is never offered a replacement, and nor is one simple letter, alone or repeated.
 - Every other word gets all the repairs that fit it.
 

@@ -187,8 +187,8 @@ fn WordList.repairs(self, word: Str) -> List<Text> {
   candidates = @by_keystrokes.get(keystrokes) else return []
 
   // ㅇㅏㄴ has the keystrokes of 안, but the writer kept its letters apart on purpose.
-  mode = words.mode(word)
-  candidates.filter(candidate => words.mode(candidate) != mode)
+  modes = words.modes(@keyboard, word)
+  candidates.filter(candidate => words.modes(@keyboard, candidate) != modes)
 }
 
 fn WordList.has(self, word: Str) -> Bool { @folded_words.has(words.fold(word)) }

@@ -94,15 +94,6 @@ spec fn modes_of_char(keyboard: Keyboard, char: Char) -> [Bool] {
   keystrokes_of_char(keyboard, char).map(_ => is_korean(Int(char)))
 }
 
-pub spec fn has_korean(word: Str) -> Bool {
-  word.chars.remaining().any(char => is_korean(Int(char)))
-}
-
-// Apostrophes belong to neither language.
-pub spec fn has_latin(word: Str) -> Bool {
-  word.chars.remaining().any(char => not is_korean(Int(char)) and not is_apostrophe(char))
-}
-
 spec fn is_apostrophe(char: Char) -> Bool { Int(char) is 0x27 | 0x2019 }
 
 // All the bytes of a character are in a word, or none of them is.

@@ -19,9 +19,6 @@ pub fn Span.of(self, text: Str) -> Str {
   text[@start..@end]
 }
 
-// The keyboard mode that shows a word as it stands. A word such as PC방 needs both.
-pub type Mode = latin | korean | mixed
-
 // Returns each run of letters and of the keyboard's keys. An apostrophe inside one is part of it,
 // so that "don't" is one word. A combining mark belongs to the character before it, so the
 // invisible one that ends ❤️ doesn't start a word.
@@ -126,26 +123,33 @@ pub fn keystrokes(keyboard: Keyboard, word: Str) -> Text {
     invariant utf8_chars(text) + word_rules.keystrokes_of(keyboard, _rest)
       == word_rules.keystrokes_of(keyboard, word)
 
-    letter = if is_korean(char) { none } else { keyboard.letter(char) }
-    letters.spell(edit text, letter.map(it => it.char()) else char)
+    add_keystrokes(edit text, keyboard, char)
   }
 
   text
 }
 
-pub fn mode(word: Str) -> Mode {
-  claim (result is :latin) == not word_rules.has_korean(word)
-  claim (result is :mixed) == (word_rules.has_korean(word) and word_rules.has_latin(word))
+// Returns, for each letter of `keystrokes`, whether the word shows it in Korean. A word such as
+// PC방 needs both modes, and swapping them gives ㅖㅊqkd.
+pub fn modes(keyboard: Keyboard, word: Str) -> List<Bool> {
+  claim result == word_rules.modes_of(keyboard, word)
 
-  var has_korean = false, has_latin = false
+  var in_korean = List<Bool>(), typed = ""
   for char in word.chars {
-    invariant (has_korean or word_rules.has_korean(_rest)) == word_rules.has_korean(word)
-    invariant (has_latin or word_rules.has_latin(_rest)) == word_rules.has_latin(word)
+    invariant in_korean + word_rules.modes_of(keyboard, _rest)
+      == word_rules.modes_of(keyboard, word)
 
-    if is_korean(char) { has_korean = true } else if not is_apostrophe(char) { has_latin = true }
+    typed.clear()
+    add_keystrokes(edit typed, keyboard, char)
+    in_korean.grow_by(typed.char_count(), is_korean(char))
   }
 
-  if not has_korean { :latin } else if has_latin { :mixed } else { :korean }
+  in_korean
+}
+
+fn add_keystrokes(edit text: Text, keyboard: Keyboard, char: Char) {
+  letter = if is_korean(char) { none } else { keyboard.letter(char) }
+  letters.spell(edit text, letter.map(it => it.char()) else char)
 }
 
 fn is_korean(char: Char) -> Bool { letters.is_standalone(char) or letters.is_syllable(char) }

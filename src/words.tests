@@ -60,10 +60,17 @@ test fold {
   "ㅇㅏ안" => "ㅇㅏ안"
 }
 
-test mode {
-  "don't"   => :latin
-  "애ㅜ'ㅅ" => :korean
-  "PC방"    => :mixed
+// Returns a K for each letter that's shown in Korean, and an L for each of the others.
+fn modes_in(word: Str) -> Text {
+  keyboard = Keyboard.new(two_set.rows() + [Key { key: ';', letter: 'ㅘ' }])
+  modes(keyboard, word).map(is_korean => if is_korean { "K" } else { "L" }).join("")
+}
+
+test modes_in {
+  "don't"   => "LLLLL"
+  "애ㅜ'ㅅ" => "KKKLK"
+  "PC방"    => "LLKKK"
+  "ㄱ;ㅇ"   => "KLLK"
 }
 
 test is_sound_effect {

@@ -47,7 +47,7 @@ test "shift counts only where the table says so" {
 test "sound effects are left alone" {
   expect offers("z zzz bb", "ㅋ ㅋㅋㅋ ㅠㅠ") == ""
   expect offers("gee ㅎㄷㄷ", "ㅎㄷㄷ") == ""
-  expect offers("안 왘", "ㅇㅏㄴ 와ㅋ") == ""
+  expect offers("안 왘 PC왘", "ㅇㅏㄴ 와ㅋ PC와ㅋ") == ""
 }
 
 test "standalone letters can still be a wrong mode, or a repair" {
