@@ -30,6 +30,12 @@ test "a word that touches an emoji is still found" {
   expect offers("{heart}안녕", "dkssud") == "dkssud>안녕"
 }
 
+test "an emoji or a blank separates words, even if Unicode calls it a letter" {
+  gap = each("\u{2139}\u{fe0f}", "\u{3164}")  // These are ℹ️ and the Hangul filler.
+  expect offers("안녕", "dkssud{gap}dkssud") == "dkssud>안녕 dkssud>안녕"
+  expect offers("안녕{gap}", "dkssud") == "dkssud>안녕"
+}
+
 test "a listed word is left alone, whatever its case" {
   expect offers("해", "go") == "go>해"
   expect offers("해 go", "go Go GO 해") == ""
