@@ -11,6 +11,18 @@ test "spaces, digits and punctuation separate words" {
   expect words_in("...dkssud, 100원!ㅋㅋ\nPC방") == ["dkssud", "원", "ㅋㅋ", "PC방"]
 }
 
+test "no emoji, space, invisible character, digit or symbol is taken for a letter" {
+  keyboard = two_set.keyboard()
+  name = each("Emoji", "White_Space", "Default_Ignorable_Code_Point", "N", "P", "S")
+  for range in (unicode.property_ranges(name) else never).chunks(2) {
+    for code in range[0]..=range[1] {
+      char = Char.of(u32(code)) else never
+      text = "{char}a {char}{char}ㄱ"
+      expect find(keyboard, text).map(span => span.of(text)) == ["a", "ㄱ"]
+    }
+  }
+}
+
 test "an accent or an inner apostrophe doesn't split a word" {
   expect words_in("café cafe\u{301}s") == ["café", "cafe\u{301}s"]
   expect words_in("'don't' 애ㅜ’ㅅ a''b") == ["don't", "애ㅜ’ㅅ", "a", "b"]
