@@ -29,7 +29,8 @@
 - A refused table names its first faulty row. A row with both faults is refused for its letter.
 - Shift and Caps Lock mean nothing by themselves. R and r are different keys in the table.
 - A word, in the text or the list, is a run of letters and table keys, with any apostrophes inside
-  it and any combining marks on its letters. Digits, hyphens, emoji and all else separate words.
+  it and any combining marks on its letters. Digits, hyphens, emoji, blanks such as the Hangul
+  filler (U+3164) and all else separate words.
 - Only whole words match, so 학교에 has to be listed as well as 학교.
 - A word counts as listed whatever its case, the curl of its apostrophes or its Unicode normal form.
   Words with the same capitals count as one, so listing "maße" also spares MASSE and "masse".

@@ -50,9 +50,7 @@ pub fn find(keyboard: Keyboard, text: Str) -> List<Span> {
 
     proof word_rules.bytes_go_together(keyboard, text, at)
     follows_word = word?.end == at
-    if keyboard.letter(char) is not none
-        or unicode.is_letter(char)
-        or follows_word and is_mark(char) {
+    if keyboard.letter(char) is not none or is_letter(char) or follows_word and is_mark(char) {
       word = Span { start: word?.start else at, end: at + size }
     } else if word is some(span) and not (follows_word and is_apostrophe(char)) {
       spans.push(span)
@@ -75,6 +73,11 @@ spec fn covers_words_before(keyboard: Keyboard, text: Str, spans: [Span], end: I
       any span in spans { span.start <= byte < span.end }
     }
   }
+}
+
+// Unicode also files the emoji ℹ️ under letters, and a few blanks such as the Hangul filler.
+fn is_letter(char: Char) -> Bool {
+  unicode.is_letter(char) and char != 'ℹ' and not unicode.is_default_ignorable(char)
 }
 
 fn is_mark(char: Char) -> Bool { unicode.category(char) is :nonspacing_mark | :spacing_mark }
