@@ -84,6 +84,7 @@ terms from src/spelling.stet and src/word_rules.stet, which are written apart fr
 - A keystroke adds its own letters at the end, and no letter is lost, repeated or reordered.
 - A letter joins the unfinished character whenever it can. On a new composer, any keys that spell a
   syllable give that one character.
+- A character is settled just as it was shown, unless a vowel takes a consonant from it.
 - Backspace after a letter removes that key's letters and no others. If the key had settled nothing,
   the composer is exactly as it was before the key. Any other backspace in an unfinished syllable
   also removes letters only from its end.

@@ -50,6 +50,15 @@ export fn Composer.press(edit self, key: Char) -> Update {
         == [spelled(before)[spelled(before).size - 1]] + spelling(Int(vowel))
   }
 
+  // Otherwise a character is settled just as it was shown, and never falls apart into its letters.
+  claim if @keyboard.letter(key) is some(letter) {
+    if not result.settled.is_empty() and not (letter is :vowel(_) and shows_final(before)) {
+      result.settled == before and utf8_chars(result.forming) == [Int(letter.char())]
+    }
+  } else {
+    utf8_chars(result.settled) == utf8_chars(before) + [Int(key)]
+  }
+
   // A consonant never joins a standalone letter, and a letter never joins a standalone copy of
   // itself.
   claim if shows_lone_letter(before) and @keyboard.letter(key) is some(letter) {
