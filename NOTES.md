@@ -7,9 +7,24 @@
 2. **Do standalone letters combine with each other?** We never join consonants, so ㄱㅅ doesn't
    become ㄳ. We do join the two halves of a compound vowel, so ㅗㅏ becomes ㅘ.
 3. **How is a sound effect told from a syllable?** The keystrokes of 와ㅋ and 왘 are the same, so we
-   form the syllable. The tool can settle the syllable first, to keep the next letter apart.
+   form the syllable. Likewise 슬픔ㅠㅠ gives 슬프뮤ㅠ, and ㅋㅋㅋㅠㅠ gives ㅋㅋ큐ㅠ. The tool can settle the
+   syllable first, to keep the next letter apart.
 4. **Which sound effects are spared suggestions?** One standalone letter, alone or repeated, and any
    that's in the word list. Other runs of letters can be English in the wrong mode: ㅊㅁㅅ is "cat".
+   So ㅎㄷㄷ is offered "gee" unless it's listed, and ㅁ and ㅑ are never offered "a" and "I".
+5. **Should a closing quote end a word?** An apostrophe between letters is part of the word, for the
+   sake of "don't". So ‘dkssud’이라고 gets no repair, though it does with double quotes. Trying each
+   side as well would find it, but would also offer repairs for half of an unlisted contraction.
+6. **Is punctuation that has a key part of a word?** We say so, which only matters on tables such as
+   Dvorak's. If the comma types ㅈ, "나," is offered 낮, and a word in the wrong mode gets no repair
+   before a comma. The alternative is to try the word without its outer punctuation first.
+7. **Should a repair allow for Caps Lock, or an automatic capital?** We take each capital as shift,
+   so rhakdnj is offered 고마워, but RHAKDNJ and Rhakdnj aren't, since R is ㄲ. Trying the other case
+   too would find them, at the cost of offers whose keystrokes differ.
+8. **Should a repair keep a curled apostrophe?** We straighten it, so 애ㅜ’ㅅ is offered "don't" even if
+   the list has "don’t". The alternative is to follow the writer's text, or the list.
+9. **Is ㆍ (U+318D) a letter?** It's an old vowel, so we say so. It's also typed as a middle dot, and
+   then tkrhkㆍqo (사과ㆍ배) is one word, and gets no repair.
 
 ## Rules that must always hold
 1. Every letter that I type appears once, in the order that I typed it.

@@ -5,7 +5,7 @@ the keyboard table and the word list.
 
 ## Build it and try it
 ```sh
-stet build --lib c hangul.stet -o dist/c
+stet release --lib c hangul.stet -o dist/c
 cc -O2 -iquote dist/c hosts/c/letterer.c dist/c/libhangul.a -pthread -o dist/letterer
 printf 'ekfrif zzz\nWhat? \tdkssud\n' | dist/letterer hosts/c/words.txt
 ```
@@ -70,7 +70,8 @@ int main(void) {
 
 Text is UTF-8, with no zero byte after it, and a key is a code point. Free each result with its
 `hangul_drop_` function. Invalid UTF-8, an invalid code point or a lack of memory aborts the process,
-unless the call is inside `hangul_TRY`, as the letterer shows. Use a composer from one thread at a time.
+unless the call is inside `hangul_TRY`, as the letterer shows. Half of a UTF-16 surrogate pair is an
+invalid code point, so join the halves of an emoji first. Use a composer from one thread at a time.
 
 ## What's proved
 These hold for every keyboard table, sequence of keys, word list and text. The claims take their
@@ -95,7 +96,7 @@ terms from src/spelling.stet and src/word_rules.stet, which are written apart fr
 - A suggestion covers one whole word. Two suggestions cover the same word or don't touch.
 - It offers a word from your list, perhaps with capitals that take other keystrokes. The offer has
   the same keystrokes as the word that it would replace, and at least one of them is in the other
-  mode.
+  mode. Your list is read in composed form, with ' for ’ unless ’ has a key.
 - A listed word is never offered a replacement, and nor is one simple letter, alone or repeated.
 - Every other word gets all the repairs that fit it.
 
@@ -106,6 +107,8 @@ your text and never sees a composer.
 - They're about calls that return, so they don't cover running out of memory.
 - They trust Stet's unicode package for what a letter, a mark, a capital and the composed form are.
   Keystrokes are compared in that form, with apostrophes as NOTES.md says.
+- "Word" means what NOTES.md says. It takes in an inner apostrophe, and any punctuation that has a
+  key in your table, which can hide a repair or bring an unwanted one (questions 5 and 6 there).
 - A word counts as listed if it folds to the same text as a listed one. The claims have their own
   copy of that formula. That it ignores case and normal form is only tested, on every character.
 
@@ -115,6 +118,7 @@ your text and never sees a composer.
 - Whole runs that mix keys, backspaces and settles, against a model, on drawn layouts.
 - The order of suggestions, and that none is repeated, against a model, on drawn tables, lists and
   mixed words. That test also checks that an accepted repair is never offered another.
+- That no emoji, blank, digit or symbol is taken for a letter. The test tries every one.
 - The C interface, the table in two_set.h and the letterer, which also runs on half a million words.
 
 Characters and UTF-8 from C are checked on every call.
