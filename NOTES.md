@@ -1,28 +1,12 @@
 # Notes
 
-## Open questions
-1. **What does backspace do just after a consonant has moved?** 닭 and ㅏ give 달가, and 달 is then
-   settled. We remove the ㅏ and show 달ㄱ, as desktop input methods do. Going back to 닭 would mean
-   taking back text that the tool was told is settled.
-2. **Do standalone letters combine with each other?** We never join consonants, so ㄱㅅ doesn't
-   become ㄳ. We do join the two halves of a compound vowel, so ㅗㅏ becomes ㅘ.
-3. **How is a sound effect told from a syllable?** The keystrokes of 와ㅋ and 왘 are the same, so we
-   form the syllable. Likewise 슬픔ㅠㅠ gives 슬프뮤ㅠ, and ㅋㅋㅋㅠㅠ gives ㅋㅋ큐ㅠ. The tool can settle the
-   syllable first, to keep the next letter apart.
-4. **Which sound effects are spared suggestions?** One standalone letter, alone or repeated, and any
-   that's in the word list. Other runs of letters can be English in the wrong mode: ㅊㅁㅅ is "cat".
-   So ㅎㄷㄷ is offered "gee" unless it's listed, and ㅁ and ㅑ are never offered "a" and "I".
+## Answered in TICKET.md, and not yet built
 5. **Should a closing quote end a word?** An apostrophe between letters is part of the word, for the
    sake of "don't". So ‘dkssud’이라고 gets no repair, though it does with double quotes. Trying each
    side as well would find it, but would also offer repairs for half of an unlisted contraction.
-6. **Is punctuation that has a key part of a word?** We say so, which only matters on tables such as
-   Dvorak's. If the comma types ㅈ, "나," is offered 낮, and a word in the wrong mode gets no repair
-   before a comma. The alternative is to try the word without its outer punctuation first.
 7. **Should a repair allow for Caps Lock, or an automatic capital?** We take each capital as shift,
    so rhakdnj is offered 고마워, but RHAKDNJ and Rhakdnj aren't, since R is ㄲ. Trying the other case
    too would find them, at the cost of offers whose keystrokes differ.
-8. **Should a repair keep a curled apostrophe?** We straighten it, so 애ㅜ’ㅅ is offered "don't" even if
-   the list has "don’t". The alternative is to follow the writer's text, or the list.
 9. **Is ㆍ (U+318D) a letter?** It's an old vowel, so we say so. It's also typed as a middle dot, and
    then tkrhkㆍqo (사과ㆍ배) is one word, and gets no repair.
 
@@ -38,6 +22,11 @@
 8. A suggestion covers a whole word, and I'm offered every repair that fits it.
 
 ## Other rules
+- Backspace never takes back settled text. 닭 and ㅏ give 달가, and backspace then gives 달ㄱ.
+- Standalone consonants never join, so ㄱㅅ doesn't become ㄳ. The two halves of a compound vowel do,
+  so ㅗㅏ becomes ㅘ.
+- Keystrokes that can form a syllable do, even if they were meant as a sound effect. So 와ㅋ comes out
+  as 왘, and 슬픔ㅠㅠ as 슬프뮤ㅠ, unless the tool settles in between.
 - ㄲ and ㅆ are single letters. They move whole, and pressing ㄱ or ㅅ twice doesn't make them.
 - Keyboards are two-set: a key for a compound final such as ㄳ is refused. A key for a compound vowel
   is allowed, and one backspace removes all of it.
@@ -46,6 +35,7 @@
 - A word, in the text or the list, is a run of letters and table keys, with any apostrophes inside
   it and any combining marks on its letters. Digits, hyphens, emoji, blanks such as the Hangul
   filler (U+3164) and all else separate words.
+- Punctuation that has a key is part of a word, even at its start or end.
 - Only whole words match, so 학교에 has to be listed as well as 학교.
 - A word counts as listed whatever its case, the curl of its apostrophes or its Unicode normal form.
   Words with the same capitals count as one, so listing "maße" also spares MASSE and "masse".
@@ -53,6 +43,10 @@
   é. A ’ counts as ', unless the table has a key for it.
 - A repair may be a listed word with its first letter or all its letters in capitals, if the
   keystrokes show that shift was held: 쏟 gives "The".
+- A repair has straight apostrophes, unless ’ has a key. So 애ㅜ’ㅅ is offered "don't", even if the list
+  has "don’t".
 - A repair puts at least one keystroke in the other mode. So ㅖㅊqkd is offered PC방, but ㅇㅏㄴ isn't
   offered 안.
+- The sound effects that are spared suggestions are one standalone letter, alone or repeated, and any
+  that's listed. Other runs of letters can be English in the wrong mode: ㅊㅁㅅ is "cat".
 - A lone compound such as ㅙ doesn't count as a sound effect, since it's also "ho".

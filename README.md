@@ -73,6 +73,14 @@ Text is UTF-8, with no zero byte after it, and a key is a code point. Free each 
 unless the call is inside `hangul_TRY`, as the letterer shows. Half of a UTF-16 surrogate pair is an
 invalid code point, so join the halves of an emoji first. Use a composer from one thread at a time.
 
+## Limits
+- A sound effect can have the keystrokes of a syllable, and then the syllable is formed. ㅋㅋㅋㅠㅠ comes
+  out as ㅋㅋ큐ㅠ unless you call `Composer_settle` before the first ㅠ, so give writers a way to do that.
+- Unless it's listed, a sound effect is only spared suggestions if it's one letter, alone or repeated.
+  So list the others, or ㅎㄷㄷ may be offered "gee". And ㅁ and ㅑ are never offered "a" and "I".
+- Punctuation that has a key in your table, as on Dvorak's, is part of a word. If the comma types ㅈ,
+  "나," may be offered 낮, and a word in the wrong mode gets no repair before a comma.
+
 ## What's proved
 These hold for every keyboard table, sequence of keys, word list and text. The claims take their
 terms from src/spelling.stet and src/word_rules.stet, which are written apart from the code.
@@ -108,7 +116,7 @@ your text and never sees a composer.
 - They trust Stet's unicode package for what a letter, a mark, a capital and the composed form are.
   Keystrokes are compared in that form, with apostrophes as NOTES.md says.
 - "Word" means what NOTES.md says. It takes in an inner apostrophe, and any punctuation that has a
-  key in your table, which can hide a repair or bring an unwanted one (questions 5 and 6 there).
+  key in your table, which can hide a repair or bring an unwanted one.
 - A word counts as listed if it folds to the same text as a listed one. The claims have their own
   copy of that formula. That it ignores case and normal form is only tested, on every character.
 

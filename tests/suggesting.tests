@@ -56,6 +56,10 @@ test "sound effects are left alone" {
   expect offers("안 왘 PC왘", "ㅇㅏㄴ 와ㅋ PC와ㅋ") == ""
 }
 
+test "a sound effect of several letters has to be listed, and one letter is never a word" {
+  expect offers("gee a I", "ㅎㄷㄷ ㅁ ㅑ") == "ㅎㄷㄷ>gee"
+}
+
 test "standalone letters can still be a wrong mode, or a repair" {
   expect offers("cat ho", "ㅊㅁㅅ ㅙ") == "ㅊㅁㅅ>cat ㅙ>ho"
   expect offers("ㅋㅋㅋ", "zzz") == "zzz>ㅋㅋㅋ"
@@ -86,6 +90,14 @@ test "suggestions follow the supplied table" {
   expect WordList.new(keyboard, "과").suggest("rhk 1;")
     == [Suggestion { start: 4, end: 6, replacement: "과" }]
 }
+
+test "punctuation that has a key is part of the word before it" {
+  keyboard = Keyboard.new(two_set.rows() + [Key { key: ',', letter: 'ㅈ' }])
+  expect WordList.new(keyboard, "나 낮 안녕").suggest("나, dkssud,")
+    == [Suggestion { start: 0, end: 4, replacement: "낮" }]
+}
+
+test "a repair has a straight apostrophe" { expect offers("don’t", "애ㅜ’ㅅ") == "애ㅜ’ㅅ>don't" }
 
 test "a curled apostrophe that has its own key isn't taken for a straight one" {
   rows = [Key { key: '’', letter: 'ㅜ' }, Key { key: '\'', letter: 'ㅏ' }] + two_set.rows()

@@ -35,6 +35,7 @@ test typed {
 
 test "settling a syllable keeps a sound effect out of it" {
   expect typed("dhkzz") == "왘ㅋ"
+  expect typed("zzzbb") == "ㅋㅋ큐ㅠ"
 
   var composer = Composer.new(two_set.keyboard())
   expect press_all(edit composer, "dhk") == ""
