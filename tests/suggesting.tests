@@ -50,6 +50,36 @@ test "shift counts only where the table says so" {
   expect offers("또 도 안녕", "Eh eh DKSSUD") == "Eh>또 eh>도 DKSSUD>안녕"
 }
 
+test "a word that's typed with Caps Lock on is repaired" {
+  expect suggestions("고마워 학교 했어", "RHAKDNJ GKRRY GOtDJ") == [
+    Suggestion { start: 0, end: 7, replacement: "고마워" },
+    Suggestion { start: 8, end: 13, replacement: "학교" },
+    Suggestion { start: 14, end: 19, replacement: "했어" },
+  ]
+}
+
+test "a word that an editor gave a capital is repaired" {
+  expect offers("고마워", "Rhakdnj") == "Rhakdnj>고마워"
+  expect suggestions("가자 됐어", "Rkwk EhoTdj") == [
+    Suggestion { start: 0, end: 4, replacement: "가자" },
+    Suggestion { start: 5, end: 11, replacement: "됐어" },
+  ]
+}
+
+test "repairs come by reading first, and each comes once" {
+  expect suggestions("잘 짤", "WKF Wkf wkf") == [
+    Suggestion { start: 0, end: 3, replacement: "짤" },
+    Suggestion { start: 0, end: 3, replacement: "잘" },
+    Suggestion { start: 4, end: 7, replacement: "짤" },
+    Suggestion { start: 4, end: 7, replacement: "잘" },
+    Suggestion { start: 8, end: 11, replacement: "잘" },
+  ]
+}
+
+test "a small letter isn't read as a capital, and a listed word is spared in every reading" {
+  expect offers("또 까자 해 go", "eh rkwk GO Go") == ""
+}
+
 test "sound effects are left alone" {
   expect offers("z zzz bb", "ㅋ ㅋㅋㅋ ㅠㅠ") == ""
   expect offers("gee ㅎㄷㄷ", "ㅎㄷㄷ") == ""
