@@ -3,8 +3,8 @@
 import unicode
 import ./keyboard { Keyboard }
 import ./word_rules {
-  as_read, folded, is_form_of, is_whole_word, keystrokes_of, modes_of, repeats_one_letter,
-  type_alike,
+  as_read, folded, is_form_of, is_reading_of, is_whole_word, keystrokes_of, modes_of,
+  repeats_one_letter, type_alike,
 }
 import ./words { Span }
 
@@ -203,11 +203,16 @@ spec fn WordList.is_fair(self, suggestion: Suggestion, text: Str) -> Bool {
 }
 
 spec fn WordList.may_replace(self, word: Str, repair: Str) -> Bool {
-  @can_offer(repair)
-    and not (any entry in @entries { folded(entry) == folded(word) })
+  not (any entry in @entries { folded(entry) == folded(word) })
     and not repeats_one_letter(word)
-    and type_alike(@keyboard, repair, word)
-    and modes_of(@keyboard, repair) != modes_of(@keyboard, word)
+    and any reading: Text { is_reading_of(reading, word) and @fits(repair, reading) }
+}
+
+// The repair has the reading's keystrokes, with at least one of them in the other mode.
+spec fn WordList.fits(self, repair: Str, reading: Str) -> Bool {
+  @can_offer(repair)
+    and type_alike(@keyboard, repair, reading)
+    and modes_of(@keyboard, repair) != modes_of(@keyboard, reading)
 }
 
 // The text is a listed word, perhaps with capitals.

@@ -47,6 +47,26 @@ pub spec fn as_read(keyboard: Keyboard, word: Str) -> Text {
   if keyboard.letter('’') is none { unicode.nfc(word).replace("’", "'") } else { unicode.nfc(word) }
 }
 
+// A word may be read as it stands, as if Caps Lock was on, or as if an editor gave it a capital.
+pub spec fn is_reading_of(reading: Str, word: Str) -> Bool {
+  codes = utf8_chars(word)
+  capitals = codes.count(code => is_capital(code))
+  reading == word
+    or capitals > 0
+      and capitals >= codes.count(code => is_small(code))
+      and utf8_chars(reading) == codes.map(code => other_case(code))
+    or codes.size > 0
+      and is_capital(codes[0])
+      and utf8_chars(reading) == codes.with_item_at(0, other_case(codes[0]))
+}
+
+spec fn is_capital(code: Int) -> Bool { 0x41 <= code <= 0x5A }
+spec fn is_small(code: Int) -> Bool { 0x61 <= code <= 0x7A }
+
+spec fn other_case(code: Int) -> Int {
+  if is_capital(code) { code + 0x20 } else if is_small(code) { code - 0x20 } else { code }
+}
+
 // Words count as the same if this is, whatever their case, apostrophes or normal form.
 pub spec fn folded(word: Str) -> Text {
   unicode.nfc(unicode.fold_full(unicode.upper(word))).replace("’", "'")

@@ -150,6 +150,22 @@ test "any Korean word that's typed in Latin mode is repaired" (
   expect offers(word, "({keys}) {word}") == "{keys}>{word}"
 }
 
+test "any Korean word is repaired despite an automatic capital or Caps Lock" (
+  first: two_set.SyllableNumber,
+  rest: List<two_set.SyllableNumber>,
+) {
+  numbers = [first] + rest
+  (word, keys) = (numbers.map(two_set.syllable).join(""), numbers.map(two_set.keys_of).join(""))
+  capitalized = keys[..1].upper_ascii() + keys[1..]
+  expect offers(word, capitalized) == "{capitalized}>{word}"
+
+  // Caps Lock is only suspected if it leaves at least half of the letters as capitals.
+  locked = two_set.with_caps_lock(keys)
+  if 2 * locked.bytes.count(key => key is 'A'..='Z') >= locked.size {
+    expect offers(word, locked) == "{locked}>{word}"
+  }
+}
+
 type LatinLetter = Char where it is 'a'..='z' | 'A'..='Z'
 
 test "any Latin word that's typed in Korean mode is repaired" (rest: List<LatinLetter>) {

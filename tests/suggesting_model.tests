@@ -44,13 +44,27 @@ fn Model.repairs(self, written: Str) -> List<Text> {
   if @is_spared(word) { return [] }
 
   var repairs = List<Text>()
-  for entry in @listed.map(entry => @plain(entry)) {
-    forms: List<Text> = [entry, capitalized(entry), unicode.upper(entry)]
-    form = forms.first_where(form => @keystrokes(form) == @keystrokes(word)) else continue
-    if @modes(form) != @modes(word) { repairs.push_unique(form) }
+  for reading in readings(word) {
+    for entry in @listed.map(entry => @plain(entry)) {
+      forms: List<Text> = [entry, capitalized(entry), unicode.upper(entry)]
+      form = forms.first_where(form => @keystrokes(form) == @keystrokes(reading)) else continue
+      if @modes(form) != @modes(reading) { repairs.push_unique(form) }
+    }
   }
 
   repairs
+}
+
+fn readings(word: Str) -> List<Text> {
+  chars = word.char_list()
+  capitals = chars.count(char => char is 'A'..='Z')
+  var all: List<Text> = [word]
+  if capitals >= max(1, chars.count(char => char is 'a'..='z')) {
+    all.push(two_set.with_caps_lock(word))
+  }
+
+  if chars[0] is 'A'..='Z' { all.push(word[..1].lower_ascii() + word[1..]) }
+  all
 }
 
 fn capitalized(word: Str) -> Text {
@@ -85,7 +99,7 @@ fn Layout.rows(self) -> List<Key> {
 }
 
 type Mode = latin | korean | korean_then_latin | latin_then_korean | letters_apart
-type Shift = as_given | first_letter | all_letters
+type Shift = as_given | first_letter | all_letters | caps_lock
 data Word { stem: StemNumber, mode: Mode, shift: Shift, is_decomposed: Bool, gap: Gap }
 type Words = List<Word> where it.size <= 12
 
@@ -95,6 +109,7 @@ fn Word.written(self, keyboard: Keyboard, stems: [Stem; 3]) -> Text {
     :as_given => stem
     :first_letter => capitalized(stem)
     :all_letters => unicode.upper(stem)
+    :caps_lock => two_set.with_caps_lock(stem)
   }
 
   var composer = Composer.new(keyboard), text = ""

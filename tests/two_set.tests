@@ -29,3 +29,12 @@ pub fn keys_of(number: SyllableNumber) -> Text {
   final = final_keys.words().get(number % 28) else never
   "{initial}{vowel}{final.trim_prefix("-")}"
 }
+
+// Returns what the same presses type with Caps Lock on. Each key trades places with its shifted
+// one.
+pub fn with_caps_lock(typed: Str) -> Text {
+  key_list = keys.char_list()
+  Text.from_chars(
+    typed.chars.map(key => key_list.find(key).map(at => key_list[(at + 26) % 52]) else key)
+  )
+}
