@@ -4,9 +4,6 @@
 5. **Should a closing quote end a word?** An apostrophe between letters is part of the word, for the
    sake of "don't". So ‘dkssud’이라고 gets no repair, though it does with double quotes. Trying each
    side as well would find it, but would also offer repairs for half of an unlisted contraction.
-7. **Should a repair allow for Caps Lock, or an automatic capital?** We take each capital as shift,
-   so rhakdnj is offered 고마워, but RHAKDNJ and Rhakdnj aren't, since R is ㄲ. Trying the other case
-   too would find them, at the cost of offers whose keystrokes differ.
 9. **Is ㆍ (U+318D) a letter?** It's an old vowel, so we say so. It's also typed as a middle dot, and
    then tkrhkㆍqo (사과ㆍ배) is one word, and gets no repair.
 
@@ -17,9 +14,10 @@
 4. Any Korean syllable can be typed, and comes out as one character.
 5. My sound effects, such as ㅋㅋㅋ, ㄱㅅ and ㅠㅠ, stay as I typed them.
 6. A suggestion never changes my text. Only the tool does, when I accept one.
-7. I'm only offered a listed word that takes the same keystrokes as mine, and never in place of a
-   word that's listed.
-8. A suggestion covers a whole word, and I'm offered every repair that fits it.
+7. I'm only offered a listed word that takes the keystrokes of one of my word's readings, and I'm
+   offered every such repair, once.
+8. A listed word is never offered a replacement.
+9. A suggestion covers a whole word.
 
 ## Other rules
 - Backspace never takes back settled text. 닭 and ㅏ give 달가, and backspace then gives 달ㄱ.
@@ -31,7 +29,7 @@
 - Keyboards are two-set: a key for a compound final such as ㄳ is refused. A key for a compound vowel
   is allowed, and one backspace removes all of it.
 - A refused table names its first faulty row. A row with both faults is refused for its letter.
-- Shift and Caps Lock mean nothing by themselves. R and r are different keys in the table.
+- In typing, shift and Caps Lock mean nothing by themselves. R and r are different keys in the table.
 - A word, in the text or the list, is a run of letters and table keys, with any apostrophes inside
   it and any combining marks on its letters. Digits, hyphens, emoji, blanks such as the Hangul
   filler (U+3164) and all else separate words.
@@ -41,8 +39,15 @@
   Words with the same capitals count as one, so listing "maße" also spares MASSE and "masse".
 - A word's keystrokes are those of its composed form (NFC), so e with a combining accent is the key
   é. A ’ counts as ', unless the table has a key for it.
+- A word has up to three readings, which are made from its composed form:
+  1. As it's written.
+  2. With the case of each of its letters A to Z swapped, if it has a capital among them, and at
+     least as many capitals as small letters.
+  3. With its first character made small, if that's a capital from A to Z.
+- A word's repairs come by reading first, and then in the list's order. Each covers the word as it's
+  written.
 - A repair may be a listed word with its first letter or all its letters in capitals, if the
-  keystrokes show that shift was held: 쏟 gives "The".
+  reading's keystrokes show that shift was held: 쏟 gives "The", and Tㅗㄷ gives "The" and "the".
 - A repair has straight apostrophes, unless ’ has a key. So 애ㅜ’ㅅ is offered "don't", even if the list
   has "don’t".
 - A repair puts at least one keystroke in the other mode. So ㅖㅊqkd is offered PC방, but ㅇㅏㄴ isn't

@@ -66,7 +66,7 @@ int main(void) {
 | `Composer_settle` | Ends the syllable. Call it before the cursor moves or the mode changes, or to get 와ㅋ and not 왘. |
 | `Composer_forming` | Gives the unfinished syllable again, for a redraw. |
 | `WordList_new` | Reads a list of words, in both languages. Half a million Korean words took 0.5 s and 190 MB, and as many Latin ones 0.8 s and 300 MB. |
-| `WordList_suggest` | Offers replacements for ranges of bytes in a text. If the writer accepts one, make the edit yourself and ask again, since the offsets may have moved. |
+| `WordList_suggest` | Offers replacements for ranges of bytes in a text. It allows for Caps Lock and an automatic capital, so RHAKDNJ and Rhakdnj are both offered 고마워. If the writer accepts one, make the edit yourself and ask again, since the offsets may have moved. |
 
 Text is UTF-8, with no zero byte after it, and a key is a code point. Free each result with its
 `hangul_drop_` function. Invalid UTF-8, an invalid code point or a lack of memory aborts the process,
@@ -103,10 +103,11 @@ terms from src/spelling.stet and src/word_rules.stet, which are written apart fr
 **Suggestions**
 - A suggestion covers one whole word. Two suggestions cover the same word or don't touch.
 - It offers a word from your list, perhaps with capitals that take other keystrokes. The offer has
-  the same keystrokes as the word that it would replace, and at least one of them is in the other
-  mode. Your list is read in composed form, with ' for ’ unless ’ has a key.
+  the keystrokes of one of the word's readings, and at least one of them is in the other mode. The
+  readings are the word as it's written, without Caps Lock, and without an automatic capital. Your
+  list is read in composed form, with ' for ’ unless ’ has a key.
 - A listed word is never offered a replacement, and nor is one simple letter, alone or repeated.
-- Every other word gets all the repairs that fit it.
+- Every other word gets all the repairs that fit any of its readings.
 
 No call panics on valid arguments. Suggestions can't apply themselves, since the call only reads
 your text and never sees a composer.

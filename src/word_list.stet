@@ -137,7 +137,8 @@ fn add_form(edit forms: List<Form>, keyboard: Keyboard, take text: Text) {
 }
 
 // Suggests repairs for the words of `text`, in order. If several listed words fit one of them, each
-// has a suggestion, and those come in the list's order.
+// has a suggestion. Those that fit it as it's written come first, then those that allow for Caps
+// Lock, and then for an automatic capital. Within each of those, they come in the list's order.
 export fn WordList.suggest(self, text: Str) -> List<Suggestion> {
   // Every suggestion is a fair one, and no fair one is missed.
   claim every suggestion in result { @is_fair(suggestion, text) }
@@ -178,20 +179,58 @@ fn WordList.repairs(self, word: Str) -> List<Text> {
   }
 
   if @has(word) or words.is_sound_effect(word) { return [] }
-  keystrokes = words.keystrokes(@keyboard, word)
+  others = words.other_readings(word)
+  prove not @is_listed(word) and not repeats_one_letter(word)
+  prove is_reading_of(word, word)
+  prove every repair: Text {
+    if @fits(repair, word) { @may_replace(word, repair) }
+  }
+
+  if others.is_empty() { return @fitting(word) }  // This saves time on a word with no capitals.
+
+  // Shift leaves no trace on most keys, so readings often share a repair.
+  var repairs = Set.of(@fitting(word))
+  for done, reading in others {
+    invariant every repair in repairs { @may_replace(word, repair) }
+    invariant every repair: Text {
+      if @fits(repair, word) or others[..done].any(it => @fits(repair, it)) { repairs.has(repair) }
+    }
+
+    prove is_reading_of(reading, word)
+    repairs.extend(@fitting(reading))
+  }
+
+  repairs.into_list()
+}
+
+fn WordList.fitting(self, reading: Str) -> List<Text> {
+  claim every repair in result { @fits(repair, reading) }
+  claim every repair: Text {
+    if @fits(repair, reading) { result.has(repair) }
+  }
+
+  keystrokes = words.keystrokes(@keyboard, reading)
   prove every repair: Text {
     holds(@by_keystrokes, Form { text: repair, keystrokes })
-      == (@can_offer(repair) and type_alike(@keyboard, repair, word))
+      == (@can_offer(repair) and type_alike(@keyboard, repair, reading))
+  }
+
+  prove every repair: Text {
+    if @fits(repair, reading) { holds(@by_keystrokes, Form { text: repair, keystrokes }) }
   }
 
   candidates = @by_keystrokes.get(keystrokes) else return []
 
   // ㅇㅏㄴ has the keystrokes of 안, but the writer kept its letters apart on purpose.
-  modes = words.modes(@keyboard, word)
+  modes = words.modes(@keyboard, reading)
   candidates.filter(candidate => words.modes(@keyboard, candidate) != modes)
 }
 
-fn WordList.has(self, word: Str) -> Bool { @folded_words.has(words.fold(word)) }
+fn WordList.has(self, word: Str) -> Bool {
+  claim result == @is_listed(word)
+
+  @folded_words.has(words.fold(word))
+}
 
 // The suggestion covers a whole word of the text, and may replace it.
 spec fn WordList.is_fair(self, suggestion: Suggestion, text: Str) -> Bool {
@@ -203,13 +242,19 @@ spec fn WordList.is_fair(self, suggestion: Suggestion, text: Str) -> Bool {
 }
 
 spec fn WordList.may_replace(self, word: Str, repair: Str) -> Bool {
-  not (any entry in @entries { folded(entry) == folded(word) })
+  not @is_listed(word)
     and not repeats_one_letter(word)
     and any reading: Text { is_reading_of(reading, word) and @fits(repair, reading) }
 }
 
+spec fn WordList.is_listed(self, word: Str) -> Bool {
+  any entry in @entries { folded(entry) == folded(word) }
+}
+
 // The repair has the reading's keystrokes, with at least one of them in the other mode.
 spec fn WordList.fits(self, repair: Str, reading: Str) -> Bool {
+  opaque
+
   @can_offer(repair)
     and type_alike(@keyboard, repair, reading)
     and modes_of(@keyboard, repair) != modes_of(@keyboard, reading)

@@ -49,15 +49,18 @@ pub spec fn as_read(keyboard: Keyboard, word: Str) -> Text {
 
 // A word may be read as it stands, as if Caps Lock was on, or as if an editor gave it a capital.
 pub spec fn is_reading_of(reading: Str, word: Str) -> Bool {
-  codes = utf8_chars(word)
-  capitals = codes.count(code => is_capital(code))
+  opaque
+
+  capitals = word.bytes.count(byte => is_capital(byte))
   reading == word
     or capitals > 0
-      and capitals >= codes.count(code => is_small(code))
-      and utf8_chars(reading) == codes.map(code => other_case(code))
-    or codes.size > 0
-      and is_capital(codes[0])
-      and utf8_chars(reading) == codes.with_item_at(0, other_case(codes[0]))
+      and capitals >= word.bytes.count(byte => is_small(byte))
+      and is_case_swapped(reading, word)
+    or word.size > 0 and is_capital(word[0]) and reading.bytes == [word[0] + 0x20] + word.bytes[1..]
+}
+
+pub spec fn is_case_swapped(reading: Str, word: Str) -> Bool {
+  utf8_chars(reading) == utf8_chars(word).map(code => other_case(code))
 }
 
 spec fn is_capital(code: Int) -> Bool { 0x41 <= code <= 0x5A }

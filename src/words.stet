@@ -116,6 +116,37 @@ pub fn capitalize(word: Str) -> Text {
   "{unicode.title_char(first)}{word[size..]}"
 }
 
+// Returns what else the writer may have meant by a word: what its keys type without Caps Lock, and
+// then the word without an editor's automatic capital.
+pub fn other_readings(word: Str) -> List<Text> {
+  claim every reading: Text {
+    (reading == word or result.has(reading)) == word_rules.is_reading_of(reading, word)
+  }
+
+  capitals = word.bytes.count(byte => byte is 'A'..='Z')
+  if capitals == 0 { return [] }
+
+  var readings = List<Text>()
+  if capitals >= word.bytes.count(byte => byte is 'a'..='z') { readings.push(swap_case(word)) }
+  if word[0] is 'A'..='Z' { readings.push(word[..1].lower_ascii() + word[1..]) }
+  readings
+}
+
+fn swap_case(word: Str) -> Text {
+  claim every other: Text { (other == result) == word_rules.is_case_swapped(other, word) }
+
+  swapped = Text.from_chars(word.char_list()
+    .map(char => if char is 'A'..='Z' { char.lower_ascii() } else { char.upper_ascii() }))
+  prove word_rules.is_case_swapped(swapped, word)
+  prove every other: Text {
+    (utf8_chars(other) == utf8_chars(swapped)) == (other == swapped)
+  } by {
+    utf8_back(other, swapped)
+  }
+
+  swapped
+}
+
 // Returns the simple Korean letters on the keys that type a word. They're the same for a word and
 // for what it becomes in the other mode, such as 안녕 and dkssud.
 pub fn keystrokes(keyboard: Keyboard, word: Str) -> Text {

@@ -47,7 +47,7 @@ test "a word is listed in capitals too, even if they spell it differently" {
 }
 
 test "shift counts only where the table says so" {
-  expect offers("또 도 안녕", "Eh eh DKSSUD") == "Eh>또 eh>도 DKSSUD>안녕"
+  expect offers("또 도 안녕", "Eh eh DKSSUD") == "Eh>또 Eh>도 eh>도 DKSSUD>안녕"
 }
 
 test "a word that's typed with Caps Lock on is repaired" {
@@ -74,6 +74,20 @@ test "repairs come by reading first, and each comes once" {
     Suggestion { start: 4, end: 7, replacement: "잘" },
     Suggestion { start: 8, end: 11, replacement: "잘" },
   ]
+}
+
+test "Caps Lock is only allowed for if at least half of the letters from A to Z are capitals" {
+  expect offers("따 깎 따따요", "eK rKr eK따요") == "eK>따 eK따요>따따요"
+}
+
+test "a reading has the same repairs as a word that's written that way" {
+  expect offers("PC방 the", "pcQKD Tㅗㄷ") == "pcQKD>PC방 Tㅗㄷ>The Tㅗㄷ>the"
+}
+
+test "only a capital from A to Z has another reading, whatever its normal form" {
+  keyboard = Keyboard.new(two_set.rows() + [Key { key: 'é', letter: 'ㄱ' }])
+  expect WordList.new(keyboard, "가").suggest("Ék E\u{301}k éK")
+    == [Suggestion { start: 9, end: 12, replacement: "가" }]
 }
 
 test "a small letter isn't read as a capital, and a listed word is spared in every reading" {
@@ -159,11 +173,12 @@ test "any Korean word is repaired despite an automatic capital or Caps Lock" (
   capitalized = keys[..1].upper_ascii() + keys[1..]
   expect offers(word, capitalized) == "{capitalized}>{word}"
 
-  // Caps Lock is only suspected if it leaves at least half of the letters as capitals.
   locked = two_set.with_caps_lock(keys)
-  if 2 * locked.bytes.count(key => key is 'A'..='Z') >= locked.size {
-    expect offers(word, locked) == "{locked}>{word}"
-  }
+  if suggests_caps_lock(locked) { expect offers(word, locked) == "{locked}>{word}" }
+}
+
+fn suggests_caps_lock(word: Str) -> Bool {
+  word.bytes.count(key => key is 'A'..='Z') >= max(1, word.bytes.count(key => key is 'a'..='z'))
 }
 
 type LatinLetter = Char where it is 'a'..='z' | 'A'..='Z'
@@ -201,5 +216,14 @@ test "a word is repaired whichever of its keys were in the wrong mode" (rest: Li
   ] + rest
   meant = written(presses, press => press.is_meant_korean)
   typed = written(presses, press => press.is_typed_korean)
-  expect offers(meant, typed) == if typed == meant { "" } else { "{typed}>{meant}" }
+  found = offers(meant, typed)
+  if typed == meant {
+    expect found == ""
+  } else if suggests_caps_lock(typed) {
+    // Its first key may then have been shifted, which adds the same word with capitals.
+    capitals: List<Text> = ["R{meant.trim_prefix("r")}", meant.upper_ascii()]
+    expect found == "{typed}>{meant}" or capitals.any(it => found == "{typed}>{meant} {typed}>{it}")
+  } else {
+    expect found == "{typed}>{meant}"
+  }
 }

@@ -38,6 +38,19 @@ with open(list_path, "w", encoding="utf-8") as file:
 # In Korean mode, every word comes out right and needs no repair.
 expect_output("\n".join(typed) + "\n", "\n".join(words) + "\n")
 
-# In Latin mode, every word is left as it is, with one suggestion.
-line = " ".join(typed) + "\n"
-expect_output("\t" + line, line + "".join(f"  {keys} -> {word}?\n" for keys, word in zip(typed, words)))
+word_of = dict(zip(typed, words))
+shifted_alike = str.maketrans("YUIASDFGHJKLZXCVBNM", "yuiasdfghjklzxcvbnm")
+
+
+def offers(keys):
+    readings = [keys, keys[0].lower() + keys[1:]]
+    if 2 * sum(map(str.isupper, keys)) >= len(keys):
+        readings.insert(1, keys.swapcase())
+    repairs = dict.fromkeys(word_of.get(reading.translate(shifted_alike)) for reading in readings)
+    return "".join(f"  {keys} -> {word}?\n" for word in repairs if word)
+
+
+# In Latin mode, with Caps Lock off or on, every word is left as it is, and each reading is repaired.
+for latin in typed, [keys.swapcase() for keys in typed]:
+    line = " ".join(latin) + "\n"
+    expect_output("\t" + line, line + "".join(map(offers, latin)))
