@@ -115,6 +115,40 @@ test "a word may mix the modes, or have an apostrophe" {
   expect offers("don't", "애ㅜ’ㅅ don’t") == "애ㅜ’ㅅ>don't"
 }
 
+test "a word before a closing quote is repaired, and so is the particle after it" {
+  expect suggestions("안녕 이라고", "‘dkssud’이라고")
+    == [Suggestion { start: 3, end: 9, replacement: "안녕" }]
+  expect suggestions("고마워 라고", "'RHAKDNJ'FKRH") == [
+    Suggestion { start: 1, end: 8, replacement: "고마워" },
+    Suggestion { start: 9, end: 13, replacement: "라고" },
+  ]
+}
+
+test "a word isn't cut at an apostrophe if it's listed or has a repair" {
+  expect suggestions("don't don 애 do's", "애ㅜ’ㅅ do's")
+    == [Suggestion { start: 0, end: 12, replacement: "don't" }]
+  expect offers("애 do's", "DO’S") == ""
+  expect offers("가 까 가'가", "RK'RK") == "RK'RK>가'가"
+}
+
+test "each part of a word is spared or repaired as a word of its own" {
+  expect offers("해 go zz 가", "go'ㅋㅋ’rk'Rk") == "rk>가 Rk>가"
+  expect offers("애", "do's") == "do>애"
+}
+
+test "an entry in the list is never cut" {
+  expect offers("안녕'이라고", "dkssud dlfkrh") == ""
+  expect offers("애 do's", "do") == "do>애"
+}
+
+test "a word is only cut at an apostrophe that has no key of its own" {
+  (keyed, unkeyed) = each(('\'', '’'), ('’', '\''))
+  word_list =
+    WordList.new(Keyboard.new(two_set.rows() + [Key { key: keyed, letter: 'ㅜ' }]), "가 구")
+  expect word_list.suggest("rk{keyed}rk").is_empty()
+  expect word_list.suggest("rk{unkeyed}r{keyed}").map(it => it.replacement) == ["가", "구"]
+}
+
 test "a mixed word is repaired when its modes were swapped" {
   expect offers("PC방 T셔츠 비타민C", "ㅖㅊqkd ㅆtucm qlxkalsㅊ")
     == "ㅖㅊqkd>PC방 ㅆtucm>T셔츠 qlxkalsㅊ>비타민C"
