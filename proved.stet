@@ -4,7 +4,7 @@ import ./src/composer { Composer }
 import ./src/keyboard { Key, Keyboard }
 import ./src/spelling { spelled }
 import ./src/word_list { WordList }
-import ./src/word_rules { is_whole_word }
+import ./src/word_rules { as_read, folded, is_whole_word }
 import ./src/words { Span }
 
 // If a key settled nothing, backspace puts the composer back exactly as it was.
@@ -73,7 +73,25 @@ pub proof fn the_list_needs_no_repair(keyboard: Keyboard, list: Str) {
   }
 }
 
-// Two suggestions are choices for the same word, or else their ranges don't even touch.
+// If a word of the text is in the list, no suggestion covers any byte of it.
+pub proof fn a_listed_word_is_left_whole(
+  keyboard: Keyboard,
+  list: Str,
+  entry: Span,
+  text: Str,
+  word: Span,
+) {
+  require is_whole_word(keyboard, list, entry.start, entry.end)
+  require is_whole_word(keyboard, text, word.start, word.end)
+  require folded(as_read(keyboard, list[entry.start..entry.end]))
+    == folded(as_read(keyboard, text[word.start..word.end]))
+
+  claim every suggestion in WordList.new(keyboard, list).suggest(text) {
+    suggestion.end < word.start or word.end < suggestion.start
+  }
+}
+
+// Two suggestions are choices for the same word or part, or else their ranges don't even touch.
 pub proof fn suggestions_never_overlap(word_list: WordList, text: Str) {
   spec suggestions = word_list.suggest(text)
 

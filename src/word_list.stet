@@ -3,7 +3,7 @@
 import unicode
 import ./keyboard { Keyboard }
 import ./word_rules {
-  as_read, folded, is_form_of, is_reading_of, is_whole_word, keystrokes_of, modes_of,
+  as_read, folded, is_form_of, is_reading_of, is_whole_part, is_whole_word, keystrokes_of, modes_of,
   repeats_one_letter, type_alike,
 }
 import ./words { Span }
@@ -151,8 +151,7 @@ export fn WordList.suggest(self, text: Str) -> List<Suggestion> {
   for done, span in spans {
     invariant every suggestion in suggestions { @is_fair(suggestion, text) }
     invariant every suggestion: Suggestion {
-      if @is_fair(suggestion, text)
-          and spans[..done].has(Span { start: suggestion.start, end: suggestion.end }) {
+      if spans[..done].any(word => @is_fair_for(suggestion, text, word)) {
         suggestions.has(suggestion)
       }
     }
@@ -232,13 +231,26 @@ fn WordList.has(self, word: Str) -> Bool {
   @folded_words.has(words.fold(word))
 }
 
-// The suggestion covers a whole word of the text, and may replace it.
 spec fn WordList.is_fair(self, suggestion: Suggestion, text: Str) -> Bool {
-  is_whole_word(@keyboard, text, suggestion.start, suggestion.end)
-    and @may_replace(
-      as_read(@keyboard, text[suggestion.start..suggestion.end]),
-      suggestion.replacement,
-    )
+  any word: Span {
+    is_whole_word(@keyboard, text, word.start, word.end) and @is_fair_for(suggestion, text, word)
+  }
+}
+
+// The suggestion covers the word, or a whole part of it if it's cut, and may replace what it
+// covers.
+spec fn WordList.is_fair_for(self, suggestion: Suggestion, text: Str, word: Span) -> Bool {
+  require word.end <= text.size, text.is_boundary(word.start), text.is_boundary(word.end)
+
+  (start, end) = (suggestion.start, suggestion.end)
+  (start == word.start and end == word.end
+      or is_whole_part(@keyboard, text, word, start, end)
+        and @may_cut(as_read(@keyboard, text[word.start..word.end])))
+    and @may_replace(as_read(@keyboard, text[start..end]), suggestion.replacement)
+}
+
+spec fn WordList.may_cut(self, word: Str) -> Bool {
+  not @is_listed(word) and every repair: Text { not @may_replace(word, repair) }
 }
 
 spec fn WordList.may_replace(self, word: Str, repair: Str) -> Bool {

@@ -4,6 +4,7 @@
 import unicode
 import ./keyboard { Keyboard }
 import ./spelling { is_korean, is_standalone, spelled, spelling }
+import ./words { Span }
 
 // The bytes from `start` to `end` are a word, and the bytes on either side aren't part of one.
 pub spec fn is_whole_word(keyboard: Keyboard, text: Str, start: Int, end: Int) -> Bool {
@@ -41,6 +42,27 @@ spec fn is_letter_or_key(keyboard: Keyboard, char: Char) -> Bool {
 }
 
 spec fn is_mark(char: Char) -> Bool { unicode.category(char) is :nonspacing_mark | :spacing_mark }
+
+// The bytes from `start` to `end` are one of the pieces that are left when a word is cut at each
+// apostrophe that has no key. A word without such an apostrophe has no parts.
+pub spec fn is_whole_part(keyboard: Keyboard, text: Str, word: Span, start: Int, end: Int) -> Bool {
+  word.start <= start < end <= word.end
+    and end - start < word.end - word.start
+    and text.is_boundary(start)
+    and text.is_boundary(end)
+    and (start == word.start or is_in_a_cut(keyboard, text, start - 1))
+    and (end == word.end or is_in_a_cut(keyboard, text, end))
+    and every at in start..end { not is_in_a_cut(keyboard, text, at) }
+}
+
+// The byte belongs to an apostrophe that has no key.
+pub spec fn is_in_a_cut(keyboard: Keyboard, text: Str, at: Int) -> Bool {
+  decreases at + 1
+
+  if not (0 <= at < text.size) { return false }
+  (char, _) = text.decode_char(at) else return is_in_a_cut(keyboard, text, at - 1)
+  is_apostrophe(char) and keyboard.letter(char) is none
+}
 
 // Returns a word as it's read: composed, and with straight apostrophes unless ’ has a key.
 pub spec fn as_read(keyboard: Keyboard, word: Str) -> Text {

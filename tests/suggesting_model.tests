@@ -32,11 +32,14 @@ fn Model.modes(self, word: Str) -> Text {
 
 fn in_capitals(word: Str) -> Text { unicode.upper(word).replace("’", "'") }
 
+fn Model.is_listed(self, word: Str) -> Bool {
+  @listed.any(entry => in_capitals(@plain(entry)) == in_capitals(word))
+}
+
 fn Model.is_spared(self, word: Str) -> Bool {
   chars = word.char_list()
   is_simple_letter = alphabet.letters_of.get(chars[0]) == "{chars[0]}"
-  is_simple_letter and chars.all(char => char == chars[0])
-    or @listed.any(entry => in_capitals(@plain(entry)) == in_capitals(word))
+  is_simple_letter and chars.all(char => char == chars[0]) or @is_listed(word)
 }
 
 fn Model.repairs(self, written: Str) -> List<Text> {
@@ -53,6 +56,27 @@ fn Model.repairs(self, written: Str) -> List<Text> {
   }
 
   repairs
+}
+
+// Returns the suggestions for a word that's written at an offset, or else those for its parts.
+fn Model.suggestions(self, written: Str, start: Size) -> List<Suggestion> {
+  whole = @offers(written, start)
+  if not whole.is_empty() or @is_listed(@plain(written)) { return whole }
+
+  // A blank for each byte of an apostrophe keeps the offsets.
+  var cut: Text = written, all = List<Suggestion>(), at = start
+  if @letter('\'') is none { cut = cut.replace("'", " ") }
+  if @letter('’') is none { cut = cut.replace("’", "   ") }
+  for part in cut.split(' ') {
+    if not part.is_empty() { all.append(@offers(part, at)) }
+    at += part.size + 1
+  }
+
+  all
+}
+
+fn Model.offers(self, written: Str, start: Size) -> List<Suggestion> {
+  @repairs(written).map(replacement => Suggestion { start, end: start + written.size, replacement })
 }
 
 fn readings(word: Str) -> List<Text> {
@@ -75,6 +99,7 @@ fn capitalized(word: Str) -> Text {
 const pieces: List<Text> = ["r", "k", "h", "t", "R", "k't", "h’r", "é", "ß"]
 const layout_keys: List<Char> = "rkhtRKHé'’".char_list()
 const layout_letters: List<Char> = "ㄱㅏㅗㅅㄲㅘ".char_list()
+const quotes: List<Text> = ["'", "’"]
 const gaps: List<Text> = [" ", "\r\n", "-", "7", "… ", "\u{2764}\u{fe0f}"]
 
 type Piece = Int where 0 <= it < 9
@@ -146,13 +171,16 @@ test "suggestions agree with the model" (
   word_list = WordList.new(keyboard, list)
 
   var text = "", expected = List<Suggestion>()
+  var previous = "r"
   for word in others + listed.flat_map(variants) {
-    (start, written) = (text.size, word.written(keyboard, stems))
-    for replacement in model.repairs(written) {
-      expected.push(Suggestion { start, end: start + written.size, replacement })
+    // Each word comes alone, and then after a closing quote that joins it to the one before.
+    alone = word.written(keyboard, stems)
+    for written in [alone, "{previous}{quotes[word.gap % 2]}{alone}"] {
+      expected.append(model.suggestions(written, text.size))
+      text.add(written + gaps[word.gap])
     }
 
-    text.add(written + gaps[word.gap])
+    previous = alone
   }
 
   expect word_list.suggest(text) == expected
