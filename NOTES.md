@@ -1,9 +1,6 @@
 # Notes
 
 ## Answered in TICKET.md, and not yet built
-5. **Should a closing quote end a word?** An apostrophe between letters is part of the word, for the
-   sake of "don't". So ‘dkssud’이라고 gets no repair, though it does with double quotes. Trying each
-   side as well would find it, but would also offer repairs for half of an unlisted contraction.
 9. **Is ㆍ (U+318D) a letter?** It's an old vowel, so we say so. It's also typed as a middle dot, and
    then tkrhkㆍqo (사과ㆍ배) is one word, and gets no repair.
 
@@ -16,8 +13,10 @@
 6. A suggestion never changes my text. Only the tool does, when I accept one.
 7. I'm only offered a listed word that takes the keystrokes of one of my word's readings, and I'm
    offered every such repair, once.
-8. A listed word is never offered a replacement.
-9. A suggestion covers a whole word.
+8. A listed word is never offered a replacement, and nor is any part of it that's cut at an
+   apostrophe.
+9. A suggestion covers a whole word or a whole part, and two suggestions cover the same bytes or
+   don't overlap.
 
 ## Other rules
 - Backspace never takes back settled text. 닭 and ㅏ give 달가, and backspace then gives 달ㄱ.
@@ -34,7 +33,10 @@
   it and any combining marks on its letters. Digits, hyphens, emoji, blanks such as the Hangul
   filler (U+3164) and all else separate words.
 - Punctuation that has a key is part of a word, even at its start or end.
-- Only whole words match, so 학교에 has to be listed as well as 학교.
+- A word of the text that isn't listed, and has no repair in any reading, is cut at every ' and ’ that
+  has no key. So a ’ without a key is cut at even if ' has one. Each part is then a word of its own,
+  with its own readings, and is spared if it's listed or is a sound effect. Entries are never cut.
+- Only whole words and whole parts match, so 학교에 has to be listed as well as 학교.
 - A word counts as listed whatever its case, the curl of its apostrophes or its Unicode normal form.
   Words with the same capitals count as one, so listing "maße" also spares MASSE and "masse".
 - A word's keystrokes are those of its composed form (NFC), so e with a combining accent is the key

@@ -80,6 +80,10 @@ invalid code point, so join the halves of an emoji first. Use a composer from on
   So list the others, or ㅎㄷㄷ may be offered "gee". And ㅁ and ㅑ are never offered "a" and "I".
 - Punctuation that has a key in your table, as on Dvorak's, is part of a word. If the comma types ㅈ,
   "나," may be offered 낮, and a word in the wrong mode gets no repair before a comma.
+- A closing quote can't be told from an apostrophe. So a word that isn't listed and has no repair is
+  cut at each one that has no key, which finds 안녕 in ‘dkssud’이라고. But half of an unlisted
+  contraction may get an offer: do's may be offered 애 for "do". A listed contraction is cut too if a
+  quote joins it to a particle, as in ‘do's’라고, since the whole of that isn't listed.
 
 ## What's proved
 These hold for every keyboard table, sequence of keys, word list and text. The claims take their
@@ -101,12 +105,14 @@ terms from src/spelling.stet and src/word_rules.stet, which are written apart fr
 - A consonant never joins a standalone letter, and a standalone letter never joins a copy of itself.
 
 **Suggestions**
-- A suggestion covers one whole word. Two suggestions cover the same word or don't touch.
+- A suggestion covers one whole word, or one whole part of a word that's cut at its apostrophes. Two
+  suggestions cover the same bytes or don't touch.
+- A word is cut exactly when it isn't listed and has no repair. Each part then counts as a word below.
 - It offers a word from your list, perhaps with capitals that take other keystrokes. The offer has
   the keystrokes of one of the word's readings, and at least one of them is in the other mode. The
   readings are the word as it's written, without Caps Lock, and without an automatic capital. Your
   list is read in composed form, with ' for ’ unless ’ has a key.
-- A listed word is never offered a replacement, and nor is one simple letter, alone or repeated.
+- No suggestion covers a listed word or any part of it, or one simple letter, alone or repeated.
 - Every other word gets all the repairs that fit any of its readings.
 
 No call panics on valid arguments. Suggestions can't apply themselves, since the call only reads
@@ -117,7 +123,7 @@ your text and never sees a composer.
 - They trust Stet's unicode package for what a letter, a mark, a capital and the composed form are.
   Keystrokes are compared in that form, with apostrophes as NOTES.md says.
 - "Word" means what NOTES.md says. It takes in an inner apostrophe, and any punctuation that has a
-  key in your table, which can hide a repair or bring an unwanted one.
+  key in your table, with the limits above.
 - A word counts as listed if it folds to the same text as a listed one. The claims have their own
   copy of that formula. That it ignores case and normal form is only tested, on every character.
 

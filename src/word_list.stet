@@ -10,7 +10,7 @@ import ./words { Span }
 
 // An offer to replace part of a text. Nothing changes unless the caller makes that replacement.
 pub data Suggestion {
-  start: Size,  // The offset of the word's first byte.
+  start: Size,  // The offset of the first byte of the word, or of a part of it.
   end: Size,    // The offset just after its last byte.
   replacement: Text,
 }
@@ -139,6 +139,7 @@ fn add_form(edit forms: List<Form>, keyboard: Keyboard, take text: Text) {
 // Suggests repairs for the words of `text`, in order. If several listed words fit one of them, each
 // has a suggestion. Those that fit it as it's written come first, then those that allow for Caps
 // Lock, and then for an automatic capital. Within each of those, they come in the list's order.
+// An unlisted word with no repair is cut at its apostrophes, and each part is tried as a word.
 export fn WordList.suggest(self, text: Str) -> List<Suggestion> {
   // Every suggestion is a fair one, and no fair one is missed.
   claim every suggestion in result { @is_fair(suggestion, text) }
@@ -156,19 +157,69 @@ export fn WordList.suggest(self, text: Str) -> List<Suggestion> {
       }
     }
 
-    repairs = @repairs(words.normalize(@keyboard, span.of(text)))
-    spec earlier = suggestions
-    spec all = repairs
-    for count, replacement in take repairs {
-      invariant suggestions
-        == earlier
-          + all[..count].map(it => Suggestion { start: span.start, end: span.end, replacement: it })
-
-      suggestions.push(Suggestion { start: span.start, end: span.end, replacement })
-    }
+    @suggest_for(edit suggestions, text, span)
   }
 
   suggestions
+}
+
+// Adds the suggestions for one word of the text, or else for its parts.
+fn WordList.suggest_for(self, edit suggestions: List<Suggestion>, text: Str, span: Span) {
+  require span.fits(text)
+
+  claim every suggestion in suggestions {
+    (old suggestions).has(suggestion) or @is_fair_for(suggestion, text, span)
+  }
+
+  claim every suggestion: Suggestion {
+    if (old suggestions).has(suggestion) or @is_fair_for(suggestion, text, span) {
+      suggestions.has(suggestion)
+    }
+  }
+
+  word = words.normalize(@keyboard, span.of(text))
+  repairs = @repairs(word)
+  if not repairs.is_empty() { return offer(edit suggestions, span, repairs) }
+
+  parts = words.parts(@keyboard, text, span)
+  if parts.is_empty() or @has(word) { return }
+  prove @may_cut(word)
+  for done, part in parts {
+    invariant every suggestion in suggestions {
+      (old suggestions).has(suggestion) or @is_fair_for(suggestion, text, span)
+    }
+
+    invariant every suggestion: Suggestion {
+      if (old suggestions).has(suggestion)
+          or @is_fair_for(suggestion, text, span)
+            and parts[..done].has(Span { start: suggestion.start, end: suggestion.end }) {
+        suggestions.has(suggestion)
+      }
+    }
+
+    offer(edit suggestions, part, @repairs(words.normalize(@keyboard, part.of(text))))
+  }
+}
+
+fn offer(edit suggestions: List<Suggestion>, span: Span, take repairs: List<Text>) {
+  claim every suggestion: Suggestion {
+    suggestions.has(suggestion)
+      == ((old suggestions).has(suggestion)
+        or suggestion.start == span.start
+          and suggestion.end == span.end
+          and (old repairs).has(suggestion.replacement))
+  }
+
+  for done, replacement in take repairs {
+    invariant suggestions
+      == old suggestions + (old repairs)[..done].map(it => Suggestion {
+        start: span.start,
+        end: span.end,
+        replacement: it,
+      })
+
+    suggestions.push(Suggestion { start: span.start, end: span.end, replacement })
+  }
 }
 
 fn WordList.repairs(self, word: Str) -> List<Text> {

@@ -143,7 +143,7 @@ spec fn modes_of_char(keyboard: Keyboard, char: Char) -> [Bool] {
 
 spec fn is_apostrophe(char: Char) -> Bool { Int(char) is 0x27 | 0x2019 }
 
-// All the bytes of a character are in a word, or none of them is.
+// All the bytes of a character are in a word, or none of them is. The same goes for a cut.
 pub proof fn bytes_go_together(keyboard: Keyboard, text: Str, at: Int) {
   require 0 <= at < text.size, text.is_boundary(at)
 
@@ -152,6 +152,10 @@ pub proof fn bytes_go_together(keyboard: Keyboard, text: Str, at: Int) {
   claim utf8_whole(text, at) and text.is_boundary(end)
   claim every byte in at..end {
     is_in_a_word(keyboard, text, byte) == is_in_a_word(keyboard, text, at)
+  }
+
+  claim every byte in at..end {
+    is_in_a_cut(keyboard, text, byte) == is_in_a_cut(keyboard, text, at)
   }
 
   utf8_chars_cut(text, at)

@@ -4,7 +4,9 @@ import unicode
 import ./keyboard { Keyboard }
 import ./letters
 import ./spelling { spelled }
-import ./word_rules { is_in_a_word, is_whole_word, has_letter_or_key_at }
+import ./word_rules {
+  has_letter_or_key_at, is_in_a_cut, is_in_a_word, is_whole_part, is_whole_word,
+}
 
 // Where a word is in its text, in bytes.
 pub data Span { start: Size, end: Size } where start < end
@@ -73,6 +75,46 @@ spec fn covers_words_before(keyboard: Keyboard, text: Str, spans: [Span], end: I
       any span in spans { span.start <= byte < span.end }
     }
   }
+}
+
+// Cuts a word at each apostrophe that has no key, since that may be a closing quote. Returns
+// nothing if there's nowhere to cut it.
+pub fn parts(keyboard: Keyboard, text: Str, word: Span) -> List<Span> {
+  require word.fits(text)
+
+  claim every part in result { part.fits(text) }
+  claim every part: Span {
+    result.has(part) == is_whole_part(keyboard, text, word, part.start, part.end)
+  }
+
+  claim every i in 1..result.size { result[i - 1].end < result[i].start }
+
+  var spans = List<Span>(), start = word.start, at = word.start
+  while at < word.end and text.decode_char(at) is some((char, size)) {
+    invariant word.start <= start <= at <= word.end
+      and text.is_boundary(start)
+      and text.is_boundary(at)
+    invariant start == word.start or is_in_a_cut(keyboard, text, start - 1)
+    invariant every byte in start..at { not is_in_a_cut(keyboard, text, byte) }
+    invariant every part in spans { part.end < start }
+    invariant every i in 1..spans.size { spans[i - 1].end < spans[i].start }
+    invariant every part: Span {
+      spans.has(part)
+        == (part.start < start and is_whole_part(keyboard, text, word, part.start, part.end))
+    }
+
+    proof word_rules.bytes_go_together(keyboard, text, at)
+    if is_apostrophe(char) and keyboard.letter(char) is none {
+      if start < at { spans.push(Span { start, end: at }) }
+      start = at + size
+    }
+
+    at += size
+  }
+
+  proof if at < text.size { word_rules.bytes_go_together(keyboard, text, at) }
+  if word.start < start < word.end { spans.push(Span { start, end: word.end }) }
+  spans
 }
 
 // Unicode also files the emoji ℹ️ under letters, and a few blanks such as the Hangul filler.

@@ -31,6 +31,7 @@ letters '\bgks 글\b\b\bz\n' 'ㅋ\n'
 letters '\tPC\tqkd\n' 'PC방\n'
 letters '\tdkssud, \thello zzz\n' 'dkssud, ㅗ디ㅣㅐ ㅋㅋㅋ\n  dkssud -> 안녕?\n  ㅗ디ㅣㅐ -> hello?\n'
 letters '\tRHAKDNJ Rhakdnj\n' 'RHAKDNJ Rhakdnj\n  RHAKDNJ -> 고마워?\n  Rhakdnj -> 고마워?\n'
+letters '‘\tdkssud\t’dlfkrh\n' '‘dkssud’이라고\n  dkssud -> 안녕?\n'
 
 if "$work/letterer" "$work/missing.txt" </dev/null 2>/dev/null; then exit 1; fi
 python3 hosts/c/large_test.py "$work/letterer" "$work/large_list.txt"

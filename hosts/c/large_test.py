@@ -54,3 +54,7 @@ def offers(keys):
 for latin in typed, [keys.swapcase() for keys in typed]:
     line = " ".join(latin) + "\n"
     expect_output("\t" + line, line + "".join(map(offers, latin)))
+
+# Joined by closing quotes, they're one word with half a million parts, and each part is repaired.
+line = "’".join(typed) + "\n"
+expect_output("\t" + line, line + "".join(map(offers, typed)))
