@@ -36,6 +36,21 @@ test "an emoji or a blank separates words, even if Unicode calls it a letter" {
   expect offers("안녕{gap}", "dkssud") == "dkssud>안녕"
 }
 
+test "ㆍ separates words as a middle dot does, in the text and in the list" {
+  expect suggestions(each("사과\n배", "사과ㆍ배"), "tkrhkㆍqo") == [
+    Suggestion { start: 0, end: 5, replacement: "사과" },
+    Suggestion { start: 8, end: 10, replacement: "배" },
+  ]
+}
+
+test "ㆍ is part of a word if it's a key" {
+  keyboard = Keyboard.new(two_set.rows() + [Key { key: 'ㆍ', letter: 'ㅏ' }])
+  expect WordList.new(keyboard, "사과 배 가 hㆍt")
+      .suggest("tkrhkㆍqo rㆍ ㅗㅏㅅ")
+      .map(it => it.replacement)
+    == ["가", "hㆍt"]
+}
+
 test "a listed word is left alone, whatever its case" {
   expect offers("해", "go") == "go>해"
   expect offers("해 go", "go Go GO 해") == ""
