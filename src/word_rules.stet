@@ -36,9 +36,12 @@ pub spec fn has_letter_or_key_at(keyboard: Keyboard, text: Str, at: Int) -> Bool
 }
 
 // An emoji or a blank isn't a letter, whatever its category. U+2139 is the only emoji in question.
+// Nor is U+318D, which serves as a middle dot.
 spec fn is_letter_or_key(keyboard: Keyboard, char: Char) -> Bool {
   keyboard.letter(char) is not none
-    or unicode.is_letter(char) and Int(char) != 0x2139 and not unicode.is_default_ignorable(char)
+    or unicode.is_letter(char)
+      and Int(char) is not (0x2139 | 0x318D)
+      and not unicode.is_default_ignorable(char)
 }
 
 spec fn is_mark(char: Char) -> Bool { unicode.category(char) is :nonspacing_mark | :spacing_mark }

@@ -23,6 +23,22 @@ test "no emoji, space, invisible character, digit or symbol is taken for a lette
   }
 }
 
+test "every middle dot separates words, unless it's a key" {
+  dot = each(
+    '\u{b7}',
+    '\u{2022}',
+    '\u{2027}',
+    '\u{2219}',
+    '\u{22c5}',
+    '\u{30fb}',
+    '\u{318d}',
+    '\u{ff65}',
+  )
+  text = "{dot}a{dot}{dot}ㄱ'{dot}\u{301}가{dot}"
+  expect words_in(text) == ["a", "ㄱ", "가"]
+  expect words_in(text, [Key { key: dot, letter: 'ㅏ' }]) == [text]
+}
+
 test "an accent or an inner apostrophe doesn't split a word" {
   expect words_in("café cafe\u{301}s") == ["café", "cafe\u{301}s"]
   expect words_in("'don't' 애ㅜ’ㅅ a''b") == ["don't", "애ㅜ’ㅅ", "a", "b"]

@@ -100,13 +100,13 @@ const pieces: List<Text> = ["r", "k", "h", "t", "R", "k't", "h’r", "é", "ß"]
 const layout_keys: List<Char> = "rkhtRKHé'’".char_list()
 const layout_letters: List<Char> = "ㄱㅏㅗㅅㄲㅘ".char_list()
 const quotes: List<Text> = ["'", "’"]
-const gaps: List<Text> = [" ", "\r\n", "-", "7", "… ", "\u{2764}\u{fe0f}"]
+const gaps: List<Text> = [" ", "\r\n", "-", "7", "… ", "\u{2764}\u{fe0f}", "ㆍ"]
 
 type Piece = Int where 0 <= it < 9
 type Stem = List<Piece> where 1 <= it.size <= 4
 type StemNumber = Int where 0 <= it < 3
 type LetterNumber = Int where 0 <= it < 6
-type Gap = Int where 0 <= it < 6
+type Gap = Int where 0 <= it < 7
 
 // A drawn layout may leave keys out, share a letter among several, or have a key for a compound.
 type Layout = standard | drawn([LetterNumber?; 10])
