@@ -1,9 +1,5 @@
 # Notes
 
-## Answered in TICKET.md, and not yet built
-9. **Is ㆍ (U+318D) a letter?** It's an old vowel, so we say so. It's also typed as a middle dot, and
-   then tkrhkㆍqo (사과ㆍ배) is one word, and gets no repair.
-
 ## Rules that must always hold
 1. Every letter that I type appears once, in the order that I typed it.
 2. Backspace in an unfinished syllable removes my last keystroke, and nothing else.
@@ -32,6 +28,7 @@
 - A word, in the text or the list, is a run of letters and table keys, with any apostrophes inside
   it and any combining marks on its letters. Digits, hyphens, emoji, blanks such as the Hangul
   filler (U+3164) and all else separate words.
+- ㆍ (U+318D) is a middle dot, so it separates words too, unless it's a key.
 - Punctuation that has a key is part of a word, even at its start or end.
 - A word of the text that isn't listed, and has no repair in any reading, is cut at every ' and ’ that
   has no key. So a ’ without a key is cut at even if ' has one. Each part is then a word of its own,

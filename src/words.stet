@@ -117,9 +117,10 @@ pub fn parts(keyboard: Keyboard, text: Str, word: Span) -> List<Span> {
   spans
 }
 
-// Unicode also files the emoji ℹ️ under letters, and a few blanks such as the Hangul filler.
+// Unicode also files the emoji ℹ️ under letters, and a few blanks such as the Hangul filler. The
+// old vowel ㆍ is a letter too, but writers type it as a middle dot.
 fn is_letter(char: Char) -> Bool {
-  unicode.is_letter(char) and char != 'ℹ' and not unicode.is_default_ignorable(char)
+  unicode.is_letter(char) and char is not ('ℹ' | 'ㆍ') and not unicode.is_default_ignorable(char)
 }
 
 fn is_mark(char: Char) -> Bool { unicode.category(char) is :nonspacing_mark | :spacing_mark }
