@@ -113,7 +113,7 @@ terms from src/spelling.stet and src/word_rules.stet, which are written apart fr
   readings are the word as it's written, without Caps Lock, and without an automatic capital. Your
   list is read in composed form, with ' for ’ unless ’ has a key.
 - No suggestion covers a listed word or any part of it, or one simple letter, alone or repeated.
-- Every other word gets all the repairs that fit any of its readings.
+- Every other word gets all the repairs that fit any of its readings, and gets each of them once.
 
 No call panics on valid arguments. Suggestions can't apply themselves, since the call only reads
 your text and never sees a composer.
@@ -131,8 +131,8 @@ your text and never sees a composer.
 - That a run of several syllables comes out as it was meant. The tests type every ending before
   every initial, and drawn runs.
 - Whole runs that mix keys, backspaces and settles, against a model, on drawn layouts.
-- The order of suggestions, and that none is repeated, against a model, on drawn tables, lists and
-  mixed words. That test also checks that an accepted repair is never offered another.
+- The order of suggestions, against a model, on drawn tables, lists and mixed words. That test also
+  checks that an accepted repair is never offered another.
 - That no emoji, blank, digit or symbol is taken for a letter. The test tries every one.
 - The C interface, the table in two_set.h and the letterer, which also runs on half a million words.
 

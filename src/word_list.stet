@@ -30,6 +30,7 @@ pub type WordList {
   claim every form: Form {
     holds(@by_keystrokes, form) == (@can_offer(form.text) and form.has_its_keystrokes(@keyboard))
   }
+  claim every _, texts in @by_keystrokes { has_no_repeats(texts) }
 
 // The texts that may be offered for each run of keystrokes.
 type Index = Map<Text, List<Text>>
@@ -79,11 +80,15 @@ fn WordList.add(edit self, word: Str) {
 }
 
 fn insert_all(edit index: Index, take forms: List<Form>) {
+  proved require every _, texts in index { has_no_repeats(texts) }
+
+  claim every _, texts in index { has_no_repeats(texts) }
   claim every form: Form {
     holds(index, form) == (holds(old index, form) or (old forms).has(form))
   }
 
   for done, added in take forms {
+    invariant every _, texts in index { has_no_repeats(texts) }
     invariant every form: Form {
       holds(index, form) == (holds(old index, form) or (old forms)[..done].has(form))
     }
@@ -95,6 +100,8 @@ fn insert_all(edit index: Index, take forms: List<Form>) {
 spec fn holds(index: Index, form: Form) -> Bool {
   index.get(form.keystrokes) is some(texts) and texts.has(form.text)
 }
+
+spec fn has_no_repeats<T: Exact>(items: [T]) -> Bool { items.all_distinct(item => item) }
 
 // Shift can change a letter, so "the", "The" and "THE" come out as 솓, 쏟 and 쏘ㄸ. Each is
 // repaired with its own capitals. Where shift leaves no trace, the plainer form is the only one
@@ -141,7 +148,8 @@ fn add_form(edit forms: List<Form>, keyboard: Keyboard, take text: Text) {
 // Lock, and then for an automatic capital. Within each of those, they come in the list's order.
 // An unlisted word with no repair is cut at its apostrophes, and each part is tried as a word.
 export fn WordList.suggest(self, text: Str) -> List<Suggestion> {
-  // Every suggestion is a fair one, and no fair one is missed.
+  // Every suggestion is a fair one, and each fair one is made once.
+  claim has_no_repeats(result)
   claim every suggestion in result { @is_fair(suggestion, text) }
   claim every suggestion: Suggestion {
     if @is_fair(suggestion, text) { result.has(suggestion) }
@@ -150,6 +158,11 @@ export fn WordList.suggest(self, text: Str) -> List<Suggestion> {
   var suggestions = List<Suggestion>()
   spans = words.find(@keyboard, text)
   for done, span in spans {
+    invariant has_no_repeats(suggestions)
+    invariant every suggestion in suggestions {
+      done > 0 and suggestion.start < spans[done - 1].end
+    }
+
     invariant every suggestion in suggestions { @is_fair(suggestion, text) }
     invariant every suggestion: Suggestion {
       if spans[..done].any(word => @is_fair_for(suggestion, text, word)) {
@@ -166,7 +179,10 @@ export fn WordList.suggest(self, text: Str) -> List<Suggestion> {
 // Adds the suggestions for one word of the text, or else for its parts.
 fn WordList.suggest_for(self, edit suggestions: List<Suggestion>, text: Str, span: Span) {
   require span.fits(text)
+  proved require has_no_repeats(suggestions)
+  proved require every suggestion in suggestions { suggestion.start < span.start }
 
+  claim has_no_repeats(suggestions)
   claim every suggestion in suggestions {
     (old suggestions).has(suggestion) or @is_fair_for(suggestion, text, span)
   }
@@ -185,6 +201,11 @@ fn WordList.suggest_for(self, edit suggestions: List<Suggestion>, text: Str, spa
   if parts.is_empty() or @has(word) { return }
   prove @may_cut(word)
   for done, part in parts {
+    invariant has_no_repeats(suggestions)
+    invariant every suggestion in suggestions {
+      suggestion.start < if done == 0 { span.start } else { parts[done - 1].end }
+    }
+
     invariant every suggestion in suggestions {
       (old suggestions).has(suggestion) or @is_fair_for(suggestion, text, span)
     }
@@ -202,6 +223,10 @@ fn WordList.suggest_for(self, edit suggestions: List<Suggestion>, text: Str, spa
 }
 
 fn offer(edit suggestions: List<Suggestion>, span: Span, take repairs: List<Text>) {
+  proved require has_no_repeats(suggestions) and has_no_repeats(repairs)
+  proved require every suggestion in suggestions { suggestion.start < span.start }
+
+  claim has_no_repeats(suggestions)
   claim every suggestion: Suggestion {
     suggestions.has(suggestion)
       == ((old suggestions).has(suggestion)
@@ -223,6 +248,7 @@ fn offer(edit suggestions: List<Suggestion>, span: Span, take repairs: List<Text
 }
 
 fn WordList.repairs(self, word: Str) -> List<Text> {
+  claim has_no_repeats(result)
   claim every repair in result { @may_replace(word, repair) }
   claim every repair: Text {
     if @may_replace(word, repair) { result.has(repair) }
@@ -254,6 +280,7 @@ fn WordList.repairs(self, word: Str) -> List<Text> {
 }
 
 fn WordList.fitting(self, reading: Str) -> List<Text> {
+  claim has_no_repeats(result)
   claim every repair in result { @fits(repair, reading) }
   claim every repair: Text {
     if @fits(repair, reading) { result.has(repair) }
