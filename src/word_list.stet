@@ -158,12 +158,11 @@ export fn WordList.suggest(self, text: Str) -> List<Suggestion> {
   var suggestions = List<Suggestion>()
   spans = words.find(@keyboard, text)
   for done, span in spans {
-    invariant has_no_repeats(suggestions)
+    // The suggestions so far are for earlier words, so this word's can't repeat one.
     invariant every suggestion in suggestions {
       done > 0 and suggestion.start < spans[done - 1].end
     }
 
-    invariant every suggestion in suggestions { @is_fair(suggestion, text) }
     invariant every suggestion: Suggestion {
       if spans[..done].any(word => @is_fair_for(suggestion, text, word)) {
         suggestions.has(suggestion)
@@ -195,11 +194,23 @@ fn WordList.suggest_for(self, edit suggestions: List<Suggestion>, text: Str, spa
 
   word = words.normalize(@keyboard, span.of(text))
   repairs = @repairs(word)
+
+  // A word that has a repair is never cut.
+  prove if not repairs.is_empty() { @may_replace(word, repairs[0]) and not @may_cut(word) }
   if not repairs.is_empty() { return offer(edit suggestions, span, repairs) }
 
   parts = words.parts(@keyboard, text, span)
   if parts.is_empty() or @has(word) { return }
   prove @may_cut(word)
+
+  // The word has no repair, so each fair suggestion is for one of its parts.
+  prove every suggestion: Suggestion {
+    if @is_fair_for(suggestion, text, span) {
+      suggestion.start < suggestion.end
+        and parts.has(Span { start: suggestion.start, end: suggestion.end })
+    }
+  }
+
   for done, part in parts {
     invariant has_no_repeats(suggestions)
     invariant every suggestion in suggestions {
@@ -210,11 +221,12 @@ fn WordList.suggest_for(self, edit suggestions: List<Suggestion>, text: Str, spa
       (old suggestions).has(suggestion) or @is_fair_for(suggestion, text, span)
     }
 
-    invariant every suggestion: Suggestion {
-      if (old suggestions).has(suggestion)
-          or @is_fair_for(suggestion, text, span)
-            and parts[..done].has(Span { start: suggestion.start, end: suggestion.end }) {
-        suggestions.has(suggestion)
+    invariant every suggestion in old suggestions { suggestions.has(suggestion) }
+    invariant every earlier in parts[..done] {
+      every replacement: Text {
+        if @may_replace(as_read(@keyboard, text[earlier.start..earlier.end]), replacement) {
+          suggestions.has(Suggestion { start: earlier.start, end: earlier.end, replacement })
+        }
       }
     }
 

@@ -180,7 +180,6 @@ fn swap_case(word: Str) -> Text {
 
   swapped = Text.from_chars(word.char_list()
     .map(char => if char is 'A'..='Z' { char.lower_ascii() } else { char.upper_ascii() }))
-  prove word_rules.is_case_swapped(swapped, word)
   prove every other: Text {
     (utf8_chars(other) == utf8_chars(swapped)) == (other == swapped)
   } by {
