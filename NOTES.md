@@ -31,7 +31,7 @@
 - ㆍ (U+318D) is a middle dot, so it separates words too, unless it's a key.
 - Punctuation that has a key is part of a word, even at its start or end.
 - A word of the text that isn't listed, and has no repair in any reading, is cut at every ' and ’ that
-  has no key. So a ’ without a key is cut at even if ' has one. Each part is then a word of its own,
+  has no key of its own, so a key for ' doesn't stop a cut at ’. Each part is then a word of its own,
   with its own readings, and is spared if it's listed or is a sound effect. Entries are never cut.
 - Only whole words and whole parts match, so 학교에 has to be listed as well as 학교.
 - A word counts as listed whatever its case, the curl of its apostrophes or its Unicode normal form.

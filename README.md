@@ -105,9 +105,9 @@ terms from src/spelling.stet and src/word_rules.stet, which are written apart fr
 - A consonant never joins a standalone letter, and a standalone letter never joins a copy of itself.
 
 **Suggestions**
-- A suggestion covers one whole word, or one whole part of a word that's cut at its apostrophes. Two
-  suggestions cover the same bytes or don't touch.
-- A word is cut exactly when it isn't listed and has no repair. Each part then counts as a word below.
+- A word is cut at its apostrophes that have no key exactly when it isn't listed and has no repair.
+  Each part is then treated as a word of its own.
+- Two suggestions cover the same bytes or don't touch. Each covers one whole word or one whole part.
 - It offers a word from your list, perhaps with capitals that take other keystrokes. The offer has
   the keystrokes of one of the word's readings, and at least one of them is in the other mode. The
   readings are the word as it's written, without Caps Lock, and without an automatic capital. Your

@@ -148,7 +148,11 @@ test "a word isn't cut at an apostrophe if it's listed or has a repair" {
 
 test "each part of a word is spared or repaired as a word of its own" {
   expect offers("해 go zz 가", "go'ㅋㅋ’rk'Rk") == "rk>가 Rk>가"
+}
+
+test "half of a contraction may get an offer, unless the whole word around it is listed" {
   expect offers("애", "do's") == "do>애"
+  expect offers("애 do's", "‘do's’ ‘do's’라고") == "do>애"
 }
 
 test "an entry in the list is never cut" {
