@@ -7,12 +7,12 @@
 4. Any Korean syllable can be typed, and comes out as one character.
 5. My sound effects, such as ㅋㅋㅋ, ㄱㅅ and ㅠㅠ, stay as I typed them.
 6. A suggestion never changes my text. Only the tool does, when I accept one.
-7. I'm only offered a listed word that takes the keystrokes of one of my word's readings, and I'm
-   offered every such repair, once.
-8. A listed word is never offered a replacement, and nor is any part of it that's cut at an
-   apostrophe.
+7. I'm only offered a listed or built word that takes the keystrokes of one of my word's readings,
+   and I'm offered every such repair, once.
+8. If my word is listed or built, no suggestion covers any of it.
 9. A suggestion covers a whole word or a whole part, and two suggestions cover the same bytes or
    don't overlap.
+10. A repair's tail stays standalone letters, one for each of its keystrokes.
 
 ## Other rules
 - Backspace never takes back settled text. 닭 and ㅏ give 달가, and backspace then gives 달ㄱ.
@@ -33,7 +33,17 @@
 - A word of the text that isn't listed, and has no repair in any reading, is cut at every ' and ’ that
   has no key of its own, so a key for ' doesn't stop a cut at ’. Each part is then a word of its own,
   with its own readings, and is spared if it's listed or is a sound effect. Entries are never cut.
-- Only whole words and whole parts match, so 학교에 has to be listed as well as 학교.
+- Only whole words and whole parts match, so 학교에 has to be listed or built.
+- A text of endings is split and read as the list is. Each entry is an ending, made only of whole
+  syllables (에서), or a tail letter, which is one standalone letter from ㄱ to ㅣ that isn't a compound
+  (ㅋ, ㄲ, ㅠ). Entries may repeat. Any other entry refuses the whole text, and the refusal gives the
+  byte offset where the first such entry starts, in the text as it was given.
+- A built word is a listed word in either language (its stem), then up to three endings in any order,
+  repeats allowed, and then perhaps a tail. Grammar isn't checked, and endings or a tail alone are no
+  word.
+- A tail is one tail letter, once or repeated any number of times. It may only follow a Korean
+  syllable or standalone letter, so PC를ㅋ can be built and PCㅋ can't.
+- A built word counts as listed, so it's offered no replacement and isn't cut.
 - A word counts as listed whatever its case, the curl of its apostrophes or its Unicode normal form.
   Words with the same capitals count as one, so listing "maße" also spares MASSE and "masse".
 - A word's keystrokes are those of its composed form (NFC), so e with a combining accent is the key
@@ -43,10 +53,12 @@
   2. With the case of each of its letters A to Z swapped, if it has a capital among them, and at
      least as many capitals as small letters.
   3. With its first character made small, if that's a capital from A to Z.
-- A word's repairs come by reading first, and then in the list's order. Each covers the word as it's
-  written.
-- A repair may be a listed word with its first letter or all its letters in capitals, if the
-  reading's keystrokes show that shift was held: 쏟 gives "The", and Tㅗㄷ gives "The" and "the".
+- A word's repairs come by reading first. Within a reading, the shorter tail comes first, then the
+  stem with more keystrokes, and then the stem's place in the list. One that can be reached in several
+  ways comes once, at its earliest place. Each covers the word as it's written.
+- A built repair is spelled piece by piece, so wlsWkzzz is offered 진짜ㅋㅋㅋ, and never 진짴ㅋㅋ.
+- A repair, or its stem, may be a listed word with its first letter or all its letters in capitals, if
+  the reading's keystrokes show that shift was held: 쏟 gives "The", and Tㅗㄷ gives "The" and "the".
 - A repair has straight apostrophes, unless ’ has a key. So 애ㅜ’ㅅ is offered "don't", even if the list
   has "don’t".
 - A repair puts at least one keystroke in the other mode. So ㅖㅊqkd is offered PC방, but ㅇㅏㄴ isn't
