@@ -1,6 +1,7 @@
 // Suggests repairs for words that were typed in the wrong keyboard mode.
 
 import unicode
+import ./index { Form, Index, has_no_repeats }
 import ./keyboard { Keyboard }
 import ./word_rules {
   as_read, folded, is_form_of, is_reading_of, is_whole_part, is_whole_word, keystrokes_of, modes_of,
@@ -19,7 +20,7 @@ pub data Suggestion {
 pub type WordList {
   keyboard: Keyboard,
   folded_words: Set<Text> = Set(),
-  by_keystrokes: Index = Map(),
+  by_keystrokes: Index = Index.new(),
   entries: ProofOnly<List<Text>> = proof_only([]),  // The words that were listed, as they're read.
 }
   claim every entry in @entries { entry.size <= Size.max_items() }
@@ -28,15 +29,8 @@ pub type WordList {
     @folded_words.has(key) == any entry in @entries { folded(entry) == key }
   }
   claim every form: Form {
-    holds(@by_keystrokes, form) == (@can_offer(form.text) and form.has_its_keystrokes(@keyboard))
+    @by_keystrokes.holds(form) == (@can_offer(form.text) and has_its_keystrokes(@keyboard, form))
   }
-  claim every _, texts in @by_keystrokes { has_no_repeats(texts) }
-
-// The texts that may be offered for each run of keystrokes.
-type Index = Map<Text, List<Text>>
-
-// A way that a listed word may be offered.
-data Form { text: Text, keystrokes: Text }
 
 // Makes a word list from the words in `list`, which may be a file's contents with one on each line.
 // It keeps its own copy of them, and of the keyboard.
@@ -79,29 +73,20 @@ fn WordList.add(edit self, word: Str) {
   insert_all(edit @by_keystrokes, forms_of(@keyboard, word))
 }
 
-fn insert_all(edit index: Index, take forms: List<Form>) {
-  proved require every _, texts in index { has_no_repeats(texts) }
-
-  claim every _, texts in index { has_no_repeats(texts) }
+fn insert_all(edit by_keystrokes: Index, take forms: List<Form>) {
   claim every form: Form {
-    holds(index, form) == (holds(old index, form) or (old forms).has(form))
+    by_keystrokes.holds(form) == ((old by_keystrokes).holds(form) or (old forms).has(form))
   }
 
   for done, added in take forms {
-    invariant every _, texts in index { has_no_repeats(texts) }
     invariant every form: Form {
-      holds(index, form) == (holds(old index, form) or (old forms)[..done].has(form))
+      by_keystrokes.holds(form)
+        == ((old by_keystrokes).holds(form) or (old forms)[..done].has(form))
     }
 
-    index.get_or_insert(added.keystrokes, []).push_unique(added.text)
+    by_keystrokes.add(added)
   }
 }
-
-spec fn holds(index: Index, form: Form) -> Bool {
-  index.get(form.keystrokes) is some(texts) and texts.has(form.text)
-}
-
-spec fn has_no_repeats<T: Exact>(items: [T]) -> Bool { items.all_distinct(item => item) }
 
 // Shift can change a letter, so "the", "The" and "THE" come out as 솓, 쏟 and 쏘ㄸ. Each is
 // repaired with its own capitals. Where shift leaves no trace, the plainer form is the only one
@@ -109,7 +94,7 @@ spec fn has_no_repeats<T: Exact>(items: [T]) -> Bool { items.all_distinct(item =
 fn forms_of(keyboard: Keyboard, word: Str) -> List<Form> {
   claim every form: Form {
     result.has(form)
-      == (is_form_of(keyboard, form.text, word) and form.has_its_keystrokes(keyboard))
+      == (is_form_of(keyboard, form.text, word) and has_its_keystrokes(keyboard, form))
   }
 
   var forms = List<Form>()
@@ -121,14 +106,14 @@ fn forms_of(keyboard: Keyboard, word: Str) -> List<Form> {
 
 // Adds a form, unless an earlier one has its keystrokes.
 fn add_form(edit forms: List<Form>, keyboard: Keyboard, take text: Text) {
-  proved require every form in forms { form.has_its_keystrokes(keyboard) }
+  proved require every form in forms { has_its_keystrokes(keyboard, form) }
 
-  claim every form in forms { form.has_its_keystrokes(keyboard) }
+  claim every form in forms { has_its_keystrokes(keyboard, form) }
   claim every form: Form {
     forms.has(form)
       == ((old forms).has(form)
         or form.text == old text
-          and form.has_its_keystrokes(keyboard)
+          and has_its_keystrokes(keyboard, form)
           and every earlier in old forms { not type_alike(keyboard, form.text, earlier.text) })
   }
 
@@ -300,15 +285,16 @@ fn WordList.fitting(self, reading: Str) -> List<Text> {
 
   keystrokes = words.keystrokes(@keyboard, reading)
   prove every repair: Text {
-    holds(@by_keystrokes, Form { text: repair, keystrokes })
+    @by_keystrokes.holds(Form { text: repair, keystrokes })
       == (@can_offer(repair) and type_alike(@keyboard, repair, reading))
   }
 
   prove every repair: Text {
-    if @fits(repair, reading) { holds(@by_keystrokes, Form { text: repair, keystrokes }) }
+    if @fits(repair, reading) { @by_keystrokes.holds(Form { text: repair, keystrokes }) }
   }
 
-  candidates = @by_keystrokes.get(keystrokes) else return []
+  candidates = @by_keystrokes.get(keystrokes)
+  if candidates.is_empty() { return [] }
 
   // ㅇㅏㄴ has the keystrokes of 안, but the writer kept its letters apart on purpose.
   modes = words.modes(@keyboard, reading)
@@ -367,6 +353,6 @@ spec fn WordList.can_offer(self, form: Str) -> Bool {
   any entry in @entries { is_form_of(@keyboard, form, entry) }
 }
 
-spec fn Form.has_its_keystrokes(self, keyboard: Keyboard) -> Bool {
-  utf8_chars(@keystrokes) == keystrokes_of(keyboard, @text)
+spec fn has_its_keystrokes(keyboard: Keyboard, form: Form) -> Bool {
+  utf8_chars(form.keystrokes) == keystrokes_of(keyboard, form.text)
 }
