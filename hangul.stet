@@ -6,6 +6,7 @@ pub module
 must not panic
 
 import ./src/composer
+import ./src/endings
 import ./src/keyboard
 import ./src/word_list
 
@@ -17,4 +18,5 @@ pub type Composer = composer.Composer
 pub type Update = composer.Update
 
 pub type WordList = word_list.WordList
+pub type BadEnding = endings.BadEnding
 pub type Suggestion = word_list.Suggestion

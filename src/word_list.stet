@@ -1,11 +1,13 @@
 // Suggests repairs for words that were typed in the wrong keyboard mode.
 
 import unicode
+import ./endings { BadEnding, Endings }
 import ./index { Form, Index, has_no_repeats }
 import ./keyboard { Keyboard }
 import ./word_rules {
-  as_read, folded, is_form_of, is_reading_of, is_whole_part, is_whole_word, keystrokes_of, modes_of,
-  repeats_one_letter, type_alike,
+  are_the_words_of, as_read, folded, has_no_bad_entry_before, is_first_bad_entry, is_form_of,
+  is_reading_of, is_whole_part, is_whole_word, keystrokes_of, modes_of, repeats_one_letter,
+  type_alike,
 }
 import ./words { Span }
 
@@ -19,6 +21,7 @@ pub data Suggestion {
 // The words that a writer is expected to use, in Korean and in the keyboard's other language.
 pub type WordList {
   keyboard: Keyboard,
+  endings: Endings,
   folded_words: Set<Text> = Set(),
   by_keystrokes: Index = Index.new(),
   entries: ProofOnly<List<Text>> = proof_only([]),  // The words that were listed, as they're read.
@@ -35,26 +38,38 @@ pub type WordList {
 // Makes a word list from the words in `list`, which may be a file's contents with one on each line.
 // It keeps its own copy of them, and of the keyboard.
 export fn WordList.new(keyboard: Keyboard, list: Str) -> WordList {
-  claim identical(result.keyboard, keyboard)
+  claim identical(result.keyboard, keyboard) and are_the_words_of(keyboard, result.entries, list)
+  claim result.endings.entries.is_empty()
 
-  // The entries are the words of `list`, with none added and none left out.
-  claim every entry in result.entries {
-    any span: Span {
-      is_whole_word(keyboard, list, span.start, span.end)
-        and entry == as_read(keyboard, list[span.start..span.end])
-    }
+  WordList.read(keyboard, list, Endings.empty())
+}
+
+// Makes a word list whose words may also carry up to three endings, and then a tail such as ㅋㅋㅋ.
+// `endings` is read as `list` is. Each of its entries has to be an ending of whole Korean
+// syllables, such as 에서, or a tail letter: one standalone letter that isn't a compound, such as
+// ㅋ.
+export fn WordList.with_endings(keyboard: Keyboard, list: Str, endings: Str) -> WordList
+    fails BadEnding {
+  claim succeeds == has_no_bad_entry_before(keyboard, endings, endings.size)
+  claim if fails BadEnding { offset } { is_first_bad_entry(keyboard, endings, offset) }
+  claim if succeeds {
+    identical(result.keyboard, keyboard)
+      and are_the_words_of(keyboard, result.entries, list)
+      and are_the_words_of(keyboard, result.endings.entries, endings)
   }
 
-  claim every span: Span {
-    if is_whole_word(keyboard, list, span.start, span.end) {
-      result.entries.has(as_read(keyboard, list[span.start..span.end]))
-    }
-  }
+  WordList.read(keyboard, list, Endings.read(keyboard, endings))
+}
 
-  var word_list = WordList { keyboard }
+fn WordList.read(keyboard: Keyboard, list: Str, take endings: Endings) -> WordList {
+  claim identical(result.keyboard, keyboard) and identical(result.endings, old endings)
+  claim are_the_words_of(keyboard, result.entries, list)
+
+  var word_list = WordList { keyboard, endings }
   spans = words.find(keyboard, list)
   for done, span in spans {
     invariant identical(word_list.keyboard, keyboard) and word_list.entries.size == done
+    invariant identical(word_list.endings, old endings)
     invariant every at in 0..done {
       word_list.entries[at] == as_read(keyboard, list[spans[at].start..spans[at].end])
     }
@@ -67,6 +82,7 @@ export fn WordList.new(keyboard: Keyboard, list: Str) -> WordList {
 
 fn WordList.add(edit self, word: Str) {
   claim @entries == old @entries + [word] and identical(@keyboard, old @keyboard)
+  claim identical(@endings, old @endings)
 
   @entries = proof_only(@entries + [word])
   @folded_words.add(words.fold(word))

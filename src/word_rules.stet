@@ -3,7 +3,7 @@
 
 import unicode
 import ./keyboard { Keyboard }
-import ./spelling { is_korean, is_standalone, spelled, spelling }
+import ./spelling { is_korean, is_standalone, is_syllable, parts, spelled, spelling }
 import ./words { Span }
 
 // The bytes from `start` to `end` are a word, and the bytes on either side aren't part of one.
@@ -70,6 +70,48 @@ pub spec fn is_in_a_cut(keyboard: Keyboard, text: Str, at: Int) -> Bool {
 // Returns a word as it's read: composed, and with straight apostrophes unless ’ has a key.
 pub spec fn as_read(keyboard: Keyboard, word: Str) -> Text {
   if keyboard.letter('’') is none { unicode.nfc(word).replace("’", "'") } else { unicode.nfc(word) }
+}
+
+// The entries are the words of `text` as they're read, with none added and none left out.
+pub spec fn are_the_words_of(keyboard: Keyboard, entries: [Text], text: Str) -> Bool {
+  (every entry in entries {
+    any span: Span {
+      is_whole_word(keyboard, text, span.start, span.end)
+        and entry == as_read(keyboard, text[span.start..span.end])
+    }
+  })
+    and every span: Span {
+      if is_whole_word(keyboard, text, span.start, span.end) {
+        entries.has(as_read(keyboard, text[span.start..span.end]))
+      }
+    }
+}
+
+pub spec fn is_ending(entry: [u8]) -> Bool {
+  codes = utf8_chars(entry)
+  codes.size > 0 and codes.all(code => is_syllable(code))
+}
+
+pub spec fn is_tail_letter(entry: [u8]) -> Bool {
+  utf8_chars(entry) is [code] and is_standalone(code) and parts(code).size == 1
+}
+
+// The span is a word of a text of endings, and it's neither an ending nor a tail letter.
+pub spec fn is_bad_entry(keyboard: Keyboard, text: Str, span: Span) -> Bool {
+  if not is_whole_word(keyboard, text, span.start, span.end) { return false }
+  entry = as_read(keyboard, text[span.start..span.end])
+  not is_ending(entry) and not is_tail_letter(entry)
+}
+
+pub spec fn has_no_bad_entry_before(keyboard: Keyboard, text: Str, offset: Int) -> Bool {
+  every span: Span {
+    span.start >= offset or not is_bad_entry(keyboard, text, span)
+  }
+}
+
+pub spec fn is_first_bad_entry(keyboard: Keyboard, text: Str, offset: Int) -> Bool {
+  has_no_bad_entry_before(keyboard, text, offset)
+    and any span: Span { span.start == offset and is_bad_entry(keyboard, text, span) }
 }
 
 // A word may be read as it stands, as if Caps Lock was on, or as if an editor gave it a capital.

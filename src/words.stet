@@ -235,6 +235,14 @@ fn is_korean(char: Char) -> Bool { letters.is_standalone(char) or letters.is_syl
 pub fn is_sound_effect(word: Str) -> Bool {
   claim result == word_rules.repeats_one_letter(word)
 
+  chars = spell(word).char_list()
+  chars is [first, ..] and letters.is_standalone(first) and chars.all(char => char == first)
+}
+
+// Returns the simple letters of a word. If it's all Korean, they're its keystrokes on any keyboard.
+pub fn spell(word: Str) -> Text {
+  claim utf8_chars(result) == spelled(word)
+
   var text = ""
   for char in word.chars {
     invariant utf8_chars(text) + spelled(_rest) == spelled(word)
@@ -242,6 +250,5 @@ pub fn is_sound_effect(word: Str) -> Bool {
     letters.spell(edit text, char)
   }
 
-  chars = text.char_list()
-  chars is [first, ..] and letters.is_standalone(first) and chars.all(char => char == first)
+  text
 }
