@@ -25,6 +25,14 @@ pub fn Index.add(edit self, take added: Form) {
   @texts.get_or_insert(added.keystrokes, []).push_unique(added.text)
 }
 
+pub fn Index.is_empty(self) -> Bool {
+  claim if result {
+    every form: Form { not @holds(form) }
+  }
+
+  @texts.is_empty()
+}
+
 // Returns the texts that have just these keystrokes, in the order that they were added.
 pub fn Index.get(self, keystrokes: Str) -> [Text] {
   claim has_no_repeats(result)

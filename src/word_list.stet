@@ -5,9 +5,9 @@ import ./endings { BadEnding, Endings }
 import ./index { Form, Index, has_no_repeats }
 import ./keyboard { Keyboard }
 import ./word_rules {
-  are_the_words_of, as_read, folded, has_no_bad_entry_before, is_first_bad_entry, is_form_of,
-  is_reading_of, is_whole_part, is_whole_word, keystrokes_of, modes_of, repeats_one_letter,
-  type_alike,
+  are_the_words_of, is_built_on, as_read, folded, has_no_bad_entry_before, is_first_bad_entry,
+  is_form_of, is_reading_of, is_whole_part, is_whole_word, keystrokes_of, modes_of,
+  repeats_one_letter, type_alike,
 }
 import ./words { Span }
 
@@ -23,6 +23,8 @@ pub type WordList {
   keyboard: Keyboard,
   endings: Endings,
   folded_words: Set<Text> = Set(),
+  // The sizes of `folded_words`, which are all that a stem may have.
+  folded_sizes: Set<Size> = Set(),
   by_keystrokes: Index = Index.new(),
   entries: ProofOnly<List<Text>> = proof_only([]),  // The words that were listed, as they're read.
 }
@@ -31,6 +33,7 @@ pub type WordList {
   claim every key: Text {
     @folded_words.has(key) == any entry in @entries { folded(entry) == key }
   }
+  claim every key in @folded_words { @folded_sizes.has(key.size) }
   claim every form: Form {
     @by_keystrokes.holds(form) == (@can_offer(form.text) and has_its_keystrokes(@keyboard, form))
   }
@@ -85,7 +88,9 @@ fn WordList.add(edit self, word: Str) {
   claim identical(@endings, old @endings)
 
   @entries = proof_only(@entries + [word])
-  @folded_words.add(words.fold(word))
+  key = words.fold(word)
+  @folded_sizes.add(key.size)
+  @folded_words.add(key)
   insert_all(edit @by_keystrokes, forms_of(@keyboard, word))
 }
 
@@ -320,7 +325,17 @@ fn WordList.fitting(self, reading: Str) -> List<Text> {
 fn WordList.has(self, word: Str) -> Bool {
   claim result == @is_listed(word)
 
-  @folded_words.has(words.fold(word))
+  // Folding leaves endings and tails as they are, so they can be found after it.
+  key = words.fold(word)
+  if @folded_words.has(key) { return true }
+  if @endings.is_empty() { return false }
+  for size in @folded_sizes {
+    stem = key.slice(0, size) else continue
+    if not @folded_words.has(stem) { continue }
+    if @endings.build(stem, words.spell(key[size..])).any(it => it.text == key) { return true }
+  }
+
+  false
 }
 
 spec fn WordList.is_fair(self, suggestion: Suggestion, text: Str) -> Bool {
@@ -351,8 +366,9 @@ spec fn WordList.may_replace(self, word: Str, repair: Str) -> Bool {
     and any reading: Text { is_reading_of(reading, word) and @fits(repair, reading) }
 }
 
+// A built word counts as listed. Each entry is built on itself, with no endings and no tail.
 spec fn WordList.is_listed(self, word: Str) -> Bool {
-  any entry in @entries { folded(entry) == folded(word) }
+  any entry in @entries { is_built_on(@endings.entries, folded(entry), folded(word)) }
 }
 
 // The repair has the reading's keystrokes, with at least one of them in the other mode.

@@ -96,6 +96,48 @@ pub spec fn is_tail_letter(entry: [u8]) -> Bool {
   utf8_chars(entry) is [code] and is_standalone(code) and parts(code).size == 1
 }
 
+// The word is the stem, then up to three endings, and then perhaps a tail.
+pub spec fn is_built_on(endings: [Text], stem: [u8], word: [u8]) -> Bool {
+  opaque
+
+  any tail_start in stem.size..=word.size { is_built_with(endings, stem, word, tail_start) }
+}
+
+// The same, for a word whose tail starts at this byte. With no tail, that's the word's end.
+pub spec fn is_built_with(endings: [Text], stem: [u8], word: [u8], tail_start: Int) -> Bool {
+  stem.size <= tail_start <= word.size
+    and word[..stem.size] == stem
+    and (any count in 0..=3 {
+      is_run_of_endings(endings, word[stem.size..tail_start], count)
+    })
+    and (tail_start == word.size
+      or ends_in_korean(word[..tail_start]) and is_tail(endings, word[tail_start..]))
+}
+
+pub spec fn is_run_of_endings(endings: [Text], text: [u8], count: Int) -> Bool {
+  decreases count
+
+  if count <= 0 { return text.is_empty() }
+  any last in endings {
+    is_ending(last)
+      and text.ends_with(last)
+      and is_run_of_endings(endings, text[..text.size - last.size], count - 1)
+  }
+}
+
+// The text is one tail letter, once or repeated.
+pub spec fn is_tail(endings: [Text], text: [u8]) -> Bool {
+  codes = utf8_chars(text)
+  is_utf8(text)
+    and codes.size > 0
+    and codes.all(code => code == codes[0])
+    and any letter in endings { is_tail_letter(letter) and utf8_chars(letter) == [codes[0]] }
+}
+
+pub spec fn ends_in_korean(text: [u8]) -> Bool {
+  utf8_chars(text).last() is some(code) and is_korean(code)
+}
+
 // The span is a word of a text of endings, and it's neither an ending nor a tail letter.
 pub spec fn is_bad_entry(keyboard: Keyboard, text: Str, span: Span) -> Bool {
   if not is_whole_word(keyboard, text, span.start, span.end) { return false }

@@ -228,7 +228,7 @@ fn add_keystrokes(edit text: Text, keyboard: Keyboard, char: Char) {
   letters.spell(edit text, letter.map(it => it.char()) else char)
 }
 
-fn is_korean(char: Char) -> Bool { letters.is_standalone(char) or letters.is_syllable(char) }
+pub fn is_korean(char: Char) -> Bool { letters.is_standalone(char) or letters.is_syllable(char) }
 
 // Returns true for one standalone letter, alone or repeated, such as ㅋ or ㅠㅠ. A compound counts
 // as two different letters, since ㅙ is more likely to be "ho".

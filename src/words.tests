@@ -1,4 +1,5 @@
 import ./keyboard { Key }
+import /tests/alphabet
 import /tests/two_set
 
 fn words_in(text: Str, extra_rows: [Key] = []) -> List<Text> {
@@ -79,6 +80,25 @@ test "no change of case or normal form changes what a character is listed as" {
     for form in [capitalize(word), unicode.upper(word), unicode.lower(word), unicode.nfd(word)] {
       expect fold(normalize(keyboard, form)) == fold(word)
     }
+  }
+}
+
+test "folding leaves an ending or a tail as it is, after any character" {
+  keyboard = two_set.keyboard()
+  for code in 0..=0x10FFFF {
+    stem = normalize(keyboard, "{Char.of(u32(code)) else continue}")
+    key = fold(stem)
+    for suffix in ["가", "ㄱ", "ㅏ"] {
+      expect fold(normalize(keyboard, stem + suffix)) == key + suffix
+    }
+
+    expect key.chars.map(is_korean).last() == stem.chars.map(is_korean).last()
+  }
+}
+
+test "folding leaves every Korean character as it is" {
+  for char, _ in alphabet.letters_of {
+    expect fold(normalized("A{char}{char}ㄱ")) == "a{char}{char}ㄱ"
   }
 }
 
