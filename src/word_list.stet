@@ -35,7 +35,7 @@ pub type WordList {
   }
   claim every key in @folded_words { @folded_sizes.has(key.size) }
   claim every form: Form {
-    @by_keystrokes.holds(form) == (@can_offer(form.text) and has_its_keystrokes(@keyboard, form))
+    @by_keystrokes.holds(form) == (@is_stem(form.text) and has_its_keystrokes(@keyboard, form))
   }
 
 // Makes a word list from the words in `list`, which may be a file's contents with one on each line.
@@ -149,10 +149,11 @@ fn add_form(edit forms: List<Form>, keyboard: Keyboard, take text: Text) {
   if not forms.any(form => form.keystrokes == keystrokes) { forms.push(Form { text, keystrokes }) }
 }
 
-// Suggests repairs for the words of `text`, in order. If several listed words fit one of them, each
-// has a suggestion. Those that fit it as it's written come first, then those that allow for Caps
-// Lock, and then for an automatic capital. Within each of those, they come in the list's order.
-// An unlisted word with no repair is cut at its apostrophes, and each part is tried as a word.
+// Suggests repairs for the words of `text`, in order. If several listed or built words fit one of
+// them, each has a suggestion. Those that fit it as it's written come first, then those that allow
+// for Caps Lock, and then for an automatic capital. Within each of those, the shorter tail comes
+// first, then the longer stem, and then the list's order. A word that isn't listed or built, and
+// has no repair, is cut at its apostrophes, and each part is tried as a word.
 export fn WordList.suggest(self, text: Str) -> List<Suggestion> {
   // Every suggestion is a fair one, and each fair one is made once.
   claim has_no_repeats(result)
@@ -304,22 +305,33 @@ fn WordList.fitting(self, reading: Str) -> List<Text> {
     if @fits(repair, reading) { result.has(repair) }
   }
 
-  keystrokes = words.keystrokes(@keyboard, reading)
-  prove every repair: Text {
-    @by_keystrokes.holds(Form { text: repair, keystrokes })
-      == (@can_offer(repair) and type_alike(@keyboard, repair, reading))
-  }
-
-  prove every repair: Text {
-    if @fits(repair, reading) { @by_keystrokes.holds(Form { text: repair, keystrokes }) }
-  }
-
-  candidates = @by_keystrokes.get(keystrokes)
+  candidates = @typed_by(words.keystrokes(@keyboard, reading))
   if candidates.is_empty() { return [] }
 
   // ㅇㅏㄴ has the keystrokes of 안, but the writer kept its letters apart on purpose.
   modes = words.modes(@keyboard, reading)
   candidates.filter(candidate => words.modes(@keyboard, candidate) != modes)
+}
+
+// Returns the listed and built words that have these keystrokes, in the order that they're offered.
+fn WordList.typed_by(self, keystrokes: Str) -> List<Text> {
+  claim has_no_repeats(result)
+  claim every text: Text {
+    result.has(text)
+      == (@can_offer(text) and keystrokes_of(@keyboard, text) == utf8_chars(keystrokes))
+  }
+
+  if @endings.is_empty() { return @by_keystrokes.get(keystrokes) }  // This saves time.
+
+  // Longer stems come first, so the first way to a word also has its shortest tail.
+  var tail_sizes = Map<Text, Size>()
+  for stem in @by_keystrokes.prefixes_of(keystrokes) {
+    for word in @endings.build(stem.text, keystrokes[stem.keystrokes.size..]) {
+      if not tail_sizes.has(word.text) { tail_sizes[word.text] = word.tail_size }
+    }
+  }
+
+  tail_sizes.keys().sorted_by(text => tail_sizes[text])
 }
 
 fn WordList.has(self, word: Str) -> Bool {
@@ -380,8 +392,13 @@ spec fn WordList.fits(self, repair: Str, reading: Str) -> Bool {
     and modes_of(@keyboard, repair) != modes_of(@keyboard, reading)
 }
 
+// The text is a stem, alone or with endings and a tail.
+spec fn WordList.can_offer(self, text: Str) -> Bool {
+  any stem: Text { @is_stem(stem) and is_built_on(@endings.entries, stem, text) }
+}
+
 // The text is a listed word, perhaps with capitals.
-spec fn WordList.can_offer(self, form: Str) -> Bool {
+spec fn WordList.is_stem(self, form: Str) -> Bool {
   any entry in @entries { is_form_of(@keyboard, form, entry) }
 }
 

@@ -12,9 +12,71 @@ fn offers(list: Str, text: Str, endings: Str = common_endings) -> Text {
     .join(", ")
 }
 
-test "a built word is offered no replacement" {
-  expect offers("재 work", "재가", endings: "") == "0-6 work"
-  expect offers("재 work", "재가") == ""
+test "a word is repaired with its ending" {
+  (list, text) = ("내일 학교 친구 가자", "sodlf gkrrydptj clsrnfkd rkwk")
+  expect offers(list, text) == "0-5 내일, 6-15 학교에서, 16-24 친구랑, 25-29 가자"
+  expect offers(list, text, endings: "") == "0-5 내일, 25-29 가자"
+}
+
+test "a repair needs a stem, and has at most three endings" {
+  expect offers("친구", "clsrnemfaksdms clsrnemfdprpaksdms dptj zz") == "0-14 친구들만은"
+}
+
+test "a tail is one letter, and stays standalone" {
+  expect offers("진짜 슬픔 고마워", "wlsWkzzz tmfvmabb RHAKDNJDYZ wlsWkzzbb 진짴ㅋㅋ")
+    == "0-8 진짜ㅋㅋㅋ, 9-17 슬픔ㅠㅠ, 18-28 고마워요ㅋ"
+}
+
+test "a built word is offered no replacement, and a stem may be in either language" {
+  (list, text) = ("재 work PC 학교", "재가 pc를 ㅖㅊ를 PCfmf 학교dp")
+  expect offers(list, text) == "13-22 PC를, 23-28 PC를, 29-37 학교에"
+  expect offers(list, text, endings: "") == "0-6 work"
+}
+
+test "a tail only follows Korean, and one letter is still spared" {
+  expect offers("zzz ㅋㅋ", "zzzz ㅋㅋㅋ") == "0-4 ㅋㅋㅋㅋ"
+  expect offers("zz", "ㅋㅋ") == ""
+}
+
+test "repairs come by reading, then by tail, then by stem, and each comes once" {
+  expect offers("so 내 내가 잘 짤 학교", "sork Wkfeh gkrrydps")
+    == "0-4 내가, 0-4 so가, 5-10 짤도, 5-10 잘도, 11-19 학교엔, 11-19 학교에ㄴ"
+}
+
+test "a shorter tail leads a longer stem, and equal stems come in the list's order" {
+  expect offers("가나 가", "rksks", endings: "난 ㄴ") == "0-5 가난, 0-5 가나ㄴ"
+  expect offers("so 내", "sork") == "0-4 so가, 0-4 내가"
+  expect offers("내 so", "sork") == "0-4 내가, 0-4 so가"
+}
+
+test "a repair that's reached in several ways comes at its earliest place" {
+  expect offers("가 각ㄱ 가ㄱㄱ", "rkrrr", endings: "ㄱ") == "0-5 각ㄱㄱ, 0-5 가ㄱㄱㄱ"
+  expect offers("가 가ㄱㄱ 각ㄱ", "rkrrr", endings: "ㄱ") == "0-5 가ㄱㄱㄱ, 0-5 각ㄱㄱ"
+}
+
+test "a part is repaired with its ending, and a word that's built or has a repair isn't cut" {
+  expect offers("학교 라고 애 do's", "‘gkrrydp’fkrh do's가 do'srk")
+    == "3-10 학교에, 13-17 라고, 26-32 do's가"
+}
+
+test "an ending may be decomposed or repeated" {
+  expect offers("학교", "gkrrydptj", endings: unicode.nfd("에서")) == "0-9 학교에서"
+  expect offers("학교", "gkrrydpdpdpRR", endings: "-에 ㄲ ".repeat(1000)) == "0-13 학교에에에ㄲㄲ"
+}
+
+test "a stem takes the capitals that shift left a trace of" {
+  expect offers("the", "솓rk 쏟rk 쏘ㄸrk") == "0-5 the가, 6-11 The가, 12-20 THE가"
+}
+
+test "an unlisted word may be offered a listed one with an ending" {
+  expect offers("win", "windy") == "0-5 win요"
+  expect offers("win windy", "windy") == ""
+}
+
+test "endings that make a run in many ways don't multiply the work" {
+  endings = List.filled_by(200, at => "가".repeat(at + 1)).join(" ")
+  expect offers("나", "sk{"rk".repeat(600)}", endings) == "0-1202 나{"가".repeat(600)}"
+  expect offers("나", "sk{"rk".repeat(601)}", endings) == ""
 }
 
 // A word that isn't built is cut, and then its first part is offered 애.

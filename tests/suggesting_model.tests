@@ -7,7 +7,12 @@ import ./alphabet
 import ./two_set
 
 // The model is given its words already separated, and searches the whole list for each one.
-type Model { rows: List<Key>, listed: List<Text> }
+type Model {
+  rows: List<Key>,
+  listed: List<Text>,
+  endings: List<Text> = [],
+  tail_letters: List<Text> = [],
+}
 
 fn Model.letter(self, key: Char) -> Char? { @rows.first_where(row => row.key == key)?.letter }
 
@@ -33,7 +38,30 @@ fn Model.modes(self, word: Str) -> Text {
 fn in_capitals(word: Str) -> Text { unicode.upper(word).replace("’", "'") }
 
 fn Model.is_listed(self, word: Str) -> Bool {
-  @listed.any(entry => in_capitals(@plain(entry)) == in_capitals(word))
+  (capitals, keystrokes) = (in_capitals(word), @keystrokes(in_capitals(word)))
+  @listed.any(entry => @ways(in_capitals(@plain(entry)), keystrokes).any(it => it.text == capitals))
+}
+
+data Way { text: Text, tail_size: Int }
+
+// Returns every way to reach some keystrokes by adding endings, and then a tail, to a word's start.
+fn Model.ways(self, start: Str, keystrokes: Str, endings_left: Int = 3) -> List<Way> {
+  rest = keystrokes.strip_prefix(@keystrokes(start)) else return []
+  if rest.is_empty() { return [Way { text: start, tail_size: 0 }] }
+
+  var ways = List<Way>()
+  if endings_left > 0 {
+    for ending in @endings {
+      ways.append(@ways(start + ending, keystrokes, endings_left - 1))
+    }
+  }
+
+  follows_korean = @modes(start).ends_with("K")
+  if follows_korean and @tail_letters.any(letter => letter.repeat(rest.char_count()) == rest) {
+    ways.push(Way { text: start + rest, tail_size: rest.char_count() })
+  }
+
+  ways
 }
 
 fn Model.is_spared(self, word: Str) -> Bool {
@@ -48,10 +76,22 @@ fn Model.repairs(self, written: Str) -> List<Text> {
 
   var repairs = List<Text>()
   for reading in readings(word) {
-    for entry in @listed.map(entry => @plain(entry)) {
+    keystrokes = @keystrokes(reading)
+    var ranked = List<((Int, Int, Int), Text)>()
+    for place, entry in @listed.map(entry => @plain(entry)) {
       forms: List<Text> = [entry, capitalized(entry), unicode.upper(entry)]
-      form = forms.first_where(form => @keystrokes(form) == @keystrokes(reading)) else continue
-      if @modes(form) != @modes(reading) { repairs.push_unique(form) }
+      for at, stem in forms {
+        typed = @keystrokes(stem)
+        if not keystrokes.starts_with(typed) { continue }
+        if forms[..at].any(plainer => @keystrokes(plainer) == typed) { continue }
+        for way in @ways(stem, keystrokes) {
+          ranked.push(((way.tail_size, -typed.char_count(), place), way.text))
+        }
+      }
+    }
+
+    for (_, repair) in ranked.sorted() {
+      if @modes(repair) != @modes(reading) { repairs.push_unique(repair) }
     }
   }
 
@@ -128,8 +168,8 @@ type Shift = as_given | first_letter | all_letters | caps_lock
 data Word { stem: StemNumber, mode: Mode, shift: Shift, is_decomposed: Bool, gap: Gap }
 type Words = List<Word> where it.size <= 12
 
-fn Word.written(self, keyboard: Keyboard, stems: [Stem; 3]) -> Text {
-  stem = stems[@stem].map(piece => pieces[piece]).join("")
+fn Word.written(self, keyboard: Keyboard, stems: [Stem; 3], suffix: Str = "") -> Text {
+  stem = stems[@stem].map(piece => pieces[piece]).join("") + suffix
   keys = match @shift {
     :as_given => stem
     :first_letter => capitalized(stem)
@@ -168,16 +208,70 @@ test "suggestions agree with the model" (
   keyboard = Keyboard.new(layout.rows())
   model = Model { rows: layout.rows(), listed: listed.map(word => word.written(keyboard, stems)) }
   list = listed.map(word => word.written(keyboard, stems) + gaps[word.gap]).join("")
-  word_list = WordList.new(keyboard, list)
+  texts =
+    (others + listed.flat_map(variants)).map(word => (word.written(keyboard, stems), word.gap))
+  expect_agreement(WordList.new(keyboard, list), model, texts)
+}
 
+const endings: List<Text> = ["가", "각", "가가", "과", "사"]
+const tail_letters: List<Text> = ["ㄱ", "ㅏ", "ㄲ"]
+const suffix_pieces: List<Text> = ["rk", "r", "k", "rr", "rkrk", "rhk", "tk", "R"]
+
+type SuffixPiece = Int where 0 <= it < 8
+type Suffix = List<SuffixPiece> where it.size <= 5
+type FewWords = List<Word> where 1 <= it.size <= 3
+
+test "suggestions agree with the model when there are endings" (
+  layout: Layout,
+  stems: [Stem; 3],
+  listed: FewWords,
+  suffix: Suffix,
+  lacks_ending: [Bool; 5],
+  lacks_tail_letter: [Bool; 3],
+  lists_longer_words: Bool,
+) {
+  keyboard = Keyboard.new(layout.rows())
+  keys = suffix.map(piece => suffix_pieces[piece]).join("")
+  var model = Model { rows: layout.rows(), listed: [] }
+  for at, ending in endings {
+    if not lacks_ending[at] { model.endings.push(ending) }
+  }
+
+  for at, letter in tail_letters {
+    if not lacks_tail_letter[at] { model.tail_letters.push(letter) }
+  }
+
+  // A listed word that takes in the start of the suffix gives a second way to the same keystrokes.
+  for at, word in listed {
+    for mode in [word.mode, :korean] {
+      model.listed.push(Word { ..word, mode }.written(keyboard, stems))
+    }
+
+    if lists_longer_words {
+      model.listed.push(word.written(keyboard, stems, keys.first_bytes(at + 1)))
+    }
+  }
+
+  texts = listed.flat_map(variants).map(word => (word.written(keyboard, stems, keys), word.gap))
+    + model.listed.map(entry => (entry + typed_in_korean(keyboard, keys), Gap(0)))
+  entries = (model.endings + model.tail_letters).join("\n")
+  expect_agreement(WordList.with_endings(keyboard, model.listed.join(" "), entries), model, texts)
+}
+
+fn typed_in_korean(keyboard: Keyboard, keys: Str) -> Text {
+  var composer = Composer.new(keyboard), text = ""
+  for key in keys.chars { text.add(composer.press(key).settled) }
+  text + composer.settle().settled
+}
+
+fn expect_agreement(word_list: WordList, model: Model, texts: [(Text, Gap)]) {
   var text = "", expected = List<Suggestion>()
   var previous = "r"
-  for word in others + listed.flat_map(variants) {
+  for (alone, gap) in texts {
     // Each word comes alone, and then after a closing quote that joins it to the one before.
-    alone = word.written(keyboard, stems)
-    for written in [alone, "{previous}{quotes[word.gap % 2]}{alone}"] {
+    for written in [alone, "{previous}{quotes[gap % 2]}{alone}"] {
       expected.append(model.suggestions(written, text.size))
-      text.add(written + gaps[word.gap])
+      text.add(written + gaps[gap])
     }
 
     previous = alone
