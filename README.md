@@ -1,22 +1,31 @@
 # hangul
 A library for C that assembles keystrokes into Korean syllables, and suggests repairs for words
 that were typed in the wrong keyboard mode. Your program keeps the window and the text, and supplies
-the keyboard table and the word list.
+the keyboard table, the word list and any endings.
 
 ## Build it and try it
 ```sh
 stet release --lib c hangul.stet -o dist/c
 cc -O2 -iquote dist/c hosts/c/letterer.c dist/c/libhangul.a -pthread -o dist/letterer
-printf 'ekfrif zzz\nWhat? \tdkssud\n' | dist/letterer hosts/c/words.txt
+printf 'ekfrif zzz\nWhat? \tdkssud\nekfrifdms rhakdnjdyzz\n' |
+  dist/letterer hosts/c/words.txt hosts/c/endings.txt
 ```
 ```text
 달걀 ㅋㅋㅋ
 쫌ㅅ? dkssud
   쫌ㅅ -> What?
   dkssud -> 안녕?
+ekfrifdms rhakdnjdyzz
+  ekfrifdms -> 달걀은?
+  rhakdnjdyzz -> 고마워요ㅋㅋ?
 ```
 The letterer prints each line of keystrokes as a balloon. Tab switches its mode, backspace works,
 and `|` ends a syllable early.
+
+The second file is optional. It lists endings, such as 은 and 에서, and tail letters, such as ㅋ, and
+hosts/c/endings.txt is a starter. A listed word with up to three endings, and then perhaps one tail
+letter any number of times, is a *built* word. It counts as listed, and can be offered as a repair.
+If the file has any other kind of entry, the letterer gives its byte offset and exits with 1.
 
 ## Call it from C
 Save this as hosts/c/example.c, and compile it as you did the letterer. two_set.h has the table of
@@ -66,6 +75,7 @@ int main(void) {
 | `Composer_settle` | Ends the syllable. Call it before the cursor moves or the mode changes, or to get 와ㅋ and not 왘. |
 | `Composer_forming` | Gives the unfinished syllable again, for a redraw. |
 | `WordList_new` | Reads a list of words, in both languages. Half a million Korean words took 0.5 s and 190 MB, and as many Latin ones 0.8 s and 300 MB. |
+| `WordList_with_endings` | Does the same with a text of endings too, so that gkrrydptj is offered 학교에서. Each entry has to be whole syllables, or one standalone letter that isn't a compound. Otherwise it fails with a `BadEnding`, whose `offset` is the byte where the first bad entry starts. 200 endings add nothing noticeable to the time or the memory. |
 | `WordList_suggest` | Offers replacements for ranges of bytes in a text. It allows for Caps Lock and an automatic capital, so RHAKDNJ and Rhakdnj are both offered 고마워. If the writer accepts one, make the edit yourself and ask again, since the offsets may have moved. |
 
 Text is UTF-8, with no zero byte after it, and a key is a code point. Free each result with its
@@ -78,6 +88,9 @@ invalid code point, so join the halves of an emoji first. Use a composer from on
   out as ㅋㅋ큐ㅠ unless you call `Composer_settle` before the first ㅠ, so give writers a way to do that.
 - Unless it's listed, a sound effect is only spared suggestions if it's one letter, alone or repeated.
   So list the others, or ㅎㄷㄷ may be offered "gee". And ㅁ and ㅑ are never offered "a" and "I".
+- Endings have a price, since grammar isn't checked. An unlisted word may be offered a listed one with
+  an ending, as "windy" may be offered win요. And a word in the wrong mode is spared if it happens to
+  be built: with 재 listed and the ending 가, 재가 isn't offered "work".
 - Punctuation that has a key in your table, as on Dvorak's, is part of a word. If the comma types ㅈ,
   "나," may be offered 낮, and a word in the wrong mode gets no repair before a comma.
 - A closing quote can't be told from an apostrophe. So a word that isn't listed and has no repair is

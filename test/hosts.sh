@@ -15,8 +15,9 @@ done
 "$work/api_test"
 
 # Types the first argument into the tool, and expects it to print the second. Both may have escapes.
+# A third is a file of endings.
 letters() {
-  printf '%b' "$1" | "$work/letterer" hosts/c/words.txt >"$work/printed"
+  printf '%b' "$1" | "$work/letterer" hosts/c/words.txt ${3:+"$3"} >"$work/printed"
   printf '%b' "$2" | diff - "$work/printed"
 }
 
@@ -32,6 +33,17 @@ letters '\tPC\tqkd\n' 'PC방\n'
 letters '\tdkssud, \thello zzz\n' 'dkssud, ㅗ디ㅣㅐ ㅋㅋㅋ\n  dkssud -> 안녕?\n  ㅗ디ㅣㅐ -> hello?\n'
 letters '\tRHAKDNJ Rhakdnj\n' 'RHAKDNJ Rhakdnj\n  RHAKDNJ -> 고마워?\n  Rhakdnj -> 고마워?\n'
 letters '‘\tdkssud\t’dlfkrh\n' '‘dkssud’이라고\n  dkssud -> 안녕?\n'
+letters '\tekfrifdms rhakdnjdyzz\n' 'ekfrifdms rhakdnjdyzz\n'
+letters '\tekfrifdms rhakdnjdyzz\n' \
+  'ekfrifdms rhakdnjdyzz\n  ekfrifdms -> 달걀은?\n  rhakdnjdyzz -> 고마워요ㅋㅋ?\n' hosts/c/endings.txt
 
+printf '에\nㅂ니다\ns\n' >"$work/bad.txt"
+status=0
+echo rk | "$work/letterer" hosts/c/words.txt "$work/bad.txt" >"$work/printed" 2>"$work/error" || status=$?
+test "$status" = 1
+test ! -s "$work/printed"
+grep -q 'at byte 4 ' "$work/error"
+
+if "$work/letterer" hosts/c/words.txt "$work/missing.txt" </dev/null 2>/dev/null; then exit 1; fi
 if "$work/letterer" "$work/missing.txt" </dev/null 2>/dev/null; then exit 1; fi
-python3 hosts/c/large_test.py "$work/letterer" "$work/large_list.txt"
+python3 hosts/c/large_test.py "$work/letterer" "$work/large_list.txt" "$work/large_endings.txt"

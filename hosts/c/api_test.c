@@ -84,6 +84,22 @@ static void test_suggestions_change_nothing(const hangul_Keyboard *keyboard) {
   hangul_drop_WordList(&words);
 }
 
+static void test_endings(const hangul_Keyboard *keyboard) {
+  hangul_Str list = {"학교", strlen("학교")};
+  char endings[] = "에\nㅋ\nㅂ니다\n";
+  hangul_WordListOrBadEnding made = hangul_WordList_with_endings(keyboard, list, (hangul_Str){endings, strlen(endings)});
+  EXPECT(made.kind == hangul_WordListOrBadEnding_failed && made.failed.offset == 8);
+
+  made = hangul_WordList_with_endings(keyboard, list, (hangul_Str){endings, 8});
+  EXPECT(made.kind == hangul_WordListOrBadEnding_ok);
+  memset(endings, 0, sizeof endings);  // The library has its own copy.
+
+  hangul_SuggestionList found = hangul_WordList_suggest(&made.ok, (hangul_Str){"gkrrydpzz", 9});
+  EXPECT(found.size == 1 && says(found.data[0].replacement, "학교에ㅋㅋ"));
+  hangul_drop_SuggestionList(&found);
+  hangul_drop_WordList(&made.ok);
+}
+
 int main(void) {
   hangul_KeyboardOrBadTable keyboard = hangul_Keyboard_new(two_set);
   EXPECT(keyboard.kind == hangul_KeyboardOrBadTable_ok);
@@ -91,5 +107,6 @@ int main(void) {
   test_two_fields_type_apart(&keyboard.ok);
   test_bad_tables_are_refused();
   test_suggestions_change_nothing(&keyboard.ok);
+  test_endings(&keyboard.ok);
   hangul_drop_Keyboard(&keyboard.ok);
 }

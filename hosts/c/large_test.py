@@ -4,7 +4,7 @@ import subprocess
 import sys
 import unicodedata
 
-letterer, list_path = sys.argv[1:]
+letterer, list_path, endings_path = sys.argv[1:]
 
 # The keys of the standard keyboard, by each letter's name in Unicode.
 KEYS = dict(pair.split("=") for pair in """
@@ -19,8 +19,8 @@ def keys_of(syllable):
     return "".join(KEYS[letter] for name in names for letter in name.split("-"))
 
 
-def expect_output(keystrokes, expected):
-    run = subprocess.run([letterer, list_path], input=keystrokes.encode(), stdout=subprocess.PIPE, check=True)
+def expect_output(keystrokes, expected, *more_files):
+    run = subprocess.run([letterer, list_path, *more_files], input=keystrokes.encode(), stdout=subprocess.PIPE, check=True)
     if run.stdout.decode() != expected:
         sys.exit(f"wrong output for the input that starts with {keystrokes[:40]!r}")
 
@@ -58,3 +58,21 @@ for latin in typed, [keys.swapcase() for keys in typed]:
 # Joined by closing quotes, they're one word with half a million parts, and each part is repaired.
 line = "’".join(typed) + "\n"
 expect_output("\t" + line, line + "".join(map(offers, typed)))
+
+# The rest has 200 endings. Each starts with 뿅뿅, so no other listed word is a stem of these words.
+endings = ["뿅뿅" + syllable for syllable in syllables[::28] if syllable_keys[syllable].islower()][:200]
+assert len(endings) == 200 and not any("뿅뿅" in word for word in words)
+with open(endings_path, "w", encoding="utf-8") as file:
+    file.write("\n".join(endings + ["ㅋ", "ㅠ"]))
+
+# A word with three endings and a tail is spared in Korean mode, and repaired in Latin mode. These
+# have just one reading.
+stems = [word for word, keys in zip(words, typed) if keys.islower()]
+bodies = [stem + "".join(rng.choices(endings, k=3)) for stem in stems]
+built = [(body + "ㅠㅠ", "".join(syllable_keys[syllable] for syllable in body) + "bb") for body in bodies]
+
+# So is one whose tail has a million letters, though the list has a very long word too.
+built.append(("가" + endings[0] + "ㅠ" * 1_000_000, "rkQydQydrk" + "b" * 1_000_000))
+line = " ".join(keys for _, keys in built) + "\n"
+expect_output(line, " ".join(word for word, _ in built) + "\n", endings_path)
+expect_output("\t" + line, line + "".join(f"  {keys} -> {word}?\n" for word, keys in built), endings_path)

@@ -1,6 +1,7 @@
 // A small lettering tool. It reads keystrokes from standard input, and prints each line as a balloon.
 // Tab switches between Korean and Latin mode, and | ends a syllable early.
-// Given a file of words, it also lists its suggestions under each balloon.
+// Given a file of words, it also lists its suggestions under each balloon. A second file
+// gives the endings and tail letters that those words may carry.
 #include <errno.h>
 #include <stdio.h>
 #include <stdlib.h>
@@ -105,26 +106,36 @@ static Buffer read_file(const char *path) {
   return contents;
 }
 
-// With no path, the list is empty.
-static void load_words(const hangul_Keyboard *keyboard, const char *path, hangul_WordList *words) {
-  Buffer list = path ? read_file(path) : (Buffer){0};
-  hangul_Str text = {list.data, list.size};
-  if (hangul_TRY(NULL, hangul_WordList_new(keyboard, text, words)) != hangul_RETURNED) {
+// A file with no path is empty.
+static hangul_WordList load_words(const hangul_Keyboard *keyboard, const char *word_path, const char *ending_path) {
+  Buffer list = word_path ? read_file(word_path) : (Buffer){0};
+  Buffer endings = ending_path ? read_file(ending_path) : (Buffer){0};
+  hangul_Str list_text = {list.data, list.size}, ending_text = {endings.data, endings.size};
+  hangul_WordListOrBadEnding made;
+  if (hangul_TRY(NULL, made = hangul_WordList_with_endings(keyboard, list_text, ending_text)) != hangul_RETURNED) {
     die("can't load the words", hangul_stopped());
   }
   free(list.data);
+  free(endings.data);
+
+  if (made.kind != hangul_WordListOrBadEnding_ok) {
+    char why[100];
+    snprintf(why, sizeof why, "the entry at byte %lld is neither an ending nor a tail letter",
+             (long long)made.failed.offset);
+    die(ending_path, why);
+  }
+  return made.ok;
 }
 
 int main(int argc, char **argv) {
-  if (argc > 2) die("usage", "letterer [WORD_FILE] < KEYSTROKES");
+  if (argc > 3) die("usage", "letterer [WORD_FILE [ENDING_FILE]] < KEYSTROKES");
 
   hangul_KeyboardOrBadTable keyboard = hangul_Keyboard_new(two_set);
   if (keyboard.kind != hangul_KeyboardOrBadTable_ok) die("can't start", "the keyboard table is bad");
 
   hangul_Composer composer;
   hangul_Composer_new(&keyboard.ok, &composer);
-  hangul_WordList words;
-  load_words(&keyboard.ok, argc == 2 ? argv[1] : NULL, &words);
+  hangul_WordList words = load_words(&keyboard.ok, argc > 1 ? argv[1] : NULL, argc > 2 ? argv[2] : NULL);
   hangul_drop_Keyboard(&keyboard.ok);
 
   letter_balloons(&composer, &words);
