@@ -215,9 +215,9 @@ test "suggestions agree with the model" (
 
 const endings: List<Text> = ["가", "각", "가가", "과", "사"]
 const tail_letters: List<Text> = ["ㄱ", "ㅏ", "ㄲ"]
-const suffix_pieces: List<Text> = ["rk", "r", "k", "rr", "rkrk", "rhk", "tk", "R"]
+const suffix_pieces: List<Text> = ["rk", "r", "k", "rr", "rkrk", "rhk", "tk", "R", "tktkrk"]
 
-type SuffixPiece = Int where 0 <= it < 8
+type SuffixPiece = Int where 0 <= it < 9
 type Suffix = List<SuffixPiece> where it.size <= 5
 type FewWords = List<Word> where 1 <= it.size <= 3
 
