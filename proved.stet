@@ -2,6 +2,7 @@
 
 import ./src/composer { Composer }
 import ./src/keyboard { Key, Keyboard }
+import ./src/proofs/joins
 import ./src/spelling { spelled }
 import ./src/word_list { WordList }
 import ./src/word_rules { as_read, folded, is_whole_word }
@@ -67,6 +68,7 @@ pub proof fn the_list_needs_no_repair(keyboard: Keyboard, list: Str) {
 
   claim word_list.suggest(list).is_empty()
 
+  joins.every_stem_is_built_on_itself()
   if word_list.suggest(list).first() is some(first) {
     spec span = Span { start: first.start, end: first.end }
     prove is_whole_word(keyboard, list, span.start, span.end)
@@ -89,6 +91,8 @@ pub proof fn a_listed_word_is_left_whole(
   claim every suggestion in WordList.new(keyboard, list).suggest(text) {
     suggestion.end < word.start or word.end < suggestion.start
   }
+
+  joins.every_stem_is_built_on_itself()
 }
 
 // Two suggestions are choices for the same word or part, or else their ranges don't even touch.

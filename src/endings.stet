@@ -1,10 +1,13 @@
 // The particles and other endings that may follow a word, and the letters that may make its tail.
 
+part proofs/endings
+
 import ./index { Form, Index }
+import ./proofs/joins
 import ./keyboard { Keyboard }
 import ./letters
 import ./spelling { spelled }
-import ./word_rules { as_read, is_built_on, is_run_of_endings }
+import ./word_rules { as_read, is_built_on, is_built_with, is_run_of_endings }
 import ./words { Span }
 
 const max_endings = 3
@@ -29,6 +32,7 @@ pub type Endings {
   claim every entry: Text {
     @tail_letters.has(entry) == (@entries.has(entry) and word_rules.is_tail_letter(entry))
   }
+  claim @entries.is_empty() == (@by_keystrokes.is_empty() and @tail_letters.is_empty())
 
 // A stem with its endings and its tail.
 pub data Built { text: Text, tail_size: Size }
@@ -61,17 +65,27 @@ pub fn Endings.read(keyboard: Keyboard, text: Str) -> Endings fails BadEnding {
 }
 
 fn Endings.add(edit self, entry: Str) {
+  proved require word_rules.is_ending(entry) or word_rules.is_tail_letter(entry)
+
   claim @entries == old @entries + [entry]
 
   @entries = proof_only(@entries + [entry])
-  if is_ending(entry) {
-    @by_keystrokes.add(Form { text: entry, keystrokes: words.spell(entry) })
+  keystrokes = words.spell(entry)
+  prove every other: Text {
+    (utf8_chars(other) == utf8_chars(keystrokes)) == (other == keystrokes)
+  } by {
+    utf8_back(other, keystrokes)
   }
 
+  if is_ending(entry) { @by_keystrokes.add(Form { text: entry, keystrokes }) }
   if is_tail_letter(entry) { @tail_letters.add(entry) }
 }
 
-pub fn Endings.is_empty(self) -> Bool { @by_keystrokes.is_empty() and @tail_letters.is_empty() }
+pub fn Endings.is_empty(self) -> Bool {
+  claim result == @entries.is_empty()
+
+  @by_keystrokes.is_empty() and @tail_letters.is_empty()
+}
 
 // Returns the words that `keystrokes` make of a stem, if they're typed after it as its endings and
 // its tail. A word may come more than once.
@@ -82,15 +96,53 @@ pub fn Endings.build(self, stem: Str, keystrokes: Str) -> List<Built> {
   }
 
   var built = List<Built>()
-  for run in @runs(keystrokes) {
+  runs = @runs(keystrokes)
+  for done, run in runs {
+    invariant every word in built { @builds(stem, keystrokes, word.text) }
+    invariant every earlier in runs[..done] {
+      if @may_finish(stem, earlier, keystrokes) {
+        built.any(word => word.text == finished(stem, earlier, keystrokes))
+      }
+    }
+
+    prove any count in 0..=max_endings { @is_run(run, count, keystrokes) }
+    proof joins.cut_after(keystrokes, run.keystrokes)
     body = stem + run.text
     tail = keystrokes[run.keystrokes.size..]
     if tail.is_empty() or ends_in_korean(body) and @is_tail(tail) {
+      proof a_finished_run_builds(self, stem, run, keystrokes)
       built.push(Built { text: body + tail, tail_size: tail.size })
     }
   }
 
+  prove every text: Text {
+    if @builds(stem, keystrokes, text) {
+      any run in runs {
+        @may_finish(stem, run, keystrokes) and text == finished(stem, run, keystrokes)
+      }
+    }
+  } by {
+    prove every at in stem.size..=text.size {
+      if is_built_with(@entries, stem, text, at) {
+        any run in runs {
+          @may_finish(stem, run, keystrokes) and text == finished(stem, run, keystrokes)
+        }
+      }
+    } by {
+      a_built_word_has_a_run(self, stem, keystrokes, text, at)
+    }
+  }
+
   built
+}
+
+// Returns true if the word is the stem with endings and a tail, or with neither.
+pub fn Endings.can_make(self, word: Str, stem: Str) -> Bool {
+  claim result == is_built_on(@entries, stem, word)
+
+  proof if word.starts_with(stem) { joins.cut_after(word, stem) }
+  suffix = word.strip_prefix(stem) else return false
+  @build(stem, words.spell(suffix)).any(built => built.text == word)
 }
 
 // Returns the runs of up to three endings that `keystrokes` start with, and the empty run.
@@ -101,8 +153,22 @@ fn Endings.runs(self, keystrokes: Str) -> List<Form> {
 
   var longest: List<Form> = [Form { text: "", keystrokes: "" }]
   var all = copy longest
-  for _ in 0..max_endings {
+  prove every run: Form { longest.has(run) == @is_run(run, 0, keystrokes) } by {
+    utf8_back(run.keystrokes, "")
+  }
+
+  for done in 0..max_endings {
+    invariant every run: Form { longest.has(run) == @is_run(run, done, keystrokes) }
+    invariant every run: Form {
+      all.has(run) == any count in 0..=done { @is_run(run, count, keystrokes) }
+    }
+
+    spec shorter = longest
     longest = @with_another_ending(longest, keystrokes)
+    prove every run: Form { longest.has(run) == @is_run(run, done + 1, keystrokes) } by {
+      runs_grow_by_an_ending(self, run, done, keystrokes)
+    }
+
     all.extend(longest)
   }
 
@@ -111,13 +177,35 @@ fn Endings.runs(self, keystrokes: Str) -> List<Form> {
 
 // The set keeps the runs few, even if the endings can make each one in many ways.
 fn Endings.with_another_ending(self, runs: [Form], keystrokes: Str) -> List<Form> {
+  proved require every run in runs { keystrokes.starts_with(run.keystrokes) }
+
+  claim every form: Form {
+    result.has(form) == any run in runs { @extends(run, form, keystrokes) }
+  }
+
   var longer = Set<Form>()
-  for run in runs {
-    for ending in @by_keystrokes.prefixes_of(keystrokes[run.keystrokes.size..]) {
+  for done, run in runs {
+    invariant every form: Form {
+      longer.has(form) == any earlier in runs[..done] { @extends(earlier, form, keystrokes) }
+    }
+
+    proof joins.cut_after(keystrokes, run.keystrokes)
+    next = @by_keystrokes.prefixes_of(keystrokes[run.keystrokes.size..])
+    spec before = longer
+    for at, ending in next {
+      invariant every form: Form {
+        longer.has(form)
+          == (before.has(form) or any added in next[..at] { is_join(run, added, form) })
+      }
+
       longer.add(Form {
         text: run.text + ending.text,
         keystrokes: run.keystrokes + ending.keystrokes,
       })
+    }
+
+    prove every form: Form {
+      @extends(run, form, keystrokes) == any added in next { is_join(run, added, form) }
     }
   }
 
@@ -127,8 +215,17 @@ fn Endings.with_another_ending(self, runs: [Form], keystrokes: Str) -> List<Form
 fn Endings.is_tail(self, text: Str) -> Bool {
   claim result == word_rules.is_tail(@entries, text)
 
-  (first, size) = text.decode_char(0) else return false
-  @tail_letters.has(text[..size]) and text.chars.all(char => char == first)
+  (first, _) = text.decode_char(0) else return false
+  letter = Text.from_chars([first])
+  prove utf8_chars(text).size > 0 and utf8_chars(letter) == [utf8_chars(text)[0]]
+  prove every other: Text {
+    (utf8_chars(other) == utf8_chars(letter)) == (other == letter)
+  } by {
+    utf8_back(other, letter)
+  }
+
+  proof word_rules.chars_have_their_codes(text)
+  @tail_letters.has(letter) and text.chars.all(char => char == first)
 }
 
 fn ends_in_korean(text: Str) -> Bool {
@@ -147,7 +244,9 @@ fn is_ending(entry: Str) -> Bool {
 fn is_tail_letter(entry: Str) -> Bool {
   claim result == word_rules.is_tail_letter(entry)
 
-  entry.char_list() is [char] and letters.is_standalone(char) and words.spell(entry) == entry
+  entry.char_list() is [char]
+    and letters.is_standalone(char)
+    and words.spell(entry).char_list().size == 1
 }
 
 // The word is built on the stem, and what follows the stem has these keystrokes.
@@ -160,4 +259,32 @@ spec fn Endings.is_run(self, run: Form, count: Int, keystrokes: [u8]) -> Bool {
   is_run_of_endings(@entries, run.text, count)
     and utf8_chars(run.keystrokes) == spelled(run.text)
     and keystrokes.starts_with(run.keystrokes)
+}
+
+// The longer run is the other and one more ending, whose keystrokes come next.
+spec fn Endings.extends(self, run: Form, longer: Form, keystrokes: [u8]) -> Bool {
+  opaque
+
+  keystrokes.starts_with(run.keystrokes) and any ending: Form {
+    @by_keystrokes.holds(ending)
+      and keystrokes[run.keystrokes.size..].starts_with(ending.keystrokes)
+      and is_join(run, ending, longer)
+  }
+}
+
+spec fn is_join(first: Form, second: Form, whole: Form) -> Bool {
+  whole.text.bytes == first.text.bytes + second.text.bytes
+    and whole.keystrokes.bytes == first.keystrokes.bytes + second.keystrokes.bytes
+}
+
+// The keystrokes that the run leaves are none, or a tail that may follow it.
+spec fn Endings.may_finish(self, stem: [u8], run: Form, keystrokes: [u8]) -> Bool {
+  run.keystrokes.size == keystrokes.size
+    or run.keystrokes.size < keystrokes.size
+      and word_rules.ends_in_korean(stem + run.text.bytes)
+      and word_rules.is_tail(@entries, keystrokes[run.keystrokes.size..])
+}
+
+spec fn finished(stem: [u8], run: Form, keystrokes: [u8]) -> [u8] {
+  stem + run.text.bytes + keystrokes[min(run.keystrokes.size, keystrokes.size)..]
 }

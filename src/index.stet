@@ -1,5 +1,7 @@
 // Finds texts by their keystrokes.
 
+import ./proofs/joins
+
 // A text that may be offered, and the keystrokes that type it.
 pub data Form { text: Text, keystrokes: Text }
 
@@ -25,13 +27,7 @@ pub fn Index.add(edit self, take added: Form) {
   @texts.get_or_insert(added.keystrokes, []).push_unique(added.text)
 }
 
-pub fn Index.is_empty(self) -> Bool {
-  claim if result {
-    every form: Form { not @holds(form) }
-  }
-
-  @texts.is_empty()
-}
+pub fn Index.is_empty(self) -> Bool { @texts.is_empty() }
 
 // Returns the texts that have just these keystrokes, in the order that they were added.
 pub fn Index.get(self, keystrokes: Str) -> [Text] {
@@ -49,10 +45,18 @@ pub fn Index.prefixes_of(self, keystrokes: Str) -> List<Form> {
     result.has(form) == (@holds(form) and keystrokes.starts_with(form.keystrokes))
   }
 
+  proof joins.prefixes_end_at_boundaries(keystrokes)
   var forms = List<Form>()
   for size in @sizes {
+    invariant every form: Form {
+      forms.has(form)
+        == (@holds(form)
+          and keystrokes.starts_with(form.keystrokes)
+          and not _rest.has(form.keystrokes.size))
+    }
+
     prefix = keystrokes.slice(0, size) else continue
-    for text in @get(prefix) { forms.push(Form { text, keystrokes: prefix }) }
+    forms.append(@get(prefix).map(text => Form { text, keystrokes: prefix }))
   }
 
   forms.sort_by(form => -form.keystrokes.size)

@@ -1,9 +1,13 @@
 // Suggests repairs for words that were typed in the wrong keyboard mode.
 
+part proofs/word_list
+
 import unicode
-import ./endings { BadEnding, Endings }
+import ./endings { BadEnding, Built, Endings }
 import ./index { Form, Index, has_no_repeats }
+import ./proofs/joins
 import ./keyboard { Keyboard }
+import ./spelling { spelled }
 import ./word_rules {
   are_the_words_of, is_built_on, as_read, folded, has_no_bad_entry_before, is_first_bad_entry,
   is_form_of, is_reading_of, is_whole_part, is_whole_word, keystrokes_of, modes_of,
@@ -306,6 +310,14 @@ fn WordList.fitting(self, reading: Str) -> List<Text> {
   }
 
   candidates = @typed_by(words.keystrokes(@keyboard, reading))
+  prove every repair: Text {
+    candidates.has(repair) == (@can_offer(repair) and type_alike(@keyboard, repair, reading))
+  }
+
+  prove every repair: Text {
+    if @fits(repair, reading) { candidates.has(repair) }
+  }
+
   if candidates.is_empty() { return [] }
 
   // ㅇㅏㄴ has the keystrokes of 안, but the writer kept its letters apart on purpose.
@@ -321,17 +333,52 @@ fn WordList.typed_by(self, keystrokes: Str) -> List<Text> {
       == (@can_offer(text) and keystrokes_of(@keyboard, text) == utf8_chars(keystrokes))
   }
 
+  prove every text: Text {
+    if @endings.entries.is_empty() { @can_offer(text) == @is_stem(text) }
+  } by {
+    prove every stem: Text { is_built_on(@endings.entries, stem, text) == (text == stem) } by {
+      joins.nothing_is_built_without_endings(@endings.entries, stem, text)
+    }
+  }
+
   if @endings.is_empty() { return @by_keystrokes.get(keystrokes) }  // This saves time.
 
   // Longer stems come first, so the first way to a word also has its shortest tail.
   var tail_sizes = Map<Text, Size>()
-  for stem in @by_keystrokes.prefixes_of(keystrokes) {
-    for word in @endings.build(stem.text, keystrokes[stem.keystrokes.size..]) {
-      if not tail_sizes.has(word.text) { tail_sizes[word.text] = word.tail_size }
+  stems = @by_keystrokes.prefixes_of(keystrokes)
+  for done, stem in stems {
+    invariant every text: Text {
+      tail_sizes.has(text)
+        == any earlier in stems[..done] { @grows_into(earlier, keystrokes, text) }
     }
+
+    proof joins.cut_after(keystrokes, stem.keystrokes)
+    built = @endings.build(stem.text, keystrokes[stem.keystrokes.size..])
+    prove every text: Text {
+      built.any(word => word.text == text) == @grows_into(stem, keystrokes, text)
+    }
+
+    add_new(edit tail_sizes, built)
+  }
+
+  prove every text: Text {
+    (any stem in stems { @grows_into(stem, keystrokes, text) })
+      == (@can_offer(text) and keystrokes_of(@keyboard, text) == utf8_chars(keystrokes))
+  } by {
+    built_words_grow_from_prefixes(self, keystrokes, text)
   }
 
   tail_sizes.keys().sorted_by(text => tail_sizes[text])
+}
+
+fn add_new(edit tail_sizes: Map<Text, Size>, built: [Built]) {
+  claim every text: Text {
+    tail_sizes.has(text) == ((old tail_sizes).has(text) or built.any(word => word.text == text))
+  }
+
+  for word in built {
+    if not tail_sizes.has(word.text) { tail_sizes[word.text] = word.tail_size }
+  }
 }
 
 fn WordList.has(self, word: Str) -> Bool {
@@ -339,14 +386,36 @@ fn WordList.has(self, word: Str) -> Bool {
 
   // Folding leaves endings and tails as they are, so they can be found after it.
   key = words.fold(word)
+  proof joins.a_stem_is_built_on_itself(@endings.entries, key)
   if @folded_words.has(key) { return true }
-  if @endings.is_empty() { return false }
-  for size in @folded_sizes {
-    stem = key.slice(0, size) else continue
-    if not @folded_words.has(stem) { continue }
-    if @endings.build(stem, words.spell(key[size..])).any(it => it.text == key) { return true }
+
+  prove every entry in @entries {
+    if @endings.entries.is_empty() { not is_built_on(@endings.entries, folded(entry), key) }
+  } by {
+    joins.nothing_is_built_without_endings(@endings.entries, folded(entry), key)
   }
 
+  if @endings.is_empty() { return false }  // This saves time.
+  prove every stem: Text {
+    if is_built_on(@endings.entries, stem, key) {
+      key.starts_with(stem) and key.is_boundary(stem.size)
+    }
+  } by {
+    joins.a_suffix_is_korean(@endings.entries, stem, key)
+    joins.cut_after(key, stem)
+  }
+
+  for size in @folded_sizes {
+    invariant every stem in @folded_words {
+      _rest.has(stem.size) or not is_built_on(@endings.entries, stem, key)
+    }
+
+    stem = key.slice(0, size) else continue
+    if @folded_words.has(stem) and @endings.can_make(key, stem) { return true }
+  }
+
+  prove every stem in @folded_words { not is_built_on(@endings.entries, stem, key) }
+  prove every entry in @entries { @folded_words.has(folded(entry)) }
   false
 }
 
@@ -394,14 +463,24 @@ spec fn WordList.fits(self, repair: Str, reading: Str) -> Bool {
 
 // The text is a stem, alone or with endings and a tail.
 spec fn WordList.can_offer(self, text: Str) -> Bool {
+  opaque
+
   any stem: Text { @is_stem(stem) and is_built_on(@endings.entries, stem, text) }
 }
 
 // The text is a listed word, perhaps with capitals.
 spec fn WordList.is_stem(self, form: Str) -> Bool {
+  opaque
+
   any entry in @entries { is_form_of(@keyboard, form, entry) }
 }
 
 spec fn has_its_keystrokes(keyboard: Keyboard, form: Form) -> Bool {
   utf8_chars(form.keystrokes) == keystrokes_of(keyboard, form.text)
+}
+
+// The keystrokes start with the stem's, and the rest of them make this word of it.
+spec fn WordList.grows_into(self, stem: Form, keystrokes: Str, word: Str) -> Bool {
+  keystrokes.starts_with(stem.keystrokes)
+    and @endings.builds(stem.text, keystrokes.bytes[stem.keystrokes.size..], word)
 }

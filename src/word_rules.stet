@@ -250,3 +250,31 @@ pub proof fn bytes_go_together(keyboard: Keyboard, text: Str, at: Int) {
   prove utf8_whole(text, at)
   if end < text.size { utf8_rest(text[at..][end - at..]) }
 }
+
+pub proof fn chars_have_their_codes(text: Str) {
+  spec chars = text.chars.remaining()
+
+  claim chars.size == utf8_chars(text).size
+  claim every at in 0..chars.size { Int(chars[at]) == utf8_chars(text)[at] }
+}
+
+pub proof fn korean_types_itself(keyboard: Keyboard, word: Str) {
+  require utf8_chars(word).all(code => is_korean(code))
+
+  claim keystrokes_of(keyboard, word) == spelled(word)
+
+  chars_have_their_codes(word)
+  spec chars = word.chars.remaining()
+  prove every at in 0..chars.size {
+    keystrokes_of_char(keyboard, chars[at]) == spelling(utf8_chars(word)[at])
+  } by {
+    prove is_korean(Int(chars[at]))
+  }
+
+  flat_map_same(
+    word.chars.remaining(),
+    char => keystrokes_of_char(keyboard, char),
+    utf8_chars(word),
+    code => spelling(code),
+  )
+}

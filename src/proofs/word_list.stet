@@ -1,0 +1,46 @@
+// Lemmas for the proof that trying each listed prefix finds every built word.
+
+part of word_list
+
+proof fn built_words_grow_from_prefixes(list: WordList, keystrokes: Str, word: Str) {
+  spec fits = list.can_offer(word) and keystrokes_of(list.keyboard, word) == utf8_chars(keystrokes)
+
+  claim fits == any stem: Form {
+    list.by_keystrokes.holds(stem) and list.grows_into(stem, keystrokes, word)
+  }
+
+  prove every stem: Form {
+    if list.by_keystrokes.holds(stem) and list.grows_into(stem, keystrokes, word) { fits }
+  } by {
+    joins.keystrokes_of_built(list.keyboard, list.endings.entries, stem.text, word)
+    joins.cut_after(keystrokes, stem.keystrokes)
+  }
+
+  prove every text: Text {
+    if fits and list.is_stem(text) and is_built_on(list.endings.entries, text, word) {
+      any stem: Form {
+        list.by_keystrokes.holds(stem) and list.grows_into(stem, keystrokes, word)
+      }
+    }
+  } by {
+    a_stem_is_a_prefix(list, keystrokes, text, word)
+  }
+}
+
+proof fn a_stem_is_a_prefix(list: WordList, keystrokes: Str, text: Text, word: Str) {
+  require list.is_stem(text), is_built_on(list.endings.entries, text, word)
+  require keystrokes_of(list.keyboard, word) == utf8_chars(keystrokes)
+
+  claim any stem: Form {
+    list.by_keystrokes.holds(stem) and list.grows_into(stem, keystrokes, word)
+  }
+
+  joins.keystrokes_of_built(list.keyboard, list.endings.entries, text, word)
+  spec first = keystrokes_of(list.keyboard, text)
+  joins.cut_between(keystrokes, first, spelled(word.bytes[text.size..]))
+  spec stem = Form { text, keystrokes: keystrokes[..joins.size_of_first(keystrokes, first.size)] }
+  prove has_its_keystrokes(list.keyboard, stem)
+  prove list.is_stem(stem.text)
+  prove list.by_keystrokes.holds(stem)
+  prove list.grows_into(stem, keystrokes, word)
+}
