@@ -99,8 +99,8 @@ invalid code point, so join the halves of an emoji first. Use a composer from on
   quote joins it to a particle, as in ‘do's’라고, since the whole of that isn't listed.
 
 ## What's proved
-These hold for every keyboard table, sequence of keys, word list and text. The claims take their
-terms from src/spelling.stet and src/word_rules.stet, which are written apart from the code.
+These hold for every keyboard table, sequence of keys, word list, text of endings and text. The claims
+take their terms from src/spelling.stet and src/word_rules.stet, which are written apart from the code.
 
 **Tables**
 - A table is refused exactly when a row has no usable letter or contradicts an earlier one. The
@@ -117,15 +117,23 @@ terms from src/spelling.stet and src/word_rules.stet, which are written apart fr
 - A vowel after a final consonant takes just its last part, and leaves two whole syllables.
 - A consonant never joins a standalone letter, and a standalone letter never joins a copy of itself.
 
+**Endings**
+- A text of endings is refused exactly when an entry is neither an ending nor a tail letter, and the
+  refusal gives the offset of the first such entry. Otherwise all its entries are used, and no others.
+
 **Suggestions**
-- A word is cut at its apostrophes that have no key exactly when it isn't listed and has no repair.
-  Each part is then treated as a word of its own.
+- A word is cut at its apostrophes that have no key exactly when it isn't listed or built, and has no
+  repair. Each part is then treated as a word of its own.
 - Two suggestions cover the same bytes or don't touch. Each covers one whole word or one whole part.
-- It offers a word from your list, perhaps with capitals that take other keystrokes. The offer has
-  the keystrokes of one of the word's readings, and at least one of them is in the other mode. The
-  readings are the word as it's written, without Caps Lock, and without an automatic capital. Your
-  list is read in composed form, with ' for ’ unless ’ has a key.
-- No suggestion covers a listed word or any part of it, or one simple letter, alone or repeated.
+- It offers a word from your list, perhaps with capitals that take other keystrokes, and perhaps with
+  up to three of your endings and a tail. The offer has the keystrokes of one of the word's readings,
+  and at least one of them is in the other mode. The readings are the word as it's written, without
+  Caps Lock, and without an automatic capital. Your list is read in composed form, with ' for ’ unless
+  ’ has a key.
+- An offer's tail follows a Korean character, and is one of your tail letters, standing alone, once
+  for each of its keystrokes.
+- No suggestion covers a listed or built word or any part of it, or one simple letter, alone or
+  repeated.
 - Every other word gets all the repairs that fit any of its readings, and gets each of them once.
 
 No call panics on valid arguments. Suggestions can't apply themselves, since the call only reads
@@ -134,19 +142,23 @@ your text and never sees a composer.
 ### Where the proofs stop
 - They're about calls that return, so they don't cover running out of memory.
 - They trust Stet's unicode package for what a letter, a mark, a capital and the composed form are.
-  Keystrokes are compared in that form, with apostrophes as NOTES.md says.
+  Keystrokes are compared in that form, with apostrophes as NOTES.md says. They also rest on a few
+  claims of Stet's library that are assumed and not proved.
 - "Word" means what NOTES.md says. It takes in an inner apostrophe, and any punctuation that has a
   key in your table, with the limits above.
 - A word counts as listed if it folds to the same text as a listed one. The claims have their own
   copy of that formula. That it ignores case and normal form is only tested, on every character.
+- A word counts as built if it folds to a folded listed word, followed by endings and a tail. That
+  folding leaves those as they are is only tested, after every character.
 
 ## What's only tested
 - That a run of several syllables comes out as it was meant. The tests type every ending before
   every initial, and drawn runs.
 - Whole runs that mix keys, backspaces and settles, against a model, on drawn layouts.
-- The order of suggestions, against a model, on drawn tables, lists and mixed words. That test also
-  checks that an accepted repair is never offered another.
+- The order of suggestions, against a model, on drawn tables, lists, endings and mixed words. Those
+  tests also check that an accepted repair is never offered another.
 - That no emoji, blank, digit or symbol is taken for a letter. The test tries every one.
-- The C interface, the table in two_set.h and the letterer, which also runs on half a million words.
+- The C interface, the table in two_set.h and the letterer, which also runs on half a million words,
+  with 200 endings and without, and on a tail of a million letters.
 
 Characters and UTF-8 from C are checked on every call.

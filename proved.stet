@@ -5,7 +5,9 @@ import ./src/keyboard { Key, Keyboard }
 import ./src/proofs/joins
 import ./src/spelling { spelled }
 import ./src/word_list { WordList }
-import ./src/word_rules { as_read, folded, is_whole_word }
+import ./src/word_rules {
+  are_the_words_of, as_read, folded, is_built_on, is_ending, is_tail, is_whole_word, keystrokes_of,
+}
 import ./src/words { Span }
 
 // If a key settled nothing, backspace puts the composer back exactly as it was.
@@ -93,6 +95,67 @@ pub proof fn a_listed_word_is_left_whole(
   }
 
   joins.every_stem_is_built_on_itself()
+}
+
+// Take a listed word, up to three endings and perhaps a tail. If they make a word of the text, no
+// suggestion covers any byte of it.
+pub proof fn a_built_word_is_left_whole(
+  keyboard: Keyboard,
+  list: Str,
+  entry: Span,
+  endings: Str,
+  chosen: [Text],
+  tail: Str,
+  text: Str,
+  word: Span,
+) {
+  require is_whole_word(keyboard, list, entry.start, entry.end)
+  require is_whole_word(keyboard, text, word.start, word.end)
+
+  spec stem = folded(as_read(keyboard, list[entry.start..entry.end]))
+  spec body = stem.bytes + joins.joined(chosen)
+
+  require chosen.size <= 3,
+    every ending in chosen { is_ending(ending) and has_entry(keyboard, endings, ending) }
+  require tail.is_empty()
+    or word_rules.ends_in_korean(body) and any letter: Text {
+      has_entry(keyboard, endings, letter) and is_tail([letter], tail)
+    }
+
+  require folded(as_read(keyboard, text[word.start..word.end])).bytes == body + tail.bytes
+
+  claim if WordList.with_endings(keyboard, list, endings) returns word_list {
+    every suggestion in word_list.suggest(text) {
+      suggestion.end < word.start or word.end < suggestion.start
+    }
+  }
+
+  if WordList.with_endings(keyboard, list, endings) returns word_list {
+    spec read = as_read(keyboard, text[word.start..word.end])
+    prove are_the_words_of(keyboard, word_list.ending_entries(), endings)
+    joins.pieces_make_a_built_word(word_list.ending_entries(), stem, chosen, tail)
+    prove is_built_on(word_list.ending_entries(), stem, folded(read))
+    prove word_list.is_listed(read)
+  }
+}
+
+spec fn has_entry(keyboard: Keyboard, text: Str, entry: Str) -> Bool {
+  any span: Span {
+    is_whole_word(keyboard, text, span.start, span.end)
+      and entry == as_read(keyboard, text[span.start..span.end])
+  }
+}
+
+// The claims on `suggest` only allow a repair a tail that passes `is_tail`. Any such tail is
+// standalone letters, one for each of its keystrokes.
+pub proof fn a_tail_stays_standalone(keyboard: Keyboard, endings: [Text], tail: Str) {
+  require is_tail(endings, tail)
+
+  claim utf8_chars(tail).all(code => spelling.is_standalone(code))
+  claim utf8_chars(tail) == keystrokes_of(keyboard, tail)
+
+  joins.a_tail_spells_itself(endings, tail)
+  word_rules.korean_types_itself(keyboard, tail)
 }
 
 // Two suggestions are choices for the same word or part, or else their ranges don't even touch.

@@ -448,9 +448,11 @@ spec fn WordList.may_replace(self, word: Str, repair: Str) -> Bool {
 }
 
 // A built word counts as listed. Each entry is built on itself, with no endings and no tail.
-spec fn WordList.is_listed(self, word: Str) -> Bool {
+pub spec fn WordList.is_listed(self, word: Str) -> Bool {
   any entry in @entries { is_built_on(@endings.entries, folded(entry), folded(word)) }
 }
+
+pub spec fn WordList.ending_entries(self) -> [Text] { @endings.entries }
 
 // The repair has the reading's keystrokes, with at least one of them in the other mode.
 spec fn WordList.fits(self, repair: Str, reading: Str) -> Bool {

@@ -181,3 +181,37 @@ pub proof fn nothing_is_built_without_endings(endings: [Text], stem: [u8], word:
     }
   }
 }
+
+pub spec fn joined(texts: [Text]) -> [u8] {
+  last = texts.last() else return []
+  joined(texts[..texts.size - 1]) + last.bytes
+}
+
+proof fn joined_endings_are_a_run(endings: [Text], chosen: [Text]) {
+  require every ending in chosen { word_rules.is_ending(ending) and endings.has(ending) }
+
+  claim is_run_of_endings(endings, joined(chosen), chosen.size)
+
+  if chosen.last() is some(last) {
+    spec text = joined(chosen)
+    joined_endings_are_a_run(endings, chosen[..chosen.size - 1])
+    prove text.ends_with(last)
+      and text[..text.size - last.size] == joined(chosen[..chosen.size - 1])
+  }
+}
+
+pub proof fn pieces_make_a_built_word(endings: [Text], stem: [u8], chosen: [Text], tail: [u8]) {
+  spec body = stem + joined(chosen)
+
+  require chosen.size <= 3,
+    every ending in chosen { word_rules.is_ending(ending) and endings.has(ending) }
+  require tail.is_empty() or word_rules.ends_in_korean(body) and is_tail(endings, tail)
+
+  claim is_built_on(endings, stem, body + tail)
+
+  spec word = body + tail
+  joined_endings_are_a_run(endings, chosen)
+  prove word[..stem.size] == stem and word[stem.size..body.size] == joined(chosen)
+  prove word[..body.size] == body and word[body.size..] == tail
+  prove is_built_with(endings, stem, word, body.size)
+}
