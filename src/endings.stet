@@ -52,12 +52,24 @@ pub fn Endings.read(keyboard: Keyboard, text: Str) -> Endings fails BadEnding {
   spans = words.find(keyboard, text)
   for done, span in spans {
     invariant endings.entries.size == done
+
+    // The entries so far are all good.
+    invariant every earlier in spans[..done] {
+      not word_rules.is_bad_entry(keyboard, text, earlier)
+    }
+
     invariant every at in 0..done {
       endings.entries[at] == as_read(keyboard, text[spans[at].start..spans[at].end])
     }
 
     entry = words.normalize(keyboard, span.of(text))
-    if not is_ending(entry) and not is_tail_letter(entry) { fail BadEnding { offset: span.start } }
+    if not is_ending(entry) and not is_tail_letter(entry) {
+      // The bad entry is this one, and each entry that starts before it has been tried.
+      prove word_rules.is_bad_entry(keyboard, text, span)
+        and every other in spans { other.start >= span.start or spans[..done].has(other) }
+      fail BadEnding { offset: span.start }
+    }
+
     endings.add(entry)
   }
 
@@ -98,15 +110,12 @@ pub fn Endings.build(self, stem: Str, keystrokes: Str) -> List<Built> {
   var built = List<Built>()
   runs = @runs(keystrokes)
   for done, run in runs {
-    invariant every word in built { @builds(stem, keystrokes, word.text) }
     invariant every earlier in runs[..done] {
       if @may_finish(stem, earlier, keystrokes) {
         built.any(word => word.text == finished(stem, earlier, keystrokes))
       }
     }
 
-    prove any count in 0..=max_endings { @is_run(run, count, keystrokes) }
-    proof joins.cut_after(keystrokes, run.keystrokes)
     body = stem + run.text
     tail = keystrokes[run.keystrokes.size..]
     if tail.is_empty() or ends_in_korean(body) and @is_tail(tail) {
@@ -140,7 +149,6 @@ pub fn Endings.build(self, stem: Str, keystrokes: Str) -> List<Built> {
 pub fn Endings.can_make(self, word: Str, stem: Str) -> Bool {
   claim result == is_built_on(@entries, stem, word)
 
-  proof if word.starts_with(stem) { joins.cut_after(word, stem) }
   suffix = word.strip_prefix(stem) else return false
   @build(stem, words.spell(suffix)).any(built => built.text == word)
 }

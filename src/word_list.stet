@@ -76,7 +76,6 @@ fn WordList.read(keyboard: Keyboard, list: Str, take endings: Endings) -> WordLi
   spans = words.find(keyboard, list)
   for done, span in spans {
     invariant identical(word_list.keyboard, keyboard) and word_list.entries.size == done
-    invariant identical(word_list.endings, old endings)
     invariant every at in 0..done {
       word_list.entries[at] == as_read(keyboard, list[spans[at].start..spans[at].end])
     }
@@ -103,14 +102,7 @@ fn insert_all(edit by_keystrokes: Index, take forms: List<Form>) {
     by_keystrokes.holds(form) == ((old by_keystrokes).holds(form) or (old forms).has(form))
   }
 
-  for done, added in take forms {
-    invariant every form: Form {
-      by_keystrokes.holds(form)
-        == ((old by_keystrokes).holds(form) or (old forms)[..done].has(form))
-    }
-
-    by_keystrokes.add(added)
-  }
+  for added in take forms { by_keystrokes.add(added) }
 }
 
 // Shift can change a letter, so "the", "The" and "THE" come out as 솓, 쏟 and 쏘ㄸ. Each is
@@ -310,13 +302,6 @@ fn WordList.fitting(self, reading: Str) -> List<Text> {
   }
 
   candidates = @typed_by(words.keystrokes(@keyboard, reading))
-  prove every repair: Text {
-    candidates.has(repair) == (@can_offer(repair) and type_alike(@keyboard, repair, reading))
-  }
-
-  prove every repair: Text {
-    if @fits(repair, reading) { candidates.has(repair) }
-  }
 
   if candidates.is_empty() { return [] }
 

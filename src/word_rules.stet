@@ -264,12 +264,6 @@ pub proof fn korean_types_itself(keyboard: Keyboard, word: Str) {
   claim keystrokes_of(keyboard, word) == spelled(word)
 
   chars_have_their_codes(word)
-  spec chars = word.chars.remaining()
-  prove every at in 0..chars.size {
-    keystrokes_of_char(keyboard, chars[at]) == spelling(utf8_chars(word)[at])
-  } by {
-    prove is_korean(Int(chars[at]))
-  }
 
   flat_map_same(
     word.chars.remaining(),

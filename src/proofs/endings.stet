@@ -9,44 +9,9 @@ proof fn runs_grow_by_an_ending(endings: Endings, longer: Form, count: Int, keys
     endings.is_run(run, count, keystrokes) and endings.extends(run, longer, keystrokes)
   }
 
-  prove every run: Form {
-    every ending: Form {
-      if endings.is_run(run, count, keystrokes)
-          and endings.by_keystrokes.holds(ending)
-          and keystrokes.bytes[run.keystrokes.size..].starts_with(ending.keystrokes)
-          and is_join(run, ending, longer) {
-        endings.is_run(longer, count + 1, keystrokes)
-      }
-    }
-  } by {
-    an_ending_extends_a_run(endings, run, ending, longer, count, keystrokes)
-  }
-
   if endings.is_run(longer, count + 1, keystrokes) {
     a_run_has_a_last_ending(endings, longer, count, keystrokes)
   }
-}
-
-proof fn an_ending_extends_a_run(
-  endings: Endings,
-  run: Form,
-  ending: Form,
-  longer: Form,
-  count: Int,
-  keystrokes: Str,
-) {
-  require count >= 0, endings.is_run(run, count, keystrokes), endings.by_keystrokes.holds(ending)
-  require keystrokes.bytes[run.keystrokes.size..].starts_with(ending.keystrokes),
-    is_join(run, ending, longer)
-
-  claim endings.is_run(longer, count + 1, keystrokes)
-
-  joins.spelled_join(run.text, ending.text)
-  utf8_chars_join(run.keystrokes, ending.keystrokes)
-  prove longer.text.bytes[..longer.text.size - ending.text.size] == run.text.bytes
-  prove longer.text.ends_with(ending.text)
-  prove is_run_of_endings(endings.entries, longer.text, count + 1)
-  prove keystrokes.starts_with(longer.keystrokes)
 }
 
 proof fn a_run_has_a_last_ending(endings: Endings, longer: Form, count: Int, keystrokes: Str) {
@@ -63,18 +28,13 @@ proof fn a_run_has_a_last_ending(endings: Endings, longer: Form, count: Int, key
       and is_run_of_endings(endings.entries, text[..text.size - it.size], count)
   ) else never
   spec before = text[..text.size - last.size]
-  joins.endings_are_korean(endings.entries, before, count)
-  prove text == before + last.bytes
   joins.spelled_join(before, last)
   joins.cut_between(longer.keystrokes, spelled(before), spelled(last))
   spec at = joins.size_of_first(longer.keystrokes, spelled(before).size)
   spec run = Form { text: longer.text[..before.size], keystrokes: longer.keystrokes[..at] }
   spec ending = Form { text: last, keystrokes: longer.keystrokes[at..] }
   prove endings.by_keystrokes.holds(ending)
-  prove is_join(run, ending, longer)
   prove endings.is_run(run, count, keystrokes)
-  prove keystrokes.bytes[at..].starts_with(ending.keystrokes)
-  prove endings.extends(run, longer, keystrokes)
 }
 
 proof fn a_finished_run_builds(endings: Endings, stem: Str, run: Form, keystrokes: Str) {
@@ -91,9 +51,7 @@ proof fn a_finished_run_builds(endings: Endings, stem: Str, run: Form, keystroke
     and word[stem.size..at] == run.text.bytes
     and word[at..] == tail
   prove word[..at] == stem.bytes + run.text.bytes and word[stem.size..] == run.text.bytes + tail
-  prove is_built_with(endings.entries, stem, word, at)
   joins.cut_after(keystrokes, run.keystrokes)
-  joins.spelled_join(run.text, tail)
   if tail.size > 0 { joins.a_tail_spells_itself(endings.entries, tail) }
 }
 
@@ -110,18 +68,11 @@ proof fn a_built_word_has_a_run(endings: Endings, stem: Str, keystrokes: Str, wo
   spec tail = word.bytes[at..]
   count =
     range_list(0, 4).first_where(it => is_run_of_endings(endings.entries, body, it)) else never
-  joins.endings_are_korean(endings.entries, body, count)
   if tail.size > 0 { joins.a_tail_spells_itself(endings.entries, tail) }
   prove word.bytes[stem.size..] == body + tail and word.bytes[..at] == stem.bytes + body
-  joins.spelled_join(body, tail)
   joins.cut_between(keystrokes, spelled(body), utf8_chars(tail))
   spec cut = joins.size_of_first(keystrokes, spelled(body).size)
   utf8_back(keystrokes.bytes[cut..], tail)
-  joins.cut_after(word, stem)
-  utf8_join(stem, body)
-  joins.cut_after(word, stem.bytes + body)
   spec run = Form { text: word[stem.size..at], keystrokes: keystrokes[..cut] }
   prove endings.is_run(run, count, keystrokes)
-  prove endings.may_finish(stem, run, keystrokes)
-  prove word.bytes == finished(stem, run, keystrokes)
 }

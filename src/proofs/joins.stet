@@ -26,15 +26,9 @@ pub proof fn cut_between(text: [u8], first: [Int], second: [Int]) {
   claim utf8_chars(text[..at]) == first
 
   if first.size > 0 {
-    utf8_rest(text)
     spec rest = text[utf8_width(text[0])..]
-    prove utf8_chars(rest) == first[1..] + second
     cut_between(rest, first[1..], second)
-    prove text[at..] == rest[size_of_first(rest, first.size - 1)..]
   }
-
-  prove text.is_boundary(at)
-  utf8_chars_cut(text, at)
 }
 
 // A text can be cut after another that it starts with.
@@ -51,8 +45,6 @@ pub proof fn cut_after(text: [u8], prefix: [u8]) {
 pub proof fn prefixes_end_at_boundaries(text: Str) {
   claim every prefix: Text {
     if text.starts_with(prefix) { text.is_boundary(prefix.size) }
-  } by {
-    cut_after(text, prefix)
   }
 }
 
@@ -60,8 +52,6 @@ pub proof fn spelled_join(first: [u8], second: [u8]) {
   require is_utf8(first)
 
   claim spelled(first + second) == spelled(first) + spelled(second)
-
-  utf8_chars_join(first, second)
 }
 
 pub spec fn is_all_korean(text: [u8]) -> Bool {
@@ -82,9 +72,7 @@ pub proof fn endings_are_korean(endings: [Text], text: [u8], count: Int) {
     ) else never
     spec before = text[..text.size - last.size]
     endings_are_korean(endings, before, count - 1)
-    prove text == before + last.bytes
     utf8_join(before, last)
-    utf8_chars_join(before, last)
   }
 }
 
@@ -93,16 +81,6 @@ pub proof fn a_tail_spells_itself(endings: [Text], text: [u8]) {
   require is_tail(endings, text)
 
   claim is_all_korean(text) and spelled(text) == utf8_chars(text)
-
-  spec codes = utf8_chars(text)
-  prove spelling(codes[0]) == [codes[0]]
-  simple_letters_spell_themselves(codes)
-}
-
-proof fn simple_letters_spell_themselves(codes: [Int]) {
-  require every code in codes { spelling(code) == [code] }
-
-  claim codes.flat_map(code => spelling(code)) == codes
 }
 
 pub proof fn a_suffix_is_korean(endings: [Text], stem: [u8], word: [u8]) {
@@ -120,10 +98,7 @@ pub proof fn a_suffix_is_korean(endings: [Text], stem: [u8], word: [u8]) {
       endings_are_korean(endings, run, count)
     }
 
-    if at < word.size { a_tail_spells_itself(endings, word[at..]) }
-    prove word[stem.size..] == run + word[at..]
     utf8_join(run, word[at..])
-    utf8_chars_join(run, word[at..])
   }
 }
 
@@ -139,8 +114,6 @@ pub proof fn keystrokes_of_built(keyboard: Keyboard, endings: [Text], stem: Str,
   cut_after(word, stem)
   spec suffix = word[stem.size..]
   chars_join(word, stem, suffix)
-  prove keystrokes_of(keyboard, word)
-    == keystrokes_of(keyboard, stem) + keystrokes_of(keyboard, suffix)
   word_rules.korean_types_itself(keyboard, suffix)
 }
 
@@ -156,16 +129,11 @@ proof fn chars_join(whole: Str, first: Str, second: Str) {
 
 pub proof fn a_stem_is_built_on_itself(endings: [Text], stem: [u8]) {
   claim is_built_on(endings, stem, stem)
-
-  prove is_run_of_endings(endings, stem[stem.size..stem.size], 0)
-  prove is_built_with(endings, stem, stem, stem.size)
 }
 
 pub proof fn every_stem_is_built_on_itself() {
   claim every endings: List<Text> {
     every stem: Text { is_built_on(endings, stem, stem) }
-  } by {
-    a_stem_is_built_on_itself(endings, stem)
   }
 }
 
@@ -173,13 +141,6 @@ pub proof fn nothing_is_built_without_endings(endings: [Text], stem: [u8], word:
   require endings.is_empty()
 
   claim is_built_on(endings, stem, word) == (word == stem)
-
-  a_stem_is_built_on_itself(endings, stem)
-  prove every count in 0..=3 {
-    every at in stem.size..=word.size {
-      if is_run_of_endings(endings, word[stem.size..at], count) { at == stem.size }
-    }
-  }
 }
 
 pub spec fn joined(texts: [Text]) -> [u8] {
@@ -192,12 +153,7 @@ proof fn joined_endings_are_a_run(endings: [Text], chosen: [Text]) {
 
   claim is_run_of_endings(endings, joined(chosen), chosen.size)
 
-  if chosen.last() is some(last) {
-    spec text = joined(chosen)
-    joined_endings_are_a_run(endings, chosen[..chosen.size - 1])
-    prove text.ends_with(last)
-      and text[..text.size - last.size] == joined(chosen[..chosen.size - 1])
-  }
+  if chosen.last() is some(last) { joined_endings_are_a_run(endings, chosen[..chosen.size - 1]) }
 }
 
 pub proof fn pieces_make_a_built_word(endings: [Text], stem: [u8], chosen: [Text], tail: [u8]) {
@@ -209,9 +165,5 @@ pub proof fn pieces_make_a_built_word(endings: [Text], stem: [u8], chosen: [Text
 
   claim is_built_on(endings, stem, body + tail)
 
-  spec word = body + tail
   joined_endings_are_a_run(endings, chosen)
-  prove word[..stem.size] == stem and word[stem.size..body.size] == joined(chosen)
-  prove word[..body.size] == body and word[body.size..] == tail
-  prove is_built_with(endings, stem, word, body.size)
 }

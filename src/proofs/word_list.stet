@@ -40,7 +40,4 @@ proof fn a_stem_is_a_prefix(list: WordList, keystrokes: Str, text: Text, word: S
   joins.cut_between(keystrokes, first, spelled(word.bytes[text.size..]))
   spec stem = Form { text, keystrokes: keystrokes[..joins.size_of_first(keystrokes, first.size)] }
   prove has_its_keystrokes(list.keyboard, stem)
-  prove list.is_stem(stem.text)
-  prove list.by_keystrokes.holds(stem)
-  prove list.grows_into(stem, keystrokes, word)
 }
