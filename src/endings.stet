@@ -3,9 +3,9 @@
 part proofs/endings
 
 import ./index { Form, Index }
-import ./proofs/joins
 import ./keyboard { Keyboard }
 import ./letters
+import ./proofs/joins
 import ./spelling { spelled }
 import ./word_rules { as_read, is_built_on, is_built_with, is_run_of_endings }
 import ./words { Span }
@@ -171,7 +171,6 @@ fn Endings.runs(self, keystrokes: Str) -> List<Form> {
       all.has(run) == any count in 0..=done { @is_run(run, count, keystrokes) }
     }
 
-    spec shorter = longest
     longest = @with_another_ending(longest, keystrokes)
     prove every run: Form { longest.has(run) == @is_run(run, done + 1, keystrokes) } by {
       runs_grow_by_an_ending(self, run, done, keystrokes)
@@ -293,6 +292,7 @@ spec fn Endings.may_finish(self, stem: [u8], run: Form, keystrokes: [u8]) -> Boo
       and word_rules.is_tail(@entries, keystrokes[run.keystrokes.size..])
 }
 
+// The stem, the run, and the keystrokes that it leaves as a tail.
 spec fn finished(stem: [u8], run: Form, keystrokes: [u8]) -> [u8] {
   stem + run.text.bytes + keystrokes[min(run.keystrokes.size, keystrokes.size)..]
 }

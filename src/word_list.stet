@@ -5,11 +5,11 @@ part proofs/word_list
 import unicode
 import ./endings { BadEnding, Built, Endings }
 import ./index { Form, Index, has_no_repeats }
-import ./proofs/joins
 import ./keyboard { Keyboard }
+import ./proofs/joins
 import ./spelling { spelled }
 import ./word_rules {
-  are_the_words_of, is_built_on, as_read, folded, has_no_bad_entry_before, is_first_bad_entry,
+  are_the_words_of, as_read, folded, has_no_bad_entry_before, is_built_on, is_first_bad_entry,
   is_form_of, is_reading_of, is_whole_part, is_whole_word, keystrokes_of, modes_of,
   repeats_one_letter, type_alike,
 }
@@ -52,9 +52,8 @@ export fn WordList.new(keyboard: Keyboard, list: Str) -> WordList {
 }
 
 // Makes a word list whose words may also carry up to three endings, and then a tail such as ㅋㅋㅋ.
-// `endings` is read as `list` is. Each of its entries has to be an ending of whole Korean
-// syllables, such as 에서, or a tail letter: one standalone letter that isn't a compound, such as
-// ㅋ.
+// `endings` is read as `list` is. It's refused unless each entry is an ending of whole Korean
+// syllables (에서), or a tail letter, which is one standalone letter that isn't a compound (ㅋ).
 export fn WordList.with_endings(keyboard: Keyboard, list: Str, endings: Str) -> WordList
     fails BadEnding {
   claim succeeds == has_no_bad_entry_before(keyboard, endings, endings.size)
@@ -302,7 +301,6 @@ fn WordList.fitting(self, reading: Str) -> List<Text> {
   }
 
   candidates = @typed_by(words.keystrokes(@keyboard, reading))
-
   if candidates.is_empty() { return [] }
 
   // ㅇㅏㄴ has the keystrokes of 안, but the writer kept its letters apart on purpose.
@@ -356,6 +354,7 @@ fn WordList.typed_by(self, keystrokes: Str) -> List<Text> {
   tail_sizes.keys().sorted_by(text => tail_sizes[text])
 }
 
+// Adds the words that the map lacks, in order. The others keep their places and their tails.
 fn add_new(edit tail_sizes: Map<Text, Size>, built: [Built]) {
   claim every text: Text {
     tail_sizes.has(text) == ((old tail_sizes).has(text) or built.any(word => word.text == text))

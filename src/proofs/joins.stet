@@ -1,7 +1,7 @@
 // Lemmas about joining and cutting texts, for the proofs about built words.
 
 import /src/keyboard { Keyboard }
-import /src/spelling { is_korean, spelled, spelling }
+import /src/spelling { is_korean, spelled }
 import /src/word_rules { is_built_on, is_built_with, is_run_of_endings, is_tail, keystrokes_of }
 
 // Returns how many bytes the first `count` characters of a text take.
