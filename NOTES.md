@@ -1,7 +1,14 @@
 # Notes
 
+## Open question
+Should a double press that no vowel follows give a standalone tense letter? The ticket on double
+presses says that ㄷ twice gives ㄸ, but ㄷㄷ, ㄱㄱ, ㅂㅂ and ㅎㄷㄷ are sound effects, and rule 5 says that
+they stay as typed. Rule 5 is kept: such a pair is shown and settled as its two letters, and turns
+tense when a vowel joins it. So a standalone ㄸ still needs its own key.
+
 ## Rules that must always hold
-1. Every letter that I type appears once, in the order that I typed it.
+1. Every letter that I type appears once, in the order that I typed it. A pair counts as both of its
+   letters, as ㅘ counts as ㅗ and ㅏ.
 2. Backspace in an unfinished syllable removes my last keystroke, and nothing else.
 3. A vowel takes only the last part of a final consonant, and the rest stays where it was.
 4. Any Korean syllable can be typed, and comes out as one character.
@@ -13,6 +20,9 @@
 9. A suggestion covers a whole word or a whole part, and two suggestions cover the same bytes or
    don't overlap.
 10. A repair's tail stays standalone letters, one for each of its keystrokes.
+11. With double presses on, I can type any syllable that has a tense consonant without a key for that
+    consonant.
+12. With double presses off, nothing pairs.
 
 ## Other rules
 - Backspace never takes back settled text. 닭 and ㅏ give 달가, and backspace then gives 달ㄱ.
@@ -20,7 +30,17 @@
   so ㅗㅏ becomes ㅘ.
 - Keystrokes that can form a syllable do, even if they were meant as a sound effect. So 와ㅋ comes out
   as 왘, and 슬픔ㅠㅠ as 슬프뮤ㅠ, unless the tool settles in between.
-- ㄲ and ㅆ are single letters. They move whole, and pressing ㄱ or ㅅ twice doesn't make them.
+- A tense consonant from its own key is a single letter. It moves whole, and never pairs.
+- With double presses on, ㄱ, ㄷ, ㅂ, ㅅ or ㅈ twice in a row is a pair, which gives ㄲ, ㄸ, ㅃ, ㅆ or ㅉ in a
+  syllable. It's the letter that counts and not the key, and a settle keeps two presses apart.
+  - If the first press began a new character, any of the five may pair.
+  - If it became a syllable's whole final, only ㄱ and ㅅ do. A vowel straight after takes just the
+    second press, so 핚 and ㅛ give 학교.
+  - A press that completed a compound final or a pair doesn't pair with the next, so ㄷㄷㄷㅏ gives ㄷㄷ다.
+- Backspace removes one press of a pair, so 까 goes back to ㄱㄱ and then ㄱ, and 있 to 잇.
+- A consonant that backspace leaves standing alone may pair, even if a vowel had taken it from a
+  final. So after 달가 and backspace, ㄱ and ㅏ give 달까.
+- Suggestions know nothing of double presses, so the keystrokes of 까 are always ㄲ and ㅏ.
 - Keyboards are two-set: a key for a compound final such as ㄳ is refused. A key for a compound vowel
   is allowed, and one backspace removes all of it.
 - A refused table names its first faulty row. A row with both faults is refused for its letter.
