@@ -74,7 +74,7 @@ export fn Composer.press(edit self, key: Char) -> Update {
   }
 
   settled = @draft.push(letter)
-  Update { settled: text_of(settled), forming: @forming() }
+  Update { settled, forming: @forming() }
 }
 
 // Removes the last keystroke from the unfinished syllable. If there's no such syllable, it returns
@@ -109,13 +109,5 @@ export fn Composer.settle(edit self) -> Update {
 export fn Composer.forming(self) -> Text {
   claim result.is_empty() or utf8_chars(result) is [code] and is_korean(code)
 
-  text_of(@draft.shown())
-}
-
-fn text_of(char: Char?) -> Text {
-  claim utf8_chars(result) == if char is some(only) { [Int(only)] } else { [] }
-
-  var text = ""
-  if char is some(only) { text.push_char(only) }
-  text
+  @draft.shown()
 }

@@ -1,7 +1,7 @@
 // The syllable that's still being formed, and what each keystroke does to it.
 
 import ./letters { Consonant, Final, Letter, Vowel }
-import ./spelling
+import ./spelling { spelled }
 
 pub type Draft =
   | empty
@@ -17,29 +17,29 @@ pub type Medial { vowel: Vowel, first_half: Vowel? = none }
     spelling.parts(Int(@vowel)) is [first, _] and first == Int(half)
   }
 
-// Returns the character to show for the draft, or none if it's empty.
-pub fn Draft.shown(self) -> Char? {
+// Returns the text to show for the draft.
+pub fn Draft.shown(self) -> Text {
+  var text = ""
   match self {
-    :empty => none
-    :consonant(consonant) => consonant
-    :vowel(medial) => medial.vowel
-    :open(initial, medial) => letters.syllable(initial, medial.vowel, none)
-    :closed(initial, medial, final) => letters.syllable(initial, medial.vowel, final)
+    :empty => {}
+    :consonant(consonant) => text.push_char(consonant)
+    :vowel(medial) => text.push_char(medial.vowel)
+    :open(initial, medial) => text.push_char(letters.syllable(initial, medial.vowel, none))
+    :closed(initial, medial, final) =>
+      text.push_char(letters.syllable(initial, medial.vowel, final))
   }
+
+  text
 }
 
-// Adds a letter, and returns the character that this settles, if any.
-pub fn Draft.push(edit self, letter: Letter) -> Char? {
-  spec before = letters_in((old self).shown())
+// Adds a letter, and returns the text that this settles.
+pub fn Draft.push(edit self, letter: Letter) -> Text {
+  spec before = (old self).shown()
 
-  claim letters_in(result) + letters_in(@shown()) == before + spelling.parts(Int(letter.char()))
-  claim @without_last() is some(rest) and letters_in(result) + letters_in(rest.shown()) == before
-  claim if result is none { @without_last() == old self }
-  claim if (old self).shown() is some(shown) {
-    (result is none) == spelling.joins(Int(shown), Int(letter.char()))
-  } else {
-    result is none
-  }
+  claim spelled(result) + spelled(@shown()) == spelled(before) + spelling.parts(Int(letter.char()))
+  claim @without_last() is some(rest) and spelled(result) + spelled(rest.shown()) == spelled(before)
+  claim if result.is_empty() { @without_last() == old self }
+  claim result.is_empty() == spelling.has_room(utf8_chars(before), Int(letter.char()))
 
   (settled, forming) = match letter {
     :consonant(consonant) => @with_consonant(consonant)
@@ -53,8 +53,8 @@ pub fn Draft.push(edit self, letter: Letter) -> Char? {
 // Returns the draft without its last keystroke, or none if it's empty.
 pub fn Draft.without_last(self) -> Draft? {
   claim if result is some(rest) {
-    letters_in(rest.shown()).is_prefix_of(letters_in(@shown()))
-      and letters_in(rest.shown()).size < letters_in(@shown()).size
+    spelled(rest.shown()).is_prefix_of(spelled(@shown()))
+      and spelled(rest.shown()).size < spelled(@shown()).size
   }
 
   match self {
@@ -106,9 +106,4 @@ fn ending_in(initial: Consonant, medial: Medial, final: Final?) -> Draft {
 
 fn Medial.joined(self, second: Vowel) -> Medial? {
   Medial { vowel: try letters.join_vowels(@vowel, second), first_half: @vowel }
-}
-
-// Returns the simple letters of a character, if there is one.
-pub spec fn letters_in(shown: Char?) -> [Int] {
-  if shown is some(char) { spelling.spelling(Int(char)) } else { [] }
 }

@@ -3,10 +3,10 @@ fn typed(keystrokes: Str) -> Text {
   var draft = Draft.empty, text = ""
   for char in keystrokes.chars {
     letter = Letter.of(char) else panic("{char} isn't a letter")
-    if draft.push(letter) is some(settled) { text.push_char(settled) }
+    text.add(draft.push(letter))
   }
 
-  if draft.shown() is some(forming) { "{text}[{forming}]" } else { text }
+  if draft is :empty { text } else { "{text}[{draft.shown()}]" }
 }
 
 test "letters gather into syllables" {
