@@ -13,7 +13,7 @@ pub data Update {
 }
 
 // The state of typing in one text field.
-pub type Composer { keyboard: Keyboard, draft: Draft = :empty }
+pub type Composer { keyboard: Keyboard, has_double_presses: Bool = false, draft: Draft = :empty }
   claim every method { identical(@keyboard, old @keyboard) }
 
 // Makes a composer, which keeps its own copy of the keyboard.
@@ -21,6 +21,14 @@ export fn Composer.new(keyboard: Keyboard) -> Composer {
   claim identical(result.keyboard, keyboard) and result.forming().is_empty()
 
   Composer { keyboard }
+}
+
+// Makes a composer on which ㄱ, ㄷ, ㅂ, ㅅ or ㅈ twice in a row is a pair, which gives a syllable
+// ㄲ, ㄸ, ㅃ, ㅆ or ㅉ. A pair with no vowel stays two letters, as in the sound effect ㄷㄷ.
+export fn Composer.with_double_presses(keyboard: Keyboard) -> Composer {
+  claim identical(result.keyboard, keyboard) and result.forming().is_empty()
+
+  Composer { keyboard, has_double_presses: true }
 }
 
 // Types a key. One that isn't in the table, such as a space, settles the syllable and then itself.
@@ -73,7 +81,8 @@ export fn Composer.press(edit self, key: Char) -> Update {
     return update
   }
 
-  settled = @draft.push(letter)
+  is_paired = @has_double_presses and @draft.pair(letter)
+  settled = if is_paired { "" } else { @draft.push(letter) }
   Update { settled, forming: @forming() }
 }
 
@@ -105,7 +114,8 @@ export fn Composer.settle(edit self) -> Update {
   Update { settled, forming: "" }
 }
 
-// Returns the unfinished syllable, or an empty text if there's none.
+// Returns the unfinished syllable, or an empty text if there's none. It's one character, except
+// that a pair with no vowel yet is two.
 export fn Composer.forming(self) -> Text {
   claim result.is_empty() or utf8_chars(result) is [code] and is_korean(code)
 

@@ -1,14 +1,17 @@
 // The syllable that's still being formed, and what each keystroke does to it.
 
-import ./letters { Consonant, Final, Letter, Vowel }
+import ./letters { Consonant, Final, Letter, Plain, Vowel }
 import ./spelling { spelled }
 
 pub type Draft =
   | empty
-  | consonant(Consonant)
+  | consonant(Initial)
   | vowel(Medial)
-  | open(Consonant, Medial)
-  | closed(Consonant, Medial, Final)
+  | open(Initial, Medial)
+  | closed(Initial, Medial, Final)
+
+// A first consonant as it was typed. ㄲ may come from its own key, or from a pair of ㄱ.
+pub type Initial = single(Consonant) | pair(Plain)
 
 // A vowel as it was typed. A keyboard may have a key for ㅘ, so the vowel alone doesn't say how
 // much of it one backspace removes.
@@ -22,11 +25,17 @@ pub fn Draft.shown(self) -> Text {
   var text = ""
   match self {
     :empty => {}
-    :consonant(consonant) => text.push_char(consonant)
+    :consonant(:single(consonant)) => text.push_char(consonant)
+    // Until a vowel joins it, a pair may be a sound effect such as ㄷㄷ, which has to stay as
+    // typed.
+    :consonant(:pair(plain)) => {
+      text.push_char(plain)
+      text.push_char(plain)
+    }
     :vowel(medial) => text.push_char(medial.vowel)
-    :open(initial, medial) => text.push_char(letters.syllable(initial, medial.vowel, none))
+    :open(initial, medial) => text.push_char(letters.syllable(initial.letter(), medial.vowel, none))
     :closed(initial, medial, final) =>
-      text.push_char(letters.syllable(initial, medial.vowel, final))
+      text.push_char(letters.syllable(initial.letter(), medial.vowel, final))
   }
 
   text
@@ -50,6 +59,19 @@ pub fn Draft.push(edit self, letter: Letter) -> Text {
   settled.shown()
 }
 
+// Adds a letter as the second press of a pair. If it doesn't make one, this returns false and
+// changes nothing.
+pub fn Draft.pair(edit self, letter: Letter) -> Bool {
+  :consonant(second) = letter else return false
+  self = match self {
+    :consonant(:single(first)) if first == second and letters.is_plain(first) =>
+      :consonant(:pair(first))
+    else => return false
+  }
+
+  true
+}
+
 // Returns the draft without its last keystroke, or none if it's empty.
 pub fn Draft.without_last(self) -> Draft? {
   claim if result is some(rest) {
@@ -59,7 +81,8 @@ pub fn Draft.without_last(self) -> Draft? {
 
   match self {
     :empty => none
-    :consonant(_) => Draft.empty
+    :consonant(:single(_)) => Draft.empty
+    :consonant(:pair(plain)) => :consonant(:single(plain))
     :vowel(medial) => match medial.first_half {
       some(vowel) => :vowel(Medial { vowel })
       none => Draft.empty
@@ -80,7 +103,7 @@ fn Draft.with_consonant(self, consonant: Consonant) -> (Draft, Draft) {
     :closed(initial, medial, final) if letters.join_finals(final, consonant) is some(compound) =>
       (:empty, :closed(initial, medial, compound))
     // Consonants only join at the end of a syllable, so a sound effect such as ㄱㅅ stays apart.
-    else => (self, :consonant(consonant))
+    else => (self, :consonant(:single(consonant)))
   }
 }
 
@@ -94,14 +117,21 @@ fn Draft.with_vowel(self, vowel: Vowel) -> (Draft, Draft) {
       (:empty, :open(initial, compound))
     :closed(initial, medial, final) => {
       (kept, moved) = letters.split_final(final)
-      (ending_in(initial, medial, kept), :open(moved, fresh))
+      (ending_in(initial, medial, kept), :open(:single(moved), fresh))
     }
     else => (self, :vowel(fresh))
   }
 }
 
-fn ending_in(initial: Consonant, medial: Medial, final: Final?) -> Draft {
+fn ending_in(initial: Initial, medial: Medial, final: Final?) -> Draft {
   if final is some(letter) { :closed(initial, medial, letter) } else { :open(initial, medial) }
+}
+
+fn Initial.letter(self) -> Consonant {
+  match self {
+    :single(consonant) => consonant
+    :pair(plain) => letters.tense(plain)
+  }
 }
 
 fn Medial.joined(self, second: Vowel) -> Medial? {

@@ -13,6 +13,9 @@ pub type Letter = consonant(Consonant) | vowel(Vowel)
 // A consonant that can end a syllable, which may be a compound such as ㄺ.
 pub type Final = Char where is_final(it)
 
+// A consonant that has a tense form.
+pub type Plain = Consonant where is_plain(it)
+
 // Both lists are in Unicode's order, which gives each syllable its number.
 const initials: [Char; 19] = [
   'ㄱ', 'ㄲ', 'ㄴ', 'ㄷ', 'ㄸ', 'ㄹ', 'ㅁ', 'ㅂ', 'ㅃ', 'ㅅ', 'ㅆ', 'ㅇ', 'ㅈ', 'ㅉ', 'ㅊ', 'ㅋ',
@@ -30,6 +33,7 @@ const ending_count = 28  // A syllable ends in one of the finals, or in none.
 pub fn is_consonant(char: Char) -> Bool { initials.has(char) }
 pub fn is_vowel(char: Char) -> Bool { char is 'ㅏ'..='ㅣ' }
 pub fn is_final(char: Char) -> Bool { finals.has(char) }
+pub fn is_plain(char: Char) -> Bool { char is 'ㄱ' | 'ㄷ' | 'ㅂ' | 'ㅅ' | 'ㅈ' }
 pub fn is_standalone(char: Char) -> Bool { char is 'ㄱ'..='ㅣ' }
 pub fn is_syllable(char: Char) -> Bool { char is '가'..='힣' }
 
@@ -42,6 +46,14 @@ pub fn Letter.char(self) -> Char {
     :consonant(char) => char
     :vowel(char) => char
   }
+}
+
+pub table tense(plain: Plain) -> Consonant {
+  'ㄱ' => 'ㄲ'
+  'ㄷ' => 'ㄸ'
+  'ㅂ' => 'ㅃ'
+  'ㅅ' => 'ㅆ'
+  'ㅈ' => 'ㅉ'
 }
 
 pub table join_vowels(first: Vowel, second: Vowel) -> Vowel? {

@@ -1,0 +1,86 @@
+import hangul { Composer, Key, Keyboard, Update }
+import ./two_set
+
+fn doubling() -> Composer { Composer.with_double_presses(two_set.keyboard()) }
+
+// Returns the text that the keys settle. A | is a settle, and a ⌫ is a backspace.
+fn press_all(edit composer: Composer, keys: Str) -> Text {
+  var text = ""
+  for key in keys.chars {
+    update = match key {
+      '|' => composer.settle()
+      '⌫' => composer.backspace() else panic("nothing is forming")
+      else => composer.press(key)
+    }
+
+    text.add(update.settled)
+  }
+
+  text
+}
+
+fn typed_on(take composer: Composer, keys: Str) -> Text { press_all(edit composer, "{keys}|") }
+fn typed(keys: Str) -> Text { typed_on(doubling(), keys) }
+
+test "any of the five pairs at the start of a character" {
+  expect typed("rrk eekf qqkd ttkf wwkd rrhkd") == "까 딸 빵 쌀 짱 꽝"
+  expect typed("ghkfwwkr rrkarrka") == "활짝 깜깜"
+  expect typed("dlqqqj zeek") == "입뻐 ㅋ따"
+}
+
+test "nothing pairs with double presses off" {
+  expect typed_on(Composer.new(two_set.keyboard()), "rrk") == "ㄱ가"
+}
+
+test "other letters don't pair" {
+  expect typed("dkssud ssk ffk rtk kk") == "안녕 ㄴ나 ㄹ라 ㄱ사 ㅏㅏ"
+}
+
+test "a consonant that can end the syllable before it does so" {
+  expect typed("dlqqjq dhqqk dkeek dkwwk") == "입법 옵바 앋다 앚자"
+  expect typed("dh|qqk") == "오빠"
+}
+
+test "a press that completed a compound final or a pair doesn't pair with the next" {
+  expect typed("ekfrrhrl rkqttk") == "닭고기 값사"
+  expect typed("eeek eeeek") == "ㄷㄷ다 ㄷㄷ따"
+}
+
+test "a settle keeps two presses apart" { expect typed("r|rk r rk") == "ㄱ가 ㄱ 가" }
+
+test "a key for a tense consonant never pairs" {
+  expect typed("dhQk dlTj Rrk rRk RRk") == "오빠 이써 ㄲ가 ㄱ까 ㄲ까"
+}
+
+test "two keys for one letter pair with each other" {
+  keyboard = Keyboard.new(two_set.rows() + [Key { key: '1', letter: 'ㄱ' }])
+  expect typed_on(Composer.with_double_presses(keyboard), "r1k") == "까"
+}
+
+test "a pair with no vowel is a sound effect, and stays as it was typed" {
+  expect typed("rr ee qq tt ww") == "ㄱㄱ ㄷㄷ ㅂㅂ ㅅㅅ ㅈㅈ"
+  expect typed("gee eee eeee! rrt rrR") == "ㅎㄷㄷ ㄷㄷㄷ ㄷㄷㄷㄷ! ㄱㄱㅅ ㄱㄱㄲ"
+  expect typed("gjfee ee|b") == "헐ㄷㄷ ㄷㄷㅠ"
+}
+
+test "a pair shows both of its letters until a vowel joins it" {
+  var composer = doubling()
+  expect composer.press('e') == Update { settled: "", forming: "ㄷ" }
+  expect composer.press('e') == Update { settled: "", forming: "ㄷㄷ" }
+  expect composer.press('k') == Update { settled: "", forming: "따" }
+}
+
+test "backspace removes one press of a pair" {
+  var composer = doubling()
+  expect press_all(edit composer, "rrk") == ""
+  for forming in ["ㄱㄱ", "ㄱ", ""] {
+    expect composer.backspace() == Update { settled: "", forming }
+  }
+
+  expect composer.backspace() is none
+  expect typed("rrk⌫h rr⌫k rr⌫rk Rk⌫⌫s") == "꼬 가 까 ㄴ"
+}
+
+test "a consonant that backspace leaves standing alone may pair" {
+  expect typed("rk⌫rk ekfrk⌫rk dhqk⌫qk") == "까 달까 오빠"
+}
