@@ -1,6 +1,6 @@
 // The syllable that's still being formed, and what each keystroke does to it.
 
-import ./letters { Consonant, Final, Letter, Plain, Vowel }
+import ./letters { Consonant, Final, Letter, Plain, PlainFinal, Vowel }
 import ./spelling { spelled }
 
 pub type Draft =
@@ -8,10 +8,14 @@ pub type Draft =
   | consonant(Initial)
   | vowel(Medial)
   | open(Initial, Medial)
-  | closed(Initial, Medial, Final)
+  | closed(Initial, Medial, Coda)
 
 // A first consonant as it was typed. ㄲ may come from its own key, or from a pair of ㄱ.
 pub type Initial = single(Consonant) | pair(Plain)
+
+// A final as it was typed. A vowel takes all of a ㄲ that came from its own key, and half of a
+// pair.
+pub type Coda = final(Final) | pair(PlainFinal)
 
 // A vowel as it was typed. A keyboard may have a key for ㅘ, so the vowel alone doesn't say how
 // much of it one backspace removes.
@@ -34,8 +38,8 @@ pub fn Draft.shown(self) -> Text {
     }
     :vowel(medial) => text.push_char(medial.vowel)
     :open(initial, medial) => text.push_char(letters.syllable(initial.letter(), medial.vowel, none))
-    :closed(initial, medial, final) =>
-      text.push_char(letters.syllable(initial.letter(), medial.vowel, final))
+    :closed(initial, medial, coda) =>
+      text.push_char(letters.syllable(initial.letter(), medial.vowel, coda.letter()))
   }
 
   text
@@ -66,6 +70,8 @@ pub fn Draft.pair(edit self, letter: Letter) -> Bool {
   self = match self {
     :consonant(:single(first)) if first == second and letters.is_plain(first) =>
       :consonant(:pair(first))
+    :closed(initial, medial, :final(first)) if first == second and letters.is_plain_final(first) =>
+      :closed(initial, medial, :pair(first))
     else => return false
   }
 
@@ -91,7 +97,7 @@ pub fn Draft.without_last(self) -> Draft? {
       some(vowel) => :open(initial, Medial { vowel })
       none => :consonant(initial)
     }
-    :closed(initial, medial, final) => ending_in(initial, medial, letters.split_final(final).0)
+    :closed(initial, medial, coda) => ending_in(initial, medial, coda.split().0)
   }
 }
 
@@ -99,9 +105,10 @@ pub fn Draft.without_last(self) -> Draft? {
 fn Draft.with_consonant(self, consonant: Consonant) -> (Draft, Draft) {
   match self {
     :open(initial, medial) if letters.is_final(consonant) =>
-      (:empty, :closed(initial, medial, consonant))
-    :closed(initial, medial, final) if letters.join_finals(final, consonant) is some(compound) =>
-      (:empty, :closed(initial, medial, compound))
+      (:empty, :closed(initial, medial, :final(consonant)))
+    :closed(initial, medial, :final(final))
+      if letters.join_finals(final, consonant) is some(compound) =>
+        (:empty, :closed(initial, medial, :final(compound)))
     // Consonants only join at the end of a syllable, so a sound effect such as ㄱㅅ stays apart.
     else => (self, :consonant(:single(consonant)))
   }
@@ -115,8 +122,8 @@ fn Draft.with_vowel(self, vowel: Vowel) -> (Draft, Draft) {
     :vowel(medial) if medial.joined(vowel) is some(compound) => (:empty, :vowel(compound))
     :open(initial, medial) if medial.joined(vowel) is some(compound) =>
       (:empty, :open(initial, compound))
-    :closed(initial, medial, final) => {
-      (kept, moved) = letters.split_final(final)
+    :closed(initial, medial, coda) => {
+      (kept, moved) = coda.split()
       (ending_in(initial, medial, kept), :open(:single(moved), fresh))
     }
     else => (self, :vowel(fresh))
@@ -124,13 +131,32 @@ fn Draft.with_vowel(self, vowel: Vowel) -> (Draft, Draft) {
 }
 
 fn ending_in(initial: Initial, medial: Medial, final: Final?) -> Draft {
-  if final is some(letter) { :closed(initial, medial, letter) } else { :open(initial, medial) }
+  if final is some(letter) {
+    :closed(initial, medial, :final(letter))
+  } else {
+    :open(initial, medial)
+  }
 }
 
 fn Initial.letter(self) -> Consonant {
   match self {
     :single(consonant) => consonant
     :pair(plain) => letters.tense(plain)
+  }
+}
+
+fn Coda.letter(self) -> Final {
+  match self {
+    :final(final) => final
+    :pair(plain) => letters.tense(plain)
+  }
+}
+
+// Returns what's left of the final without its last keystroke, and that keystroke's consonant.
+fn Coda.split(self) -> (Final?, Consonant) {
+  match self {
+    :final(final) => letters.split_final(final)
+    :pair(plain) => (plain, plain)
   }
 }
 

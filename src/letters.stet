@@ -16,6 +16,9 @@ pub type Final = Char where is_final(it)
 // A consonant that has a tense form.
 pub type Plain = Consonant where is_plain(it)
 
+// A consonant whose tense form can end a syllable.
+pub type PlainFinal = Plain where is_plain_final(it)
+
 // Both lists are in Unicode's order, which gives each syllable its number.
 const initials: [Char; 19] = [
   'ㄱ', 'ㄲ', 'ㄴ', 'ㄷ', 'ㄸ', 'ㄹ', 'ㅁ', 'ㅂ', 'ㅃ', 'ㅅ', 'ㅆ', 'ㅇ', 'ㅈ', 'ㅉ', 'ㅊ', 'ㅋ',
@@ -34,6 +37,7 @@ pub fn is_consonant(char: Char) -> Bool { initials.has(char) }
 pub fn is_vowel(char: Char) -> Bool { char is 'ㅏ'..='ㅣ' }
 pub fn is_final(char: Char) -> Bool { finals.has(char) }
 pub fn is_plain(char: Char) -> Bool { char is 'ㄱ' | 'ㄷ' | 'ㅂ' | 'ㅅ' | 'ㅈ' }
+pub fn is_plain_final(char: Char) -> Bool { char is 'ㄱ' | 'ㅅ' }
 pub fn is_standalone(char: Char) -> Bool { char is 'ㄱ'..='ㅣ' }
 pub fn is_syllable(char: Char) -> Bool { char is '가'..='힣' }
 
@@ -78,7 +82,7 @@ table split_vowel(vowel: Vowel) -> (Vowel?, Vowel) {
   else => (none, vowel)
 }
 
-// ㄲ and ㅆ are letters with keys of their own. If two ㄱ joined, 학교 couldn't be typed.
+// ㄲ and ㅆ aren't compounds. A vowel takes all of one, unless the draft knows that it's a pair.
 pub table join_finals(first: Final, second: Consonant) -> Final? {
   'ㄱ' | 'ㅅ' => 'ㄳ'
   'ㄴ' | 'ㅈ' => 'ㄵ'

@@ -28,8 +28,21 @@ test "any of the five pairs at the start of a character" {
   expect typed("dlqqqj zeek") == "입뻐 ㅋ따"
 }
 
+test "ㄱ and ㅅ pair at the end of a syllable" {
+  expect typed("dlttek gottdj qkrr rrkrrdk") == "있다 했어 밖 깎아"
+}
+
+test "a vowel takes just the second press of a final pair" {
+  expect typed("gkrry gottkf rrkrrk") == "학교 햇살 깍가"
+
+  var composer = doubling()
+  expect press_all(edit composer, "gkrr") == ""
+  expect composer.forming() == "핚"
+  expect composer.press('y') == Update { settled: "학", forming: "교" }
+}
+
 test "nothing pairs with double presses off" {
-  expect typed_on(Composer.new(two_set.keyboard()), "rrk") == "ㄱ가"
+  expect typed_on(Composer.new(two_set.keyboard()), "rrk dlttek") == "ㄱ가 잇ㅅ다"
 }
 
 test "other letters don't pair" {
@@ -44,17 +57,19 @@ test "a consonant that can end the syllable before it does so" {
 test "a press that completed a compound final or a pair doesn't pair with the next" {
   expect typed("ekfrrhrl rkqttk") == "닭고기 값사"
   expect typed("eeek eeeek") == "ㄷㄷ다 ㄷㄷ따"
+  expect typed("dlttthtj dltttth qkrrt") == "있소서 있쏘 밖ㅅ"
 }
 
-test "a settle keeps two presses apart" { expect typed("r|rk r rk") == "ㄱ가 ㄱ 가" }
+test "a settle keeps two presses apart" { expect typed("r|rk r rk dlt|t") == "ㄱ가 ㄱ 가 잇ㅅ" }
 
 test "a key for a tense consonant never pairs" {
   expect typed("dhQk dlTj Rrk rRk RRk") == "오빠 이써 ㄲ가 ㄱ까 ㄲ까"
+  expect typed("dlTt dltT") == "있ㅅ 잇ㅆ"
 }
 
 test "two keys for one letter pair with each other" {
   keyboard = Keyboard.new(two_set.rows() + [Key { key: '1', letter: 'ㄱ' }])
-  expect typed_on(Composer.with_double_presses(keyboard), "r1k") == "까"
+  expect typed_on(Composer.with_double_presses(keyboard), "r1k qk1r") == "까 밖"
 }
 
 test "a pair with no vowel is a sound effect, and stays as it was typed" {
@@ -79,8 +94,29 @@ test "backspace removes one press of a pair" {
 
   expect composer.backspace() is none
   expect typed("rrk⌫h rr⌫k rr⌫rk Rk⌫⌫s") == "꼬 가 까 ㄴ"
+  expect typed("dltt⌫ dlT⌫ dltt⌫t qkrr⌫t") == "잇 이 있 밗"
 }
 
 test "a consonant that backspace leaves standing alone may pair" {
-  expect typed("rk⌫rk ekfrk⌫rk dhqk⌫qk") == "까 달까 오빠"
+  expect typed("rk⌫rk ekfrk⌫rk dhqk⌫qk gkrry⌫rk") == "까 달까 오빠 학까"
+}
+
+test "every syllable can be typed with no key for a tense consonant, and backspace retraces it" {
+  rows = two_set.rows().filter(row => row.letter is not ('ㄲ' | 'ㄸ' | 'ㅃ' | 'ㅆ' | 'ㅉ'))
+  var composer = Composer.with_double_presses(Keyboard.new(rows))
+  for number in 0..two_set.syllable_count {
+    var keys = two_set.keys_of(number), earlier = List<Text>()
+    for key in "REQTW".chars { keys = keys.replace("{key}", "{key}{key}".lower_ascii()) }
+    for key in keys.chars {
+      earlier.push(composer.forming())
+      expect composer.press(key).settled == ""
+    }
+
+    expect composer.forming() == two_set.syllable(number)
+    for forming in reverse earlier {
+      expect composer.backspace() == Update { settled: "", forming }
+    }
+
+    expect composer.backspace() is none
+  }
 }
