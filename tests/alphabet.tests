@@ -1,4 +1,4 @@
-// The Korean alphabet as two plain maps, for the models. It shares nothing with the library.
+// The Korean alphabet as plain maps, for the models. It shares nothing with the library.
 
 // A slash separates a compound from the simple letters that make it.
 const initials = "ㄱ ㄲ ㄴ ㄷ ㄸ ㄹ ㅁ ㅂ ㅃ ㅅ ㅆ ㅇ ㅈ ㅉ ㅊ ㅋ ㅌ ㅍ ㅎ"
@@ -36,5 +36,9 @@ pub const letters_of: Map<Char, Text> =
 // The character that typing some letters should form. A compound final never forms on its own.
 pub const formed_by: Map<Text, Char> =
   Map.of(entries(initials) + entries(vowels) + syllables(), entry => (entry.1, entry.0))
+
+// The consonants that may pair, and what each pair gives.
+pub const tense_of: Map<Char, Char> =
+  Map.of_pairs([('ㄱ', 'ㄲ'), ('ㄷ', 'ㄸ'), ('ㅂ', 'ㅃ'), ('ㅅ', 'ㅆ'), ('ㅈ', 'ㅉ')])
 
 pub fn is_vowel(letter: Char) -> Bool { vowels.contains("{letter}") }

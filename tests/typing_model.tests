@@ -4,11 +4,23 @@ import hangul { Composer, Key, Keyboard, Update }
 import ./alphabet
 
 // The model just remembers the keystrokes that aren't settled, and looks up what they form.
-type Model { rows: List<Key>, pending: List<Char> = [] }
+type Model { rows: List<Key>, has_double_presses: Bool, pending: List<Keystroke> = [] }
+type Keystroke { letter: Char, ends_pair: Bool = false }
 
-fn formed(keystrokes: [Char]) -> Text? {
+fn formed(keystrokes: [Keystroke]) -> Text? {
   if keystrokes.is_empty() { return "" }
-  letters = keystrokes.map(letter => alphabet.letters_of[letter]).join("")
+  if keystrokes is [first, second] and second.ends_pair { return "{first.letter}{second.letter}" }
+
+  var letters = ""
+  for keystroke in keystrokes {
+    if keystroke.ends_pair {
+      _ = letters.pop()
+      letters.push_char(alphabet.tense_of[keystroke.letter])
+    } else {
+      letters.add(alphabet.letters_of[keystroke.letter])
+    }
+  }
+
   "{try alphabet.formed_by.get(letters)}"
 }
 
@@ -25,26 +37,42 @@ fn Model.backspace(edit self) -> Update? {
   Update { settled: "", forming: @forming() }
 }
 
+fn Model.pairs(self, letter: Char) -> Bool {
+  if not @has_double_presses or @pending.last()?.letter != letter { return false }
+  if @pending.size == 1 { return alphabet.tense_of.has(letter) }
+  is_whole_final = alphabet.is_vowel(@pending[@pending.size - 2].letter)
+  is_whole_final and letter is 'ㄱ' | 'ㅅ'
+}
+
 fn Model.press(edit self, key: Char) -> Update {
   letter = @rows.first_where(row => row.key == key)?.letter
     else return Update { settled: "{@settle().settled}{key}", forming: "" }
 
+  keystroke = Keystroke { letter, ends_pair: @pairs(letter) }
   var settled = ""
-  if formed(@pending + [letter]) is none {
-    takes_last = alphabet.is_vowel(letter) and not alphabet.is_vowel(@pending[@pending.size - 1])
+  if formed(@pending + [keystroke]) is none {
+    takes_last =
+      alphabet.is_vowel(letter) and not alphabet.is_vowel(@pending[@pending.size - 1].letter)
     moved = @pending.split_off(@pending.size - if takes_last { 1 } else { 0 })
     settled = @settle().settled
-    @pending = moved
+    @pending = moved.map(last => Keystroke { letter: last.letter })
   }
 
-  @pending.push(letter)
+  @pending.push(keystroke)
   Update { settled, forming: @forming() }
 }
 
 type Step = press(Char) | backspace | settle
 
-fn expect_agreement(rows: [Key], steps: [Step]) {
-  var composer = Composer.new(Keyboard.new(rows)), model = Model { rows }
+fn expect_agreement(rows: [Key], has_double_presses: Bool, steps: [Step]) {
+  keyboard = Keyboard.new(rows)
+  var composer = if has_double_presses {
+    Composer.with_double_presses(keyboard)
+  } else {
+    Composer.new(keyboard)
+  }
+
+  var model = Model { rows, has_double_presses }
   for step in steps {
     match step {
       :press(key) => expect composer.press(key) == model.press(key)
@@ -62,21 +90,37 @@ fn expect_agreement(rows: [Key], steps: [Step]) {
 // These make compounds with each other, and ㄸ can't end a syllable.
 const busy_letters: List<Char> = "ㄱㄹㅅㄸㅗㅏㅘ".char_list()
 
-test "every short run agrees with the model" {
-  rows = busy_letters.map(letter => Key { key: letter, letter })
-  choices = busy_letters.map(letter => Step.press(letter)) + [:press(' '), :backspace, :settle]
-  start = each("", "ㄱㅏ", "ㄱㅗㅏㄹ").char_list().map(letter => Step.press(letter))
+// Tries every run of four steps that could follow the opening letters.
+fn expect_short_runs_agree(letters: [Char], has_double_presses: Bool, opening: Str) {
+  rows = letters.map(letter => Key { key: letter, letter })
+  choices = letters.map(letter => Step.press(letter)) + [:press(' '), :backspace, :settle]
+  start = opening.char_list().map(letter => Step.press(letter))
   for number in 0..choices.size.pow(4) {
     run = List.filled_by(4, place => choices[number / choices.size.pow(place) % choices.size])
-    expect_agreement(rows, start + run)
+    expect_agreement(rows, has_double_presses, start + run)
   }
+}
+
+test "every short run agrees with the model" {
+  expect_short_runs_agree(busy_letters, each(false, true), each("", "ㄱㅏ", "ㄱㅗㅏㄹ"))
+}
+
+test "every short run of pairs agrees with the model" {
+  expect_short_runs_agree("ㄱㄲㅅㅂㄷㅈㅏ".char_list(), true, each("", "ㄱㄱㅏ", "ㄱㅏㄱㄱ"))
 }
 
 const key_caps: List<Char> = "abcdefghijklmnopqrstuvwxyzQWERT0123;' é😀".char_list()
 
 type Position = Int where 0 <= it < 40
 type Busy = Int where 0 <= it < 7
-type Action = busy_pair(Busy, Busy) | letter(Position) | any_key(Char) | backspace | settle
+
+type Action =
+  | busy_pair(Busy, Busy)
+  | letter(Position)
+  | twice(Position)
+  | any_key(Char)
+  | backspace
+  | settle
 
 test "any run on any layout agrees with the model" (turn: Position, actions: List<Action>) {
   rows = List.filled_by(40, at => Key {
@@ -92,11 +136,12 @@ test "any run on any layout agrees with the model" (turn: Position, actions: Lis
         for at in [first, second] { steps.push(:press(keys[busy_letters[at]])) }
       }
       :letter(at) => steps.push(:press(rows[at].key))
+      :twice(at) => steps.extend([:press(rows[at].key), :press(rows[at].key)])
       :any_key(key) => steps.push(:press(key))
       :backspace => steps.push(:backspace)
       :settle => steps.push(:settle)
     }
   }
 
-  expect_agreement(rows, steps)
+  for has_double_presses in [false, true] { expect_agreement(rows, has_double_presses, steps) }
 }
