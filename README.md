@@ -27,6 +27,15 @@ hosts/c/endings.txt is a starter. A listed word with up to three endings, and th
 letter any number of times, is a *built* word. It counts as listed, and can be offered as a repair.
 If the file has any other kind of entry, the letterer gives its byte offset and exits with 1.
 
+With `--double`, given before any files, pressing ㄱ, ㄷ, ㅂ, ㅅ or ㅈ twice makes a *pair*, which gives a
+syllable ㄲ, ㄸ, ㅃ, ㅆ or ㅉ without shift. A pair with no vowel stays two letters, as a sound effect.
+```sh
+echo 'rrhkd wwkd dlttek gkrry gee' | dist/letterer --double
+```
+```text
+꽝 짱 있다 학교 ㅎㄷㄷ
+```
+
 ## Call it from C
 Save this as hosts/c/example.c, and compile it as you did the letterer. two_set.h has the table of
 the standard keyboard, and dist/c/hangul.h describes each call.
@@ -70,6 +79,7 @@ int main(void) {
 | Call | What it does |
 |-|-|
 | `Keyboard_new` | Checks your table. A row gives a key's Latin character, and the Korean letter that it types: one of the 19 initial consonants or 21 vowels. |
+| `Composer_with_double_presses` | Takes the place of `Composer_new`, and makes a composer with double presses on. Its `forming` is two letters while a pair waits for its vowel, so `rrk` shows ㄱ, ㄱㄱ and 까. |
 | `Composer_press` | Types a key in Korean mode. Insert `settled`, and draw `forming` after it. A key that isn't in the table ends the syllable and types itself. |
 | `Composer_backspace` | Removes the last keystroke of the unfinished syllable. If it gives none, delete from your own text. |
 | `Composer_settle` | Ends the syllable. Call it before the cursor moves or the mode changes, or to get 와ㅋ and not 왘. |
@@ -86,6 +96,10 @@ invalid code point, so join the halves of an emoji first. Use a composer from on
 ## Limits
 - A sound effect can have the keystrokes of a syllable, and then the syllable is formed. ㅋㅋㅋㅠㅠ comes
   out as ㅋㅋ큐ㅠ unless you call `Composer_settle` before the first ㅠ, so give writers a way to do that.
+- With double presses, a consonant that can end the syllable before it does so. `dhqqk` gives 옵바, so
+  오빠 needs shift, or a settle after 오. A standalone ㄲ needs shift too, since `rr` stays ㄱㄱ.
+- Suggestions know nothing of double presses. `rrk` in Latin mode isn't offered 까, and "error" in
+  Korean mode becomes ㄷ깩, which isn't offered "error".
 - Unless it's listed, a sound effect is only spared suggestions if it's one letter, alone or repeated.
   So list the others, or ㅎㄷㄷ may be offered "gee". And ㅁ and ㅑ are never offered "a" and "I".
 - Endings have a price, since grammar isn't checked. An unlisted word may be offered a listed one with

@@ -15,11 +15,16 @@ done
 "$work/api_test"
 
 # Types the first argument into the tool, and expects it to print the second. Both may have escapes.
-# A third is a file of endings.
-letters() {
-  printf '%b' "$1" | "$work/letterer" hosts/c/words.txt ${3:+"$3"} >"$work/printed"
-  printf '%b' "$2" | diff - "$work/printed"
+# The rest are the tool's own arguments.
+prints() {
+  keys=$1 expected=$2
+  shift 2
+  printf '%b' "$keys" | "$work/letterer" "$@" >"$work/printed"
+  printf '%b' "$expected" | diff - "$work/printed"
 }
+
+# The same, with the sample word list. A third argument is a file of endings.
+letters() { prints "$1" "$2" hosts/c/words.txt ${3:+"$3"}; }
 
 letters '' ''
 letters 'dkssudgktpdy!\nekfrif zzz' '안녕하세요!\n달걀 ㅋㅋㅋ\n'
@@ -36,6 +41,13 @@ letters '‘\tdkssud\t’dlfkrh\n' '‘dkssud’이라고\n  dkssud -> 안녕?\n
 letters '\tekfrifdms rhakdnjdyzz\n' 'ekfrifdms rhakdnjdyzz\n'
 letters '\tekfrifdms rhakdnjdyzz\n' \
   'ekfrifdms rhakdnjdyzz\n  ekfrifdms -> 달걀은?\n  rhakdnjdyzz -> 고마워요ㅋㅋ?\n' hosts/c/endings.txt
+
+prints 'wwkd dlttek\n' '짱 있다\n' --double
+prints 'wwkd dlttek\n' 'ㅈ장 잇ㅅ다\n'
+prints 'dhqqk dh|qqk gee rrk\b\bk ee' '옵바 오빠 ㅎㄷㄷ 가 ㄷㄷ\n' --double
+prints 'wwkd \tekfrifdms\n' '짱 ekfrifdms\n  ekfrifdms -> 달걀은?\n' --double hosts/c/words.txt hosts/c/endings.txt
+echo 까 >"$work/tense.txt"
+prints '\trrk Rk\n' 'rrk Rk\n  Rk -> 까?\n' --double "$work/tense.txt"
 
 printf '에\nㅂ니다\ns\n' >"$work/bad.txt"
 status=0

@@ -47,6 +47,22 @@ static void test_two_fields_type_apart(const hangul_Keyboard *keyboard) {
   hangul_drop_Composer(&right);
 }
 
+static void test_double_presses(const hangul_Keyboard *keyboard) {
+  hangul_Composer on, off;
+  hangul_Composer_with_double_presses(keyboard, &on);
+  hangul_Composer_new(keyboard, &off);
+
+  EXPECT(shows(hangul_Composer_press(&on, 'r'), "", "ㄱ"));
+  EXPECT(shows(hangul_Composer_press(&off, 'r'), "", "ㄱ"));
+  EXPECT(shows(hangul_Composer_press(&on, 'r'), "", "ㄱㄱ"));
+  EXPECT(shows(hangul_Composer_press(&off, 'r'), "ㄱ", "ㄱ"));
+  EXPECT(shows(hangul_Composer_press(&on, 'k'), "", "까"));
+  EXPECT(shows(hangul_Composer_press(&off, 'k'), "", "가"));
+
+  hangul_drop_Composer(&on);
+  hangul_drop_Composer(&off);
+}
+
 static void test_bad_tables_are_refused(void) {
   hangul_Key rows[] = {{.key = 'r', .letter = U'ㄱ'}, {.key = 'r', .letter = U'ㄴ'}};
   hangul_KeySlice table = {rows, 2};
@@ -105,6 +121,7 @@ int main(void) {
   EXPECT(keyboard.kind == hangul_KeyboardOrBadTable_ok);
 
   test_two_fields_type_apart(&keyboard.ok);
+  test_double_presses(&keyboard.ok);
   test_bad_tables_are_refused();
   test_suggestions_change_nothing(&keyboard.ok);
   test_endings(&keyboard.ok);

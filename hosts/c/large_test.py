@@ -19,8 +19,9 @@ def keys_of(syllable):
     return "".join(KEYS[letter] for name in names for letter in name.split("-"))
 
 
-def expect_output(keystrokes, expected, *more_files):
-    run = subprocess.run([letterer, list_path, *more_files], input=keystrokes.encode(), stdout=subprocess.PIPE, check=True)
+def expect_output(keystrokes, expected, *more_files, options=()):
+    command = [letterer, *options, list_path, *more_files]
+    run = subprocess.run(command, input=keystrokes.encode(), stdout=subprocess.PIPE, check=True)
     if run.stdout.decode() != expected:
         sys.exit(f"wrong output for the input that starts with {keystrokes[:40]!r}")
 
@@ -37,6 +38,12 @@ with open(list_path, "w", encoding="utf-8") as file:
 
 # In Korean mode, every word comes out right and needs no repair.
 expect_output("\n".join(typed) + "\n", "\n".join(words) + "\n")
+
+# With double presses and a settle after each syllable, so does every word with no tense key. A million
+# presses of one consonant stay as they were typed.
+as_pairs = str.maketrans({key: key.lower() * 2 for key in "REQTW"})
+doubled = ["|".join(syllable_keys[syllable] for syllable in word).translate(as_pairs) for word in words]
+expect_output("\n".join(doubled + ["e" * 1_000_000]), "\n".join(words + ["ㄷ" * 1_000_000]) + "\n", options=["--double"])
 
 word_of = dict(zip(typed, words))
 shifted_alike = str.maketrans("YUIASDFGHJKLZXCVBNM", "yuiasdfghjklzxcvbnm")

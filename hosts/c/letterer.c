@@ -1,5 +1,6 @@
 // A small lettering tool. It reads keystrokes from standard input, and prints each line as a balloon.
 // Tab switches between Korean and Latin mode, and | ends a syllable early.
+// With --double, pressing a plain consonant twice types its tense one.
 // Given a file of words, it also lists its suggestions under each balloon. A second file
 // gives the endings and tail letters that those words may carry.
 #include <errno.h>
@@ -128,14 +129,18 @@ static hangul_WordList load_words(const hangul_Keyboard *keyboard, const char *w
 }
 
 int main(int argc, char **argv) {
-  if (argc > 3) die("usage", "letterer [WORD_FILE [ENDING_FILE]] < KEYSTROKES");
+  bool has_double_presses = argc > 1 && strcmp(argv[1], "--double") == 0;
+  char **files = argv + 1 + has_double_presses;
+  int file_count = argc - 1 - has_double_presses;
+  if (file_count > 2) die("usage", "letterer [--double] [WORD_FILE [ENDING_FILE]] < KEYSTROKES");
 
   hangul_KeyboardOrBadTable keyboard = hangul_Keyboard_new(two_set);
   if (keyboard.kind != hangul_KeyboardOrBadTable_ok) die("can't start", "the keyboard table is bad");
 
   hangul_Composer composer;
-  hangul_Composer_new(&keyboard.ok, &composer);
-  hangul_WordList words = load_words(&keyboard.ok, argc > 1 ? argv[1] : NULL, argc > 2 ? argv[2] : NULL);
+  if (has_double_presses) hangul_Composer_with_double_presses(&keyboard.ok, &composer);
+  else hangul_Composer_new(&keyboard.ok, &composer);
+  hangul_WordList words = load_words(&keyboard.ok, file_count > 0 ? files[0] : NULL, file_count > 1 ? files[1] : NULL);
   hangul_drop_Keyboard(&keyboard.ok);
 
   letter_balloons(&composer, &words);
