@@ -3,7 +3,7 @@
 import ./src/composer { Composer }
 import ./src/keyboard { Key, Keyboard }
 import ./src/proofs/joins
-import ./src/spelling { spelled }
+import ./src/spelling { spelled, spelled_plainly }
 import ./src/word_list { WordList }
 import ./src/word_rules {
   are_the_words_of, as_read, folded, is_built_on, is_ending, is_tail, is_whole_word, keystrokes_of,
@@ -20,14 +20,20 @@ pub fn backspace_undoes_a_key(before: Composer, key: Char) -> ProofOnly<Bool> {
   proof_only(update.forming == before.forming() and identical(composer, before))
 }
 
-// Even if a key settled a syllable, backspace removes that key's letters and no others.
+// Even if a key settled a syllable, backspace removes that key's letters and no others. Only a pair
+// may be spelled another way afterward, as when 핚, ㅛ and backspace give 학ㄱ.
 pub fn backspace_removes_only_the_key(before: Composer, key: Char) -> ProofOnly<Bool> {
   claim result
 
   var composer = copy before
   pressed = composer.press(key)
   erased = composer.backspace() else return proof_only(pressed.forming.is_empty())
-  proof_only(spelled(pressed.settled) + spelled(erased.forming) == spelled(before.forming()))
+  proof_only(
+    spelled_plainly(pressed.settled) + spelled_plainly(erased.forming)
+        == spelled_plainly(before.forming())
+      and (before.ends_in_pair()
+        or spelled(pressed.settled) + spelled(erased.forming) == spelled(before.forming()))
+  )
 }
 
 // Any keys that spell a syllable give that one character, and settle nothing on the way. Each press

@@ -3,7 +3,8 @@
 import ./draft { Draft }
 import ./keyboard { Keyboard }
 import ./spelling {
-  has_room, is_korean, is_one_syllable, shows_final, shows_lone_letter, spelled, spelling,
+  has_room, is_korean, is_one_syllable, is_plain, is_standalone, makes_a_pair, plain_spelling,
+  shows_final, shows_lone_letter, spelled, spelled_plainly, spelling,
 }
 
 // What to show after a keystroke.
@@ -14,11 +15,15 @@ pub data Update {
 
 // The state of typing in one text field.
 pub type Composer { keyboard: Keyboard, has_double_presses: Bool = false, draft: Draft = :empty }
-  claim every method { identical(@keyboard, old @keyboard) }
+  claim every method {
+    identical(@keyboard, old @keyboard) and @has_double_presses == old @has_double_presses
+  }
+  claim @has_double_presses or not @draft.has_pair()
 
 // Makes a composer, which keeps its own copy of the keyboard.
 export fn Composer.new(keyboard: Keyboard) -> Composer {
   claim identical(result.keyboard, keyboard) and result.forming().is_empty()
+  claim not result.has_double_presses
 
   Composer { keyboard }
 }
@@ -27,6 +32,7 @@ export fn Composer.new(keyboard: Keyboard) -> Composer {
 // ㄲ, ㄸ, ㅃ, ㅆ or ㅉ. A pair with no vowel stays two letters, as in the sound effect ㄷㄷ.
 export fn Composer.with_double_presses(keyboard: Keyboard) -> Composer {
   claim identical(result.keyboard, keyboard) and result.forming().is_empty()
+  claim result.has_double_presses
 
   Composer { keyboard, has_double_presses: true }
 }
@@ -34,10 +40,22 @@ export fn Composer.with_double_presses(keyboard: Keyboard) -> Composer {
 // Types a key. One that isn't in the table, such as a space, settles the syllable and then itself.
 export fn Composer.press(edit self, key: Char) -> Update {
   spec before = (old self).forming()
+  spec follows_pair = (old self).ends_in_pair()
+  spec is_pair = (old self).pairs_with(key)
 
-  // No letter is lost, repeated or moved past another.
-  claim spelled(result.settled) + spelled(result.forming)
-    == spelled(before) + spelling(@keyboard.types(key))
+  // A key pairs just when double presses are on and the rule for pairs says so.
+  claim @ends_in_pair() == is_pair
+
+  // No letter is lost, repeated or moved past another, where a pair counts as both of its letters.
+  claim spelled_plainly(result.settled) + spelled_plainly(result.forming)
+    == spelled_plainly(before) + plain_spelling(@keyboard.types(key))
+
+  // Only a pair, or a vowel after one, turns plain letters into a tense one or back.
+  claim if not is_pair and not (follows_pair and @keyboard.letter(key) is some(:vowel(_))) {
+    spelled(result.settled) + spelled(result.forming)
+      == spelled(before) + spelling(@keyboard.types(key))
+  }
+
   claim result.forming == @forming()
 
   // A letter is always left unfinished, where backspace can reach it. Any other key ends the
@@ -47,15 +65,16 @@ export fn Composer.press(edit self, key: Char) -> Update {
   // A letter joins the unfinished character whenever it can, and settles something only if it
   // can't.
   claim if @keyboard.letter(key) is some(letter) {
-    result.settled.is_empty() == has_room(utf8_chars(before), Int(letter.char()))
+    result.settled.is_empty() == (is_pair or has_room(utf8_chars(before), Int(letter.char())))
   }
 
-  // A vowel takes the last consonant of a final, and both halves are whole syllables.
+  // A vowel takes the last consonant of a final, or the second press of a pair, and both halves are
+  // whole syllables.
   claim if @keyboard.letter(key) is some(:vowel(vowel)) and shows_final(before) {
+    letters = if follows_pair { spelled_plainly(before) } else { spelled(before) }
     is_one_syllable(result.settled)
       and is_one_syllable(result.forming)
-      and spelled(result.forming)
-        == [spelled(before)[spelled(before).size - 1]] + spelling(Int(vowel))
+      and spelled(result.forming) == [letters[letters.size - 1]] + spelling(Int(vowel))
   }
 
   // Otherwise a character is settled just as it was shown, and never falls apart into its letters.
@@ -67,12 +86,18 @@ export fn Composer.press(edit self, key: Char) -> Update {
     utf8_chars(result.settled) == utf8_chars(before) + [Int(key)]
   }
 
-  // A consonant never joins a standalone letter, and a letter never joins a standalone copy of
-  // itself.
-  claim if shows_lone_letter(before) and @keyboard.letter(key) is some(letter) {
+  // Except in a pair, a consonant never joins a standalone letter, and a letter never joins a
+  // standalone copy of itself.
+  claim if shows_lone_letter(before) and @keyboard.letter(key) is some(letter) and not is_pair {
     if letter is :consonant(_) or utf8_chars(before) == [Int(letter.char())] {
       result.settled == before and utf8_chars(result.forming) == [Int(letter.char())]
     }
+  }
+
+  // Pair or not, a sound effect such as ㅎㄷㄷ stays as it was typed.
+  claim if @keyboard.letter(key) is some(:consonant(consonant))
+      and utf8_chars(before).all(code => is_standalone(code)) {
+    utf8_chars(result.settled) + utf8_chars(result.forming) == utf8_chars(before) + [Int(consonant)]
   }
 
   letter = @keyboard.letter(key) else {
@@ -95,6 +120,12 @@ export fn Composer.backspace(edit self) -> Update? {
 
   // However the syllable came about, backspace shortens it and changes none of the letters left.
   claim if result is some(update) {
+    spelled_plainly(update.forming).is_prefix_of(spelled_plainly((old self).forming()))
+      and spelled_plainly(update.forming) != spelled_plainly((old self).forming())
+  }
+
+  // Unless it has a pair, a tense consonant in it stays tense.
+  claim if result is some(update) and not (old @draft).has_pair() {
     spelled(update.forming).is_prefix_of(spelled((old self).forming()))
       and spelled(update.forming) != spelled((old self).forming())
   }
@@ -117,7 +148,26 @@ export fn Composer.settle(edit self) -> Update {
 // Returns the unfinished syllable, or an empty text if there's none. It's one character, except
 // that a pair with no vowel yet is two.
 export fn Composer.forming(self) -> Text {
-  claim result.is_empty() or utf8_chars(result) is [code] and is_korean(code)
+  claim result.is_empty()
+    or utf8_chars(result) is [code] and is_korean(code)
+    or @ends_in_pair()
+      and utf8_chars(result) is [first, second]
+      and first == second
+      and is_plain(first)
 
   @draft.shown()
+}
+
+// The key would be the second press of a pair.
+spec fn Composer.pairs_with(self, key: Char) -> Bool {
+  @has_double_presses
+    and @keyboard.letter(key) is some(letter)
+    and makes_a_pair(utf8_chars(@forming()), Int(letter.char()))
+}
+
+// The last keystroke of the unfinished syllable was the second press of a pair.
+pub spec fn Composer.ends_in_pair(self) -> Bool {
+  claim if result { @has_double_presses }
+
+  @draft.ends_in_pair()
 }

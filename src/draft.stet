@@ -1,7 +1,7 @@
 // The syllable that's still being formed, and what each keystroke does to it.
 
 import ./letters { Consonant, Final, Letter, Plain, PlainFinal, Vowel }
-import ./spelling { spelled }
+import ./spelling { parts, plain_parts, spelled, spelled_plainly }
 
 pub type Draft =
   | empty
@@ -20,18 +20,18 @@ pub type Coda = final(Final) | pair(PlainFinal)
 // A vowel as it was typed. A keyboard may have a key for ㅘ, so the vowel alone doesn't say how
 // much of it one backspace removes.
 pub type Medial { vowel: Vowel, first_half: Vowel? = none }
-  claim if @first_half is some(half) {
-    spelling.parts(Int(@vowel)) is [first, _] and first == Int(half)
-  }
+  claim if @first_half is some(half) { parts(Int(@vowel)) is [first, _] and first == Int(half) }
 
 // Returns the text to show for the draft.
 pub fn Draft.shown(self) -> Text {
+  claim utf8_chars(result) == @codes()
+  claim spelled(result) == @simple_letters() and spelled_plainly(result) == @plain_letters()
+
   var text = ""
   match self {
     :empty => {}
     :consonant(:single(consonant)) => text.push_char(consonant)
-    // Until a vowel joins it, a pair may be a sound effect such as ㄷㄷ, which has to stay as
-    // typed.
+    // With no vowel, a pair may be a sound effect such as ㄷㄷ, which has to stay as typed.
     :consonant(:pair(plain)) => {
       text.push_char(plain)
       text.push_char(plain)
@@ -49,8 +49,20 @@ pub fn Draft.shown(self) -> Text {
 pub fn Draft.push(edit self, letter: Letter) -> Text {
   spec before = (old self).shown()
 
-  claim spelled(result) + spelled(@shown()) == spelled(before) + spelling.parts(Int(letter.char()))
-  claim @without_last() is some(rest) and spelled(result) + spelled(rest.shown()) == spelled(before)
+  claim spelled_plainly(result) + spelled_plainly(@shown())
+    == spelled_plainly(before) + plain_parts(Int(letter.char()))
+  claim @without_last() is some(rest)
+    and spelled_plainly(result) + spelled_plainly(rest.shown()) == spelled_plainly(before)
+  claim if not (letter is :vowel(_) and (old self).ends_in_pair()) {
+    spelled(result) + spelled(@shown()) == spelled(before) + parts(Int(letter.char()))
+      and @without_last() is some(rest)
+      and spelled(result) + spelled(rest.shown()) == spelled(before)
+  }
+
+  claim if not result.is_empty() and not (letter is :vowel(_) and old self is :closed(_, _, _)) {
+    result == before and @codes() == [Int(letter.char())]
+  }
+
   claim if result.is_empty() { @without_last() == old self }
   claim result.is_empty() == spelling.has_room(utf8_chars(before), Int(letter.char()))
 
@@ -66,6 +78,12 @@ pub fn Draft.push(edit self, letter: Letter) -> Text {
 // Adds a letter as the second press of a pair. If it doesn't make one, this returns false and
 // changes nothing.
 pub fn Draft.pair(edit self, letter: Letter) -> Bool {
+  claim result == spelling.makes_a_pair(utf8_chars((old self).shown()), Int(letter.char()))
+  claim if result { @ends_in_pair() and @without_last() == old self } else { self == old self }
+  claim if result {
+    spelled_plainly(@shown()) == spelled_plainly((old self).shown()) + [Int(letter.char())]
+  }
+
   :consonant(second) = letter else return false
   self = match self {
     :consonant(:single(first)) if first == second and letters.is_plain(first) =>
@@ -81,6 +99,11 @@ pub fn Draft.pair(edit self, letter: Letter) -> Bool {
 // Returns the draft without its last keystroke, or none if it's empty.
 pub fn Draft.without_last(self) -> Draft? {
   claim if result is some(rest) {
+    spelled_plainly(rest.shown()).is_prefix_of(spelled_plainly(@shown()))
+      and spelled_plainly(rest.shown()).size < spelled_plainly(@shown()).size
+  }
+
+  claim if result is some(rest) and not @has_pair() {
     spelled(rest.shown()).is_prefix_of(spelled(@shown()))
       and spelled(rest.shown()).size < spelled(@shown()).size
   }
@@ -162,4 +185,49 @@ fn Coda.split(self) -> (Final?, Consonant) {
 
 fn Medial.joined(self, second: Vowel) -> Medial? {
   Medial { vowel: try letters.join_vowels(@vowel, second), first_half: @vowel }
+}
+
+pub spec fn Draft.ends_in_pair(self) -> Bool {
+  self is :consonant(:pair(_)) | :closed(_, _, :pair(_))
+}
+
+pub spec fn Draft.has_pair(self) -> Bool {
+  @ends_in_pair() or self is :open(:pair(_), _) | :closed(:pair(_), _, _)
+}
+
+// The characters that are shown. This and the next two let a proof look at a draft and not its
+// text.
+spec fn Draft.codes(self) -> [Int] {
+  match self {
+    :empty => []
+    :consonant(:single(consonant)) => [Int(consonant)]
+    :consonant(:pair(plain)) => [Int(plain), Int(plain)]
+    :vowel(medial) => [Int(medial.vowel)]
+    :open(initial, medial) => [Int(letters.syllable(initial.letter(), medial.vowel, none))]
+    :closed(initial, medial, coda) => [
+      Int(letters.syllable(initial.letter(), medial.vowel, coda.letter())),
+    ]
+  }
+}
+
+spec fn Draft.simple_letters(self) -> [Int] {
+  match self {
+    :empty | :consonant(_) => @codes()
+    :vowel(medial) => parts(Int(medial.vowel))
+    :open(initial, medial) => [Int(initial.letter())] + parts(Int(medial.vowel))
+    :closed(initial, medial, coda) =>
+      [Int(initial.letter())] + parts(Int(medial.vowel)) + parts(Int(coda.letter()))
+  }
+}
+
+spec fn Draft.plain_letters(self) -> [Int] {
+  match self {
+    :empty => []
+    :consonant(initial) => plain_parts(Int(initial.letter()))
+    :vowel(medial) => parts(Int(medial.vowel))
+    :open(initial, medial) => plain_parts(Int(initial.letter())) + parts(Int(medial.vowel))
+    :closed(initial, medial, coda) => plain_parts(Int(initial.letter()))
+      + parts(Int(medial.vowel))
+      + plain_parts(Int(coda.letter()))
+  }
 }

@@ -13,6 +13,19 @@ pub spec fn spelling(code: Int) -> [Int] {
     + if has_final(code) { parts(final_of(code)) } else { [] }
 }
 
+// The same, but with each tense consonant as its plain one twice, so that 깎 gives ㄱ, ㄱ, ㅏ, ㄱ
+// and ㄱ.
+pub spec fn spelled_plainly(text: [u8]) -> [Int] {
+  utf8_chars(text).flat_map(code => plain_spelling(code))
+}
+
+pub spec fn plain_spelling(code: Int) -> [Int] {
+  if not is_syllable(code) { return plain_parts(code) }
+  plain_parts(initial_of(code))
+    + parts(vowel_of(code))
+    + if has_final(code) { plain_parts(final_of(code)) } else { [] }
+}
+
 pub spec fn is_one_syllable(text: [u8]) -> Bool { utf8_chars(text) is [code] and is_syllable(code) }
 pub spec fn shows_final(text: [u8]) -> Bool { utf8_chars(text) is [code] and has_final(code) }
 
@@ -35,6 +48,16 @@ pub spec fn joins(shown: Int, letter: Int) -> Bool {
   if is_vowel(shown) { make_a_compound(shown, letter) } else { is_vowel(letter) }
 }
 
+// With double presses on, this letter makes a pair with the last one that's shown.
+pub spec fn makes_a_pair(shown: [Int], letter: Int) -> Bool {
+  if shown.size != 1 { return false }
+  if has_final(shown[0]) {
+    return final_of(shown[0]) == letter and letter is 'ㄱ' | 'ㅅ'
+  }
+
+  shown[0] == letter and is_plain(letter)
+}
+
 spec fn make_a_compound(first: Int, second: Int) -> Bool {
   any compound in 0x3131..=0x3163 { parts(compound) == [first, second] }
 }
@@ -50,6 +73,7 @@ spec fn is_final(code: Int) -> Bool {
   0x3131 <= code <= 0x314E and code is not ('ㄸ' | 'ㅃ' | 'ㅉ')
 }
 
+pub spec fn is_plain(code: Int) -> Bool { code is 'ㄱ' | 'ㄷ' | 'ㅂ' | 'ㅅ' | 'ㅈ' }
 pub spec fn is_vowel(code: Int) -> Bool { 0x314F <= code <= 0x3163 }
 pub spec fn is_syllable(code: Int) -> Bool { 0xAC00 <= code <= 0xD7A3 }
 pub spec fn is_standalone(code: Int) -> Bool { 0x3131 <= code <= 0x3163 }
@@ -77,6 +101,18 @@ pub spec fn parts(letter: Int) -> [Int] {
     'ㅀ' => ['ㄹ', 'ㅎ']
     'ㅄ' => ['ㅂ', 'ㅅ']
     else => [letter]
+  }
+}
+
+// Like `parts`, but it splits a tense consonant too.
+pub spec fn plain_parts(letter: Int) -> [Int] {
+  match letter {
+    'ㄲ' => ['ㄱ', 'ㄱ']
+    'ㄸ' => ['ㄷ', 'ㄷ']
+    'ㅃ' => ['ㅂ', 'ㅂ']
+    'ㅆ' => ['ㅅ', 'ㅅ']
+    'ㅉ' => ['ㅈ', 'ㅈ']
+    else => parts(letter)
   }
 }
 
