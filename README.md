@@ -121,7 +121,8 @@ take their terms from src/spelling.stet and src/word_rules.stet, which are writt
   refusal names the first such row, and its fault. Otherwise each key types the letter in its row.
 
 **Typing**
-- A keystroke adds its own letters at the end, and no letter is lost, repeated or reordered.
+- A keystroke adds its own letters at the end, and no letter is lost, repeated or reordered. A pair
+  counts as both of its letters.
 - A letter joins the unfinished character whenever it can. On a new composer, any keys that spell a
   syllable give that one character.
 - A character is settled just as it was shown, unless a vowel takes a consonant from it.
@@ -129,7 +130,18 @@ take their terms from src/spelling.stet and src/word_rules.stet, which are writt
   the composer is exactly as it was before the key. Any other backspace in an unfinished syllable
   also removes letters only from its end.
 - A vowel after a final consonant takes just its last part, and leaves two whole syllables.
-- A consonant never joins a standalone letter, and a standalone letter never joins a copy of itself.
+- Except in a pair, a consonant never joins a standalone letter, and a standalone letter never joins a
+  copy of itself.
+
+**Double presses**
+- The rules of typing hold with them on or off. With them off, nothing ever pairs.
+- With them on, a key pairs exactly when its letter is all that's unfinished and is ㄱ, ㄷ, ㅂ, ㅅ or ㅈ,
+  or is the unfinished syllable's whole final and is ㄱ or ㅅ.
+- A vowel after a final pair takes just its second press.
+- On a new composer, any keys that spell a syllable give that one character, even if each of its
+  tense consonants is given as the plain one twice. The table needs no key for it.
+- A consonant after standalone letters leaves them as they are, and stands alone too, even if it
+  pairs. So ㅎㄷㄷ stays ㅎㄷㄷ.
 
 **Endings**
 - A text of endings is refused exactly when an entry is neither an ending nor a tail letter, and the
@@ -168,11 +180,12 @@ your text and never sees a composer.
 ## What's only tested
 - That a run of several syllables comes out as it was meant. The tests type every ending before
   every initial, and drawn runs.
-- Whole runs that mix keys, backspaces and settles, against a model, on drawn layouts.
+- Whole runs that mix keys, backspaces and settles, against a model, on drawn layouts, with double
+  presses on and off.
 - The order of suggestions, against a model, on drawn tables, lists, endings and mixed words. Those
   tests also check that an accepted repair is never offered another.
 - That no emoji, blank, digit or symbol is taken for a letter. The test tries every one.
 - The C interface, the table in two_set.h and the letterer, which also runs on half a million words,
-  with 200 endings and without, and on a tail of a million letters.
+  with 200 endings and without, with `--double`, and on a tail of a million letters.
 
 Characters and UTF-8 from C are checked on every call.

@@ -70,6 +70,52 @@ spec fn letters_of(presses: [Key]) -> [Int] {
   presses.flat_map(press => spelling.parts(Int(press.letter)))
 }
 
+// With double presses on, that still holds, and a tense consonant may also be given as its plain
+// one twice. So the table needs no key for it.
+pub fn any_syllable_can_be_typed_with_pairs(
+  rows: [Key],
+  presses: [Key],
+  syllable: Char,
+) -> ProofOnly<Bool> {
+  proved require spelling.is_syllable(Int(syllable))
+  proved require every press in presses { rows.has(press) }
+  proved require plain_letters_of(presses) == spelling.plain_spelling(Int(syllable))
+
+  claim if succeeds { result }
+
+  keyboard = Keyboard.new(rows)
+  var composer = Composer.with_double_presses(keyboard)
+  for done, press in presses {
+    invariant spelled_plainly(composer.forming()) == plain_letters_of(presses[..done])
+
+    spec shown = utf8_chars(composer.forming())
+    prove plain_letters_of(presses[..done + 1])
+      == plain_letters_of(presses[..done]) + spelling.plain_parts(Int(press.letter))
+    prove plain_letters_of(presses)
+      == plain_letters_of(presses[..done + 1]) + plain_letters_of(presses[done + 1..])
+    proof if shown.size == 1 {
+      spelling.joins_or_pairs_on_the_way(shown[0], Int(press.letter), Int(syllable))
+    }
+
+    proof if shown.size == 2 {
+      spelling.a_vowel_follows_a_first_pair(shown[0], Int(press.letter), Int(syllable))
+    }
+
+    if not composer.press(press.key).settled.is_empty() { return proof_only(false) }
+  }
+
+  spec shown = utf8_chars(composer.forming())
+  proof if shown.size == 1 {
+    spelling.one_syllable_has_each_plain_spelling(shown[0], Int(syllable))
+  }
+
+  proof_only(utf8_chars(composer.forming()) == [Int(syllable)])
+}
+
+spec fn plain_letters_of(presses: [Key]) -> [Int] {
+  presses.flat_map(press => spelling.plain_parts(Int(press.letter)))
+}
+
 // Text that's copied from the list is never offered a replacement.
 pub proof fn the_list_needs_no_repair(keyboard: Keyboard, list: Str) {
   spec word_list = WordList.new(keyboard, list)
