@@ -126,6 +126,8 @@ pub fn Draft.without_last(self) -> Draft? {
 
 // Returns the part that's settled, and the part that's still being formed.
 fn Draft.with_consonant(self, consonant: Consonant) -> (Draft, Draft) {
+  claim adds(self, :consonant(consonant), result.0, result.1)
+
   match self {
     :open(initial, medial) if letters.is_final(consonant) =>
       (:empty, :closed(initial, medial, :final(consonant)))
@@ -139,6 +141,8 @@ fn Draft.with_consonant(self, consonant: Consonant) -> (Draft, Draft) {
 
 // Returns the part that's settled, and the part that's still being formed.
 fn Draft.with_vowel(self, vowel: Vowel) -> (Draft, Draft) {
+  claim adds(self, :vowel(vowel), result.0, result.1)
+
   fresh = Medial { vowel }
   match self {
     :consonant(initial) => (:empty, :open(initial, fresh))
@@ -230,4 +234,18 @@ spec fn Draft.plain_letters(self) -> [Int] {
       + parts(Int(medial.vowel))
       + plain_parts(Int(coda.letter()))
   }
+}
+
+// The two parts have the letters of the draft before, and then the new one.
+spec fn adds(before: Draft, letter: Letter, settled: Draft, forming: Draft) -> Bool {
+  code = Int(letter.char())
+  rest = forming.without_last() else return false
+  settled.plain_letters() + forming.plain_letters() == before.plain_letters() + plain_parts(code)
+    and settled.plain_letters() + rest.plain_letters() == before.plain_letters()
+    and (letter is :vowel(_) and before.ends_in_pair()
+      or settled.simple_letters() + forming.simple_letters()
+          == before.simple_letters() + parts(code)
+        and settled.simple_letters() + rest.simple_letters() == before.simple_letters())
+    and (settled is :empty) == spelling.has_room(before.codes(), code)
+    and (settled is not :empty or rest == before)
 }
