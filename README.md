@@ -130,18 +130,18 @@ take their terms from src/spelling.stet and src/word_rules.stet, which are writt
   the composer is exactly as it was before the key. Any other backspace in an unfinished syllable
   also removes letters only from its end.
 - A vowel after a final consonant takes just its last part, and leaves two whole syllables.
-- Except in a pair, a consonant never joins a standalone letter, and a standalone letter never joins a
-  copy of itself.
+- A consonant typed after standalone letters stands alone too, even if it makes a pair, and a repeated
+  standalone vowel stays apart. So ㄱㅅ, ㅎㄷㄷ and ㅠㅠ are kept. A sound effect can still join a syllable
+  before it or a vowel after it, as Limits says.
 
 **Double presses**
 - The rules of typing hold with them on or off. With them off, nothing ever pairs.
-- With them on, a key pairs exactly when its letter is all that's unfinished and is ㄱ, ㄷ, ㅂ, ㅅ or ㅈ,
-  or is the unfinished syllable's whole final and is ㄱ or ㅅ.
-- A vowel after a final pair takes just its second press.
-- On a new composer, any keys that spell a syllable give that one character, even if each of its
-  tense consonants is given as the plain one twice. The table needs no key for it.
-- A consonant after standalone letters leaves them as they are, and stands alone too, even if it
-  pairs. So ㅎㄷㄷ stays ㅎㄷㄷ.
+- With them on, a second press makes a pair in just two cases: the unfinished character is that same
+  ㄱ, ㄷ, ㅂ, ㅅ or ㅈ alone, or its whole final is that same ㄱ or ㅅ.
+- A vowel after a final pair takes just its second press, so 핚 and ㅛ give 학교.
+- On a new composer, any one syllable can be typed with pairs in place of its tense consonants, even if
+  the table has no keys for those. That isn't so straight after another syllable, which may take the
+  first press as its final: `wlswwk` gives 짅자, and not 진짜.
 
 **Endings**
 - A text of endings is refused exactly when an entry is neither an ending nor a tail letter, and the
@@ -151,16 +151,17 @@ take their terms from src/spelling.stet and src/word_rules.stet, which are writt
 - A word is cut at its apostrophes that have no key exactly when it isn't listed or built, and has no
   repair. Each part is then treated as a word of its own.
 - Two suggestions cover the same bytes or don't touch. Each covers one whole word or one whole part.
-- It offers a word from your list, perhaps with capitals that take other keystrokes, and perhaps with
-  up to three of your endings and a tail. The offer has the keystrokes of one of the word's readings,
-  and at least one of them is in the other mode. The readings are the word as it's written, without
-  Caps Lock, and without an automatic capital. Your list is read in composed form, with ' for ’ unless
-  ’ has a key.
+- An offer is a word from your list, perhaps with up to three of your endings and a tail. Its first
+  letter or all its letters may be made capitals, if that takes other keystrokes. Your list is read in
+  composed form (NFC), with ' for ’ unless ’ has a key.
+- An offer has the keystrokes of one of the word's *readings*, and at least one keystroke is in the
+  other mode. The readings are the word as it's written, with its first capital made small if it starts
+  with one, and with Caps Lock undone if at least half of its letters A to Z are capitals.
 - An offer's tail follows a Korean character, and is one of your tail letters, standing alone, once
   for each of its keystrokes.
-- No suggestion covers a listed or built word or any part of it, or one simple letter, alone or
-  repeated.
-- Every other word gets all the repairs that fit any of its readings, and gets each of them once.
+- No suggestion covers a listed or built word or any part of it. Nor does one cover a word that's one
+  standalone Korean letter, alone or repeated, such as ㅋㅋㅋ, unless the letter is a compound such as ㅙ.
+- Every other word gets all the offers that these rules allow, and gets each of them once.
 
 No call panics on valid arguments. Suggestions can't apply themselves, since the call only reads
 your text and never sees a composer.
@@ -170,16 +171,16 @@ your text and never sees a composer.
 - They trust Stet's unicode package for what a letter, a mark, a capital and the composed form are.
   Keystrokes are compared in that form, with apostrophes as NOTES.md says. They also rest on a few
   claims of Stet's library that are assumed and not proved.
-- "Word" means what NOTES.md says. It takes in an inner apostrophe, and any punctuation that has a
-  key in your table, with the limits above.
-- A word counts as listed if it folds to the same text as a listed one. The claims have their own
-  copy of that formula. That it ignores case and normal form is only tested, on every character.
-- A word counts as built if it folds to a folded listed word, followed by endings and a tail. That
-  folding leaves those as they are is only tested, after every character.
+- A "word" of the text, or an entry in your list or endings, is a run of letters, as NOTES.md says. It
+  takes in an inner apostrophe, and any punctuation that has a key in your table. So ‘do's’라고 is one
+  word, and listing "e-mail" lists two.
+- To see if a word is listed or built, the library first evens out its case and normal form, by a
+  formula that the claims repeat. It's only tested, on every character, that the formula does ignore
+  case and normal form, and that it leaves endings and tails as they are.
 
 ## What's only tested
-- That a run of several syllables comes out as it was meant. The tests type every ending before
-  every initial, and drawn runs.
+- That a run of several syllables comes out as it was meant, with double presses off. The tests type
+  every final consonant before every initial, and drawn runs.
 - Whole runs that mix keys, backspaces and settles, against a model, on drawn layouts, with double
   presses on and off.
 - The order of suggestions, against a model, on drawn tables, lists, endings and mixed words. Those
