@@ -23,9 +23,9 @@ All of it went through a release build of the C library, or the letterer.
 These follow the rules as they're written, but could hurt a writer. The worst come first.
 
 1. **Double presses miss many everyday words, with no warning.** README.md gives the limit with 오빠,
-   but it applies after every syllable that has no final, and to ㄲ, ㅃ and ㅆ after ㄹ, ㅉ after ㄴ, and ㅆ
-   after ㄱ or ㅂ. So `wlswwk` (진짜) gives 짅자, `rkfrrk` (갈까) 갉가, `qjfttj` (벌써) 벐서, and `djrro` (어깨)
-   억개. With 진짜 listed, 짅자 is offered nothing. Should suggestions know of pairs?
+   but it applies after every syllable that has no final. It also applies to ㄲ after ㄱ or ㄹ, ㅃ after ㄹ,
+   ㅆ after ㄱ, ㄹ, ㅂ or ㅅ, and ㅉ after ㄴ. So `wlswwk` (진짜) gives 짅자, `rkfrrk` (갈까) 갉가, `qjfttj` (벌써)
+   벐서, and `djrro` (어깨) 억개. With 진짜 listed, 짅자 is offered nothing. Should suggestions know of pairs?
 2. **Sound effects join their neighbors, and more so with double presses.** Unless the tool settles,
    와ㅋ gives 왘, 슬픔ㅠㅠ gives 슬프뮤ㅠ, and ㅋㅋㅋㅠㅠ gives ㅋㅋ큐ㅠ. With double presses, 헉ㄱㄱ (`gjrrr`) also
    gives 헊ㄱ, though it's kept without them, and ㅎㄷㄷㅠㅠ (`geebb`) gives ㅎ뜌ㅠ. This bears on the open
