@@ -1,11 +1,5 @@
 # Notes
 
-## Open question
-Should a double press that no vowel follows give a standalone tense letter? The ticket on double
-presses says that ㄷ twice gives ㄸ, but ㄷㄷ, ㄱㄱ, ㅂㅂ and ㅎㄷㄷ are sound effects, and rule 5 says that
-they stay as typed. Rule 5 is kept: such a pair is shown and settled as its two letters, and turns
-tense when a vowel joins it. So a standalone ㄸ still needs its own key.
-
 ## Rules that must always hold
 1. Every letter that I type appears once, in the order that I typed it. A pair counts as both of its
    letters, as ㅘ counts as ㅗ and ㅏ.
@@ -16,13 +10,15 @@ tense when a vowel joins it. So a standalone ㄸ still needs its own key.
 6. A suggestion never changes my text. Only the tool does, when I accept one.
 7. I'm only offered a listed or built word that takes the keystrokes of one of my word's readings,
    and I'm offered every such repair, once.
-8. If my word is listed or built, no suggestion covers any of it.
+8. If my word is listed or built, whatever its case or normal form, no suggestion covers any of it.
 9. A suggestion covers a whole word or a whole part, and two suggestions cover the same bytes or
    don't overlap.
 10. A repair's tail stays standalone letters, one for each of its keystrokes.
 11. With double presses on, I can type any syllable that has a tense consonant without a key for that
     consonant.
 12. With double presses off, nothing pairs.
+13. Putting in a soft hyphen or a word joiner that has no key never changes which words get offers, or
+    what they're offered.
 
 ## Other rules
 - Backspace never takes back settled text. 닭 and ㅏ give 달가, and backspace then gives 달ㄱ.
@@ -37,6 +33,8 @@ tense when a vowel joins it. So a standalone ㄸ still needs its own key.
   - If it became a syllable's whole final, only ㄱ and ㅅ do. A vowel straight after takes just the
     second press, so 핚 and ㅛ give 학교.
   - A press that completed a compound final or a pair doesn't pair with the next, so ㄷㄷㄷㅏ gives ㄷㄷ다.
+- A pair that no vowel follows stays two letters, unless it's a syllable's final. So ㄷㄷ is kept, and a
+  standalone ㄸ needs its own key.
 - Backspace removes one press of a pair, so 까 goes back to ㄱㄱ and then ㄱ, and 있 to 잇.
 - A consonant that backspace leaves standing alone may pair, even if a vowel had taken it from a
   final. So after 달가 and backspace, ㄱ and ㅏ give 달까.
@@ -45,9 +43,15 @@ tense when a vowel joins it. So a standalone ㄸ still needs its own key.
   is allowed, and one backspace removes all of it.
 - A refused table names its first faulty row. A row with both faults is refused for its letter.
 - In typing, shift and Caps Lock mean nothing by themselves. R and r are different keys in the table.
+- A soft hyphen (U+00AD) or a word joiner (U+2060) that has no key is *invisible*. The text, the list and
+  the endings are read as if it weren't there, so the rules below are about the visible characters.
+  - Offsets count the bytes of the text as it was given.
+  - A suggestion runs from the first visible character of its word or part to the last. It covers the
+    invisible ones between those, and none outside. Its replacement has none.
+  - A refused entry starts at its first visible character.
 - A word, in the text or the list, is a run of letters and table keys, with any apostrophes inside
-  it and any combining marks on its letters. Digits, hyphens, emoji, blanks such as the Hangul
-  filler (U+3164) and all else separate words.
+  it and any combining marks on its letters. Digits, hyphens, emoji, blanks such as U+200B and the
+  Hangul filler (U+3164), and all else separate words.
 - ㆍ (U+318D) is a middle dot, so it separates words too, unless it's a key.
 - Punctuation that has a key is part of a word, even at its start or end.
 - A word of the text that isn't listed, and has no repair in any reading, is cut at every ' and ’ that
