@@ -1,6 +1,7 @@
 import hangul { BadEnding, Key, Keyboard, WordList }
 import unicode
 import ./alphabet
+import ./marks { Marks }
 import ./two_set
 
 // Returns the offset at which a text of endings is refused.
@@ -30,6 +31,14 @@ test "an entry is judged in its composed form, and its offset is in the text as 
 test "endings are split as words are, so punctuation that has a key is part of an entry" {
   expect refusal("에ㆍ은,7ㅋ") is none
   expect refusal("은 -에", Keyboard.new([Key { key: '-', letter: 'ㅏ' }])) == 4
+}
+
+const pieces: List<Text> = ["에", "ㅋ", " 서", " ㅋ", " ", "s", "’", "\u{301}", "\u{1112}\u{1161}"]
+type Piece = Int where 0 <= it < 9
+
+test "invisible marks only move a refusal" (drawn: List<Piece>, marks: Marks) {
+  text = drawn.map(piece => pieces[piece]).join("")
+  expect refusal(marks.put_in(text)) == refusal(text).map(offset => marks.moved_start(text, offset))
 }
 
 test "the only letters that are entries by themselves are syllables and simple standalone ones" {

@@ -4,6 +4,7 @@
 import hangul { Composer, Key, Keyboard, Suggestion, WordList }
 import unicode
 import ./alphabet
+import ./marks { Marks }
 import ./two_set
 
 // The model is given its words already separated, and searches the whole list for each one.
@@ -204,13 +205,15 @@ test "suggestions agree with the model" (
   stems: [Stem; 3],
   listed: Words,
   others: Words,
+  marks: Marks,
 ) {
   keyboard = Keyboard.new(layout.rows())
   model = Model { rows: layout.rows(), listed: listed.map(word => word.written(keyboard, stems)) }
   list = listed.map(word => word.written(keyboard, stems) + gaps[word.gap]).join("")
   texts =
     (others + listed.flat_map(variants)).map(word => (word.written(keyboard, stems), word.gap))
-  expect_agreement(WordList.new(keyboard, list), model, texts)
+  word_lists = [WordList.new(keyboard, list), WordList.new(keyboard, marks.put_in(list))]
+  expect_agreement(word_lists, model, texts, marks)
 }
 
 const endings: List<Text> = ["가", "각", "가가", "과", "사"]
@@ -229,6 +232,7 @@ test "suggestions agree with the model when there are endings" (
   lacks_ending: [Bool; 5],
   lacks_tail_letter: [Bool; 3],
   lists_longer_words: Bool,
+  marks: Marks,
 ) {
   keyboard = Keyboard.new(layout.rows())
   keys = suffix.map(piece => suffix_pieces[piece]).join("")
@@ -254,8 +258,12 @@ test "suggestions agree with the model when there are endings" (
 
   texts = listed.flat_map(variants).map(word => (word.written(keyboard, stems, keys), word.gap))
     + model.listed.map(entry => (entry + typed_in_korean(keyboard, keys), Gap(0)))
-  entries = (model.endings + model.tail_letters).join("\n")
-  expect_agreement(WordList.with_endings(keyboard, model.listed.join(" "), entries), model, texts)
+  (list, entries) = (model.listed.join(" "), (model.endings + model.tail_letters).join("\n"))
+  word_lists = [
+    WordList.with_endings(keyboard, list, entries),
+    WordList.with_endings(keyboard, marks.put_in(list), marks.put_in(entries)),
+  ]
+  expect_agreement(word_lists, model, texts, marks)
 }
 
 fn typed_in_korean(keyboard: Keyboard, keys: Str) -> Text {
@@ -264,7 +272,7 @@ fn typed_in_korean(keyboard: Keyboard, keys: Str) -> Text {
   text + composer.settle().settled
 }
 
-fn expect_agreement(word_list: WordList, model: Model, texts: [(Text, Gap)]) {
+fn expect_agreement(word_lists: [WordList], model: Model, texts: [(Text, Gap)], marks: Marks) {
   var text = "", expected = List<Suggestion>()
   var previous = "r"
   for (alone, gap) in texts {
@@ -277,8 +285,18 @@ fn expect_agreement(word_list: WordList, model: Model, texts: [(Text, Gap)]) {
     previous = alone
   }
 
-  expect word_list.suggest(text) == expected
+  // Invisible marks in the text move the offsets, and change nothing else.
+  moved = expected.map(it => Suggestion {
+    ..it,
+    start: marks.moved_start(text, it.start),
+    end: marks.moved_end(text, it.end),
+  })
 
-  // Whatever the model says, a writer who accepts a repair is never asked to change it again.
-  for suggestion in expected { expect word_list.suggest(suggestion.replacement).is_empty() }
+  for word_list in word_lists {
+    expect word_list.suggest(text) == expected
+    expect word_list.suggest(marks.put_in(text)) == moved
+
+    // Whatever the model says, a writer who accepts a repair is never asked to change it again.
+    for suggestion in expected { expect word_list.suggest(suggestion.replacement).is_empty() }
+  }
 }
