@@ -7,6 +7,7 @@ import ./keyboard { Keyboard }
 import ./letters
 import ./proofs/joins
 import ./spelling { spelled }
+import ./visible
 import ./word_rules { as_read, is_built_on, is_built_with, is_run_of_endings }
 import ./words { Span }
 
@@ -14,7 +15,7 @@ const max_endings = 3
 
 // Why a text of endings was refused: one of its entries is neither an ending nor a tail letter.
 pub data BadEnding {
-  offset: Size,  // The offset of the first byte of the first such entry.
+  offset: Size,  // The byte offset of the first visible character of the first such entry.
 }
 
 pub type Endings {
@@ -43,12 +44,13 @@ pub fn Endings.empty() -> Endings {
   Endings {}
 }
 
-pub fn Endings.read(keyboard: Keyboard, text: Str) -> Endings fails BadEnding {
-  claim succeeds == word_rules.has_no_bad_entry_before(keyboard, text, text.size)
-  claim if fails BadEnding { offset } { word_rules.is_first_bad_entry(keyboard, text, offset) }
-  claim if succeeds { word_rules.are_the_words_of(keyboard, result.entries, text) }
+pub fn Endings.read(keyboard: Keyboard, given: Str) -> Endings fails BadEnding {
+  claim succeeds == word_rules.has_no_bad_entry_before(keyboard, given, given.size)
+  claim if fails BadEnding { offset } { word_rules.is_first_bad_entry(keyboard, given, offset) }
+  claim if succeeds { word_rules.are_the_words_of(keyboard, result.entries, given) }
 
   var endings = Endings.empty()
+  text = visible.text(keyboard, given)
   spans = words.find(keyboard, text)
   for done, span in spans {
     invariant endings.entries.size == done
@@ -67,7 +69,7 @@ pub fn Endings.read(keyboard: Keyboard, text: Str) -> Endings fails BadEnding {
       // The bad entry is this one, and each entry that starts before it has been tried.
       prove word_rules.is_bad_entry(keyboard, text, span)
         and every other in spans { other.start >= span.start or spans[..done].has(other) }
-      fail BadEnding { offset: span.start }
+      fail BadEnding { offset: visible.offsets(keyboard, given)[span.start] }
     }
 
     endings.add(entry)

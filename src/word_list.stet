@@ -8,6 +8,7 @@ import ./index { Form, Index, has_no_repeats }
 import ./keyboard { Keyboard }
 import ./proofs/joins
 import ./spelling { spelled }
+import ./visible
 import ./word_rules {
   are_the_words_of, as_read, folded, has_no_bad_entry_before, is_built_on, is_first_bad_entry,
   is_form_of, is_reading_of, is_whole_part, is_whole_word, keystrokes_of, modes_of,
@@ -17,8 +18,8 @@ import ./words { Span }
 
 // An offer to replace part of a text. Nothing changes unless the caller makes that replacement.
 pub data Suggestion {
-  start: Size,  // The offset of the first byte of the word, or of a part of it.
-  end: Size,    // The offset just after its last byte.
+  start: Size,  // The byte offset of the first visible character of the word, or of a part of it.
+  end: Size,    // The offset just after its last visible character.
   replacement: Text,
 }
 
@@ -43,7 +44,8 @@ pub type WordList {
   }
 
 // Makes a word list from the words in `list`, which may be a file's contents with one on each line.
-// It keeps its own copy of them, and of the keyboard.
+// It keeps its own copy of them, and of the keyboard. A soft hyphen (U+00AD) or a word joiner
+// (U+2060) that has no key is invisible, and the list is read as if it weren't there.
 export fn WordList.new(keyboard: Keyboard, list: Str) -> WordList {
   claim identical(result.keyboard, keyboard) and are_the_words_of(keyboard, result.entries, list)
   claim result.endings.entries.is_empty()
@@ -67,11 +69,12 @@ export fn WordList.with_endings(keyboard: Keyboard, list: Str, endings: Str) -> 
   WordList.read(keyboard, list, Endings.read(keyboard, endings))
 }
 
-fn WordList.read(keyboard: Keyboard, list: Str, take endings: Endings) -> WordList {
+fn WordList.read(keyboard: Keyboard, given: Str, take endings: Endings) -> WordList {
   claim identical(result.keyboard, keyboard) and identical(result.endings, old endings)
-  claim are_the_words_of(keyboard, result.entries, list)
+  claim are_the_words_of(keyboard, result.entries, given)
 
   var word_list = WordList { keyboard, endings }
+  list = visible.text(keyboard, given)
   spans = words.find(keyboard, list)
   for done, span in spans {
     invariant identical(word_list.keyboard, keyboard) and word_list.entries.size == done
@@ -148,8 +151,19 @@ fn add_form(edit forms: List<Form>, keyboard: Keyboard, take text: Text) {
 // them, each has a suggestion. Those that fit it as it's written come first, then those that allow
 // for Caps Lock, and then for an automatic capital. Within each of those, the shorter tail comes
 // first, then the longer stem, and then the list's order. A word that isn't listed or built, and
-// has no repair, is cut at its apostrophes, and each part is tried as a word.
+// has no repair, is cut at its apostrophes, and each part is tried as a word. Invisible marks are
+// skipped as they are in the list, but the offsets count them.
 export fn WordList.suggest(self, text: Str) -> List<Suggestion> {
+  visible_text = visible.text(@keyboard, text)
+  suggestions = @suggest_in_visible(visible_text)
+  if visible_text.size == text.size { return suggestions }  // This saves time and memory.
+
+  offsets = visible.offsets(@keyboard, text)
+  suggestions.map(it => Suggestion { ..it, start: offsets[it.start], end: offsets[it.end - 1] + 1 })
+}
+
+// Does the same for a text that has no invisible marks.
+fn WordList.suggest_in_visible(self, text: Str) -> List<Suggestion> {
   // Every suggestion is a fair one, and each fair one is made once.
   claim has_no_repeats(result)
   claim every suggestion in result { @is_fair(suggestion, text) }

@@ -1,4 +1,5 @@
 import hangul { BadEnding, Composer, Key, Keyboard, Update, WordList }
+import unicode
 import ./two_set
 
 // Puts a soft hyphen for each [S], and a word joiner for each [J].
@@ -44,6 +45,16 @@ test "so is an ending, and a refused entry starts at its first visible character
 
 test "other blanks still separate words" {
   expect offers("사과 배", "tkrhk\u{200b}qo") == "0-5 사과, 8-10 배"
+
+  word_list = WordList.new(two_set.keyboard(), "사과 배")
+  for range in (unicode.property_ranges("Default_Ignorable_Code_Point") else never).chunks(2) {
+    for code in range[0]..=range[1] {
+      // A combining mark, such as a variation selector, belongs to the letter before it.
+      char = Char.of(u32(code)) else never
+      if code is 0xAD | 0x2060 or unicode.category(char) is :nonspacing_mark { continue }
+      expect word_list.suggest("tkrhk{char}qo").map(it => it.replacement) == ["사과", "배"]
+    }
+  }
 }
 
 test "a mark that has a key is a keystroke, and the other mark is still invisible" {

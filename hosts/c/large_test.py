@@ -49,12 +49,12 @@ word_of = dict(zip(typed, words))
 shifted_alike = str.maketrans("YUIASDFGHJKLZXCVBNM", "yuiasdfghjklzxcvbnm")
 
 
-def offers(keys):
+def offers(keys, gap=""):
     readings = [keys, keys[0].lower() + keys[1:]]
     if 2 * sum(map(str.isupper, keys)) >= len(keys):
         readings.insert(1, keys.swapcase())
     repairs = dict.fromkeys(word_of.get(reading.translate(shifted_alike)) for reading in readings)
-    return "".join(f"  {keys} -> {word}?\n" for word in repairs if word)
+    return "".join(f"  {gap.join(keys)} -> {word}?\n" for word in repairs if word)
 
 
 # In Latin mode, with Caps Lock off or on, every word is left as it is, and each reading is repaired.
@@ -65,6 +65,10 @@ for latin in typed, [keys.swapcase() for keys in typed]:
 # Joined by closing quotes, they're one word with half a million parts, and each part is repaired.
 line = "’".join(typed) + "\n"
 expect_output("\t" + line, line + "".join(map(offers, typed)))
+
+# With a word joiner between every two characters, each word still has the same repairs.
+line = "\u2060".join(" ".join(typed)) + "\n"
+expect_output("\t" + line, line + "".join(offers(keys, "\u2060") for keys in typed))
 
 # The rest has 200 endings. Each starts with 뿅뿅, so no other listed word is a stem of these words.
 endings = ["뿅뿅" + syllable for syllable in syllables[::28] if syllable_keys[syllable].islower()][:200]
