@@ -61,6 +61,17 @@ test "a word is listed in capitals too, even if they spell it differently" {
   expect offers("ㅡㅁㄴㄴㄸ ㅑㅣㅑㅏ maße ılık", "MASSE ILIK") == ""
 }
 
+test "a Greek word is listed in title case too, though its accent then comes after its iota" {
+  (small, title) = each(
+    ("\u{1fb7}'rk", "\u{1fbc}\u{342}'rk"),
+    ("\u{1fc7}'rk", "\u{1fcc}\u{342}'rk"),
+    ("\u{1ff7}'rk", "\u{1ffc}\u{342}'rk"),
+  )
+  expect offers("가", title) == "rk>가"
+  expect offers("가 {small}", title) == ""
+  expect offers("가 {title}", small) == ""
+}
+
 test "shift counts only where the table says so" {
   expect offers("또 도 안녕", "Eh eh DKSSUD") == "Eh>또 Eh>도 eh>도 DKSSUD>안녕"
 }
