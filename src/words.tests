@@ -83,6 +83,23 @@ test "no change of case or normal form changes what a character is listed as" {
   }
 }
 
+// Changing the case of the decomposed form leaves each accent on its own letter. It also reaches a
+// title case that takes several characters, as that of ᾷ does.
+test "nor does it change what a letter is listed as with any accent on it" {
+  keyboard = two_set.keyboard()
+  for code in 0..=0x10FFFF {
+    letter = "{Char.of(u32(code)) else continue}"
+    if unicode.upper(letter) == unicode.lower(letter) { continue }
+    for accent in 0x300..=0x36F {
+      word = unicode.nfd("{letter}{Char.of(u32(accent)) else never}")
+      key = fold(normalize(keyboard, word))
+      for form in [capitalize(word), unicode.upper(word), unicode.lower(word)] {
+        expect fold(normalize(keyboard, form)) == key
+      }
+    }
+  }
+}
+
 test "folding leaves an ending or a tail as it is, after any character" {
   keyboard = two_set.keyboard()
   for code in 0..=0x10FFFF {
