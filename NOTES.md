@@ -70,6 +70,8 @@
 - A built word counts as listed, so it's offered no replacement and isn't cut.
 - A word counts as listed whatever its case, the curl of its apostrophes or its Unicode normal form.
   Words with the same capitals count as one, so listing "maße" also spares MASSE and "masse".
+- In capitals, a Greek letter with an iota under it keeps its own accents. So ᾷ, ᾼ͂ and Α͂Ι are one word,
+  and ΑΙ͂ is another.
 - A word's keystrokes are those of its composed form (NFC), so e with a combining accent is the key
   é. A ’ counts as ', unless the table has a key for it.
 - A word has up to three readings, which are made from its composed form:

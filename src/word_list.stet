@@ -2,7 +2,6 @@
 
 part proofs/word_list
 
-import unicode
 import ./endings { BadEnding, Built, Endings }
 import ./index { Form, Index, has_no_repeats }
 import ./keyboard { Keyboard }
@@ -119,7 +118,7 @@ fn forms_of(keyboard: Keyboard, word: Str) -> List<Form> {
   var forms = List<Form>()
   add_form(edit forms, keyboard, word)
   add_form(edit forms, keyboard, words.capitalize(word))
-  add_form(edit forms, keyboard, unicode.upper(word))
+  add_form(edit forms, keyboard, words.upper(word))
   forms
 }
 

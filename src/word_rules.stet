@@ -181,7 +181,16 @@ spec fn other_case(code: Int) -> Int {
 
 // Words count as the same if this is, whatever their case, apostrophes or normal form.
 pub spec fn folded(word: Str) -> Text {
-  unicode.nfc(unicode.fold_full(unicode.upper(word))).replace("’", "'")
+  unicode.nfc(unicode.fold_full(in_capitals(word))).replace("’", "'")
+}
+
+// A Greek letter with an iota under it is taken apart first, so that it keeps its own accents.
+pub spec fn in_capitals(word: Str) -> Text {
+  if word.chars.remaining().any(char => 0x1F80 <= Int(char) <= 0x1FFC) {
+    return unicode.nfc(unicode.upper(unicode.nfd(word)))
+  }
+
+  unicode.upper(word)
 }
 
 // A listed word is offered as it stands, or with capitals if they take other keystrokes.
@@ -189,7 +198,7 @@ pub spec fn is_form_of(keyboard: Keyboard, form: Str, listed: Str) -> Bool {
   if form == listed { return true }
   if type_alike(keyboard, form, listed) { return false }
   if form.bytes == with_a_capital(listed) { return true }
-  form == unicode.upper(listed) and every plainer: Text {
+  form == in_capitals(listed) and every plainer: Text {
     if plainer.bytes == with_a_capital(listed) { not type_alike(keyboard, form, plainer) }
   }
 }

@@ -149,7 +149,17 @@ fn straighten(take word: Text) -> Text {
 pub fn fold(word: Str) -> Text {
   claim result == word_rules.folded(word)
 
-  straighten(unicode.nfc(unicode.fold_full(unicode.upper(word))))
+  straighten(unicode.nfc(unicode.fold_full(upper(word))))
+}
+
+// In capitals, the iota under a Greek letter such as ᾳ becomes a letter of its own. It would take
+// any accent that follows, unless the word is decomposed first, which puts the iota last. That's
+// slow, so it's only done for the range of letters that may have such an iota.
+pub fn upper(word: Str) -> Text {
+  claim result == word_rules.in_capitals(word)
+
+  may_have_iota = word.chars.any(char => char is '\u{1f80}'..='\u{1ffc}')
+  if may_have_iota { unicode.nfc(unicode.upper(unicode.nfd(word))) } else { unicode.upper(word) }
 }
 
 pub fn capitalize(word: Str) -> Text {

@@ -72,6 +72,14 @@ test "a Greek word is listed in title case too, though its accent then comes aft
   expect offers("가 {title}", small) == ""
 }
 
+test "in capitals, a Greek letter keeps its accent and doesn't pass it to its iota" {
+  listed = each("\u{1fb7}'rk", "\u{1fbc}\u{342}'rk")
+  (right, misplaced) = ("\u{391}\u{342}\u{399}", "\u{391}\u{399}\u{342}")
+  expect offers(listed, "{right}'까 {misplaced}'까") == "{right}'까>{right}'RK"
+  expect offers("가 {listed}", "{right}'RK") == ""
+  expect offers("가 {listed}", "\u{3b1}\u{1fd6}'rk") == "rk>가"  // αῖ is another word.
+}
+
 test "shift counts only where the table says so" {
   expect offers("또 도 안녕", "Eh eh DKSSUD") == "Eh>또 Eh>도 eh>도 DKSSUD>안녕"
 }
