@@ -35,6 +35,8 @@ letters 'dhkzz dhk|zz\n' '왘ㅋ 와ㅋㅋ\n'
 letters 'qnpfr\b\b\bs\n' '분\n'
 letters '\bgks 글\b\b\bz\n' 'ㅋ\n'
 letters '\tPC\tqkd\n' 'PC방\n'
+letters '\t:-|\n' ':-|\n'
+letters 'dhk|z\t a|b :-|' '와ㅋ a|b :-|\n'
 letters '\tdkssud, \thello zzz\n' 'dkssud, ㅗ디ㅣㅐ ㅋㅋㅋ\n  dkssud -> 안녕?\n  ㅗ디ㅣㅐ -> hello?\n'
 letters '\tRHAKDNJ Rhakdnj\n' 'RHAKDNJ Rhakdnj\n  RHAKDNJ -> 고마워?\n  Rhakdnj -> 고마워?\n'
 letters '‘\tdkssud\t’dlfkrh\n' '‘dkssud’이라고\n  dkssud -> 안녕?\n'
