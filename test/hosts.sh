@@ -44,6 +44,12 @@ letters '\tekfrifdms rhakdnjdyzz\n' 'ekfrifdms rhakdnjdyzz\n'
 letters '\tekfrifdms rhakdnjdyzz\n' \
   'ekfrifdms rhakdnjdyzz\n  ekfrifdms -> 달걀은?\n  rhakdnjdyzz -> 고마워요ㅋㅋ?\n' hosts/c/endings.txt
 
+# In Latin mode every printable key types itself. In Korean mode so does each that's no letter, but |.
+python3 -c 'print(bytes(range(32, 127)).decode())' >"$work/keys"
+printf '\t' | cat - "$work/keys" | "$work/letterer" | diff "$work/keys" -
+tr -d 'A-Za-z' <"$work/keys" | "$work/letterer" >"$work/printed"
+tr -d 'A-Za-z|' <"$work/keys" | diff - "$work/printed"
+
 prints 'wwkd dlttek\n' '짱 있다\n' --double
 prints 'wwkd dlttek\n' 'ㅈ장 잇ㅅ다\n'
 prints 'dhqqk dh|qqk gee rrk\b\bk ee' '옵바 오빠 ㅎㄷㄷ 가 ㄷㄷ\n' --double
