@@ -20,7 +20,7 @@ ekfrifdms rhakdnjdyzz
   rhakdnjdyzz -> 고마워요ㅋㅋ?
 ```
 The letterer prints each line of keystrokes as a balloon. Tab switches its mode, backspace works,
-and `|` ends a syllable early.
+and in Korean mode `|` ends a syllable early. In Latin mode `|` types itself.
 
 The second file is optional. It lists endings, such as 은 and 에서, and tail letters, such as ㅋ, and
 hosts/c/endings.txt is a starter. A listed word with up to three endings, and then perhaps one tail

@@ -1,5 +1,5 @@
 // A small lettering tool. It reads keystrokes from standard input, and prints each line as a balloon.
-// Tab switches between Korean and Latin mode, and | ends a syllable early.
+// Tab switches between Korean and Latin mode, and in Korean mode | ends a syllable early.
 // With --double, pressing a plain consonant twice types its tense one.
 // Given a file of words, it also lists its suggestions under each balloon. A second file
 // gives the endings and tail letters that those words may carry.
@@ -84,7 +84,7 @@ static void letter_balloons(hangul_Composer *composer, const hangul_WordList *wo
         balloon.size = 0;
       } else if (key == '\t') {
         is_korean = !is_korean;
-      } else if (key != '|') {
+      } else if (!is_korean || key != '|') {
         append(&balloon, &(char){(char)key}, 1);  // This is Latin mode, or a byte of pasted text.
       }
     }
