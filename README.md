@@ -96,8 +96,16 @@ invalid code point, so join the halves of an emoji first. Use a composer from on
 ## Limits
 - A sound effect can have the keystrokes of a syllable, and then the syllable is formed. ㅋㅋㅋㅠㅠ comes
   out as ㅋㅋ큐ㅠ unless you call `Composer_settle` before the first ㅠ, so give writers a way to do that.
-- With double presses, a consonant that can end the syllable before it does so. `dhqqk` gives 옵바, so
-  오빠 needs shift, or a settle after 오. A standalone ㄲ needs shift too, since `rr` stays ㄱㄱ.
+- Double presses miss many everyday words, since a first press that can end the syllable before it does
+  so. `dhqqk` gives 옵바 for 오빠, `wlswwk` 짅자 for 진짜, and `qjfttj` 벐서 for 벌써. Of 40 common words
+  with a tense consonant, 20 were like these. After another syllable, one that starts with a tense
+  consonant needs shift, or a settle before it, in just these cases:
+  - any of the five, after any syllable with no final
+  - ㄲ after the final ㄱ or ㄹ
+  - ㅃ after the final ㄹ
+  - ㅆ after the final ㄱ, ㄹ, ㅂ or ㅅ
+  - ㅉ after the final ㄴ
+- A standalone ㄲ needs shift too, since `rr` stays ㄱㄱ.
 - Suggestions know nothing of double presses. `rrk` in Latin mode isn't offered 까, and "error" in
   Korean mode becomes ㄷ깩, which isn't offered "error".
 - Unless it's listed, a sound effect is only spared suggestions if it's one letter, alone or repeated.
@@ -181,6 +189,8 @@ your text and never sees a composer.
 ## What's only tested
 - That a run of several syllables comes out as it was meant, with double presses off. The tests type
   every final consonant before every initial, and drawn runs.
+- That Limits lists just the cases in which a pair can't follow a syllable. The test tries each pair
+  after every syllable.
 - Whole runs that mix keys, backspaces and settles, against a model, on drawn layouts, with double
   presses on and off.
 - The order of suggestions, against a model, on drawn tables, lists, endings and mixed words. Those

@@ -53,6 +53,8 @@ tr -d 'A-Za-z|' <"$work/keys" | diff - "$work/printed"
 prints 'wwkd dlttek\n' '짱 있다\n' --double
 prints 'wwkd dlttek\n' 'ㅈ장 잇ㅅ다\n'
 prints 'dhqqk dh|qqk gee rrk\b\bk ee' '옵바 오빠 ㅎㄷㄷ 가 ㄷㄷ\n' --double
+prints 'wlswwk wls|wwk ee' '짅자 진짜 ㄷㄷ\n' --double
+prints 'qjfttj qjf|ttj' '벐서 벌써\n' --double
 prints 'wwkd \tekfrifdms\n' '짱 ekfrifdms\n  ekfrifdms -> 달걀은?\n' --double hosts/c/words.txt hosts/c/endings.txt
 echo 까 >"$work/tense.txt"
 prints '\trrk Rk\n' 'rrk Rk\n  Rk -> 까?\n' --double "$work/tense.txt"

@@ -54,6 +54,30 @@ test "a consonant that can end the syllable before it does so" {
   expect typed("dh|qqk") == "오빠"
 }
 
+// These are the cases in README.md's Limits. It returns the keys of the finals that break a pair.
+table finals_that_break(key: Char) -> Str {
+  'r'  => "r f"
+  'q'  => "f"
+  't'  => "r f q t"
+  'w'  => "s"
+  else => ""
+}
+
+test "a pair only needs a settle after a syllable with no final, or with one of a few" {
+  key = each('r', 'e', 'q', 't', 'w')
+  var composer = doubling()
+  for number in 0..two_set.syllable_count {
+    keys = two_set.keys_of(number)
+    final = keys[two_set.keys_of(number - number % 28).size..]
+    is_broken = final.is_empty() or finals_that_break(key).words().has(final)
+    meant = press_all(edit composer, "{keys}{key.upper_ascii()}k|")
+    for before in [keys, keys.replace("R", "rr").replace("T", "tt")] {
+      expect press_all(edit composer, "{before}|{key}{key}k|") == meant
+      expect (press_all(edit composer, "{before}{key}{key}k|") != meant) == is_broken
+    }
+  }
+}
+
 test "a press that completed a compound final or a pair doesn't pair with the next" {
   expect typed("ekfrrhrl rkqttk") == "닭고기 값사"
   expect typed("eeek eeeek") == "ㄷㄷ다 ㄷㄷ따"
