@@ -93,6 +93,22 @@ Text is UTF-8, with no zero byte after it, and a key is a code point. Free each 
 unless the call is inside `hangul_TRY`, as the letterer shows. Half of a UTF-16 surrogate pair is an
 invalid code point, so join the halves of an emoji first. Use a composer from one thread at a time.
 
+### If a call on a composer stops
+**A composer is lost once a press, a backspace or a settle on it has stopped** inside `hangul_TRY`. The
+call may have been half done, so it may hold the wrong syllable, and what it settled is never handed
+over. Don't use it again, even to ask what's forming, and don't free it. To carry on without losing the
+writer's syllable:
+1. Keep your keyboard. After each call that returns an update, copy its `forming` into a buffer of your
+   own. It's at most 6 bytes.
+2. When a call stops, insert that copy into your text, as if it had been settled.
+3. Make a new composer, with double presses if the old one had them.
+4. If a press ran out of memory, press that key again. Don't repeat a backspace, since you would then
+   delete the whole syllable.
+
+The syllable ends there, so 닭 and a ㅑ that stopped give 닭ㅑ, and not 달갸. If you gave `hangul_TRY` a
+heap, all that was made with it is lost too, so make the keyboard outside it. With `NULL` for the heap,
+the lost composer's memory leaks.
+
 ## Limits
 - A sound effect can have the keystrokes of a syllable, and then the syllable is formed. ㅋㅋㅋㅠㅠ comes
   out as ㅋㅋ큐ㅠ unless you call `Composer_settle` before the first ㅠ, so give writers a way to do that.
@@ -196,6 +212,7 @@ your text and never sees a composer.
 - The order of suggestions, against a model, on drawn tables, lists, endings and mixed words. Those
   tests also check that an accepted repair is never offered another.
 - That no emoji, blank, digit or symbol is taken for a letter. The test tries every one.
+- Carrying on from a lost composer. The test fails each allocation of some typing in turn.
 - The C interface, the table in two_set.h and the letterer, which also runs on half a million words,
   with 200 endings and without, with `--double`, and on a tail of a million letters.
 

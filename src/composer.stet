@@ -13,7 +13,8 @@ pub data Update {
   forming: Text,  // The unfinished syllable, or nothing. It replaces the one that was shown before.
 }
 
-// The state of typing in one text field.
+// The state of typing in one text field. It's lost if a call that edits it stops, as one does when
+// memory runs out. So keep a copy of the last `forming`, to insert before you make a new composer.
 pub type Composer { keyboard: Keyboard, has_double_presses: Bool = false, draft: Draft = :empty }
   claim every method {
     identical(@keyboard, old @keyboard) and @has_double_presses == old @has_double_presses

@@ -63,6 +63,76 @@ static void test_double_presses(const hangul_Keyboard *keyboard) {
   hangul_drop_Composer(&off);
 }
 
+// How many more allocations succeed before one fails. None fails while this is negative.
+static int allocations_left = -1;
+
+static bool may_allocate(void) { return allocations_left < 0 || allocations_left-- > 0; }
+static void *allocate(size_t size) { return may_allocate() ? malloc(size) : NULL; }
+static void *allocate_zeros(size_t size) { return may_allocate() ? calloc(1, size) : NULL; }
+static void *resize(void *block, size_t size) { return may_allocate() ? realloc(block, size) : NULL; }
+static const hangul_Allocator allocator = {allocate, allocate_zeros, resize, free};
+
+// What a tool keeps of a text field. Both have a zero byte after them.
+typedef struct {
+  char text[32], forming[7];
+} Field;
+
+// A < is a backspace, which must have a syllable to shorten, and a | is a settle.
+static hangul_Update edit(hangul_Composer *composer, char key) {
+  if (key == '<') return hangul_Composer_backspace(composer).value;
+  return key == '|' ? hangul_Composer_settle(composer) : hangul_Composer_press(composer, (uint32_t)key);
+}
+
+static hangul_TryStatus edit_with_allocations(int count, hangul_Composer *composer, char key, hangul_Update *update) {
+  allocations_left = count;
+  hangul_TryStatus status = hangul_TRY(NULL, *update = edit(composer, key));
+  allocations_left = -1;
+  return status;
+}
+
+static void apply(Field *field, hangul_Update update) {
+  EXPECT(update.forming.size < sizeof field->forming);
+  if (update.settled.size > 0) strncat(field->text, update.settled.data, update.settled.size);
+  field->forming[0] = 0;
+  if (update.forming.size > 0) strncat(field->forming, update.forming.data, update.forming.size);
+  hangul_drop_Update(&update);
+}
+
+// Fails each allocation of the last key in turn, and carries on as README.md says.
+static void expect_recovery(const hangul_Keyboard *keyboard, const char *keys, char last, const char *expected) {
+  for (int spared = 0;; spared++) {
+    Field field = {0};
+    hangul_Composer composer;
+    hangul_Composer_with_double_presses(keyboard, &composer);
+    for (const char *key = keys; *key; key++) apply(&field, edit(&composer, *key));
+
+    hangul_Update update;
+    hangul_TryStatus status = edit_with_allocations(spared, &composer, last, &update);
+    if (status == hangul_RETURNED) {
+      EXPECT(spared > 0);
+      hangul_drop_Update(&update);
+      hangul_drop_Composer(&composer);
+      return;
+    }
+
+    EXPECT(status == hangul_OUT_OF_MEMORY);
+    memcpy(field.text + strlen(field.text), field.forming, sizeof field.forming);
+    hangul_Composer_with_double_presses(keyboard, &composer);
+    if (last != '<') apply(&field, edit(&composer, last));
+    apply(&field, hangul_Composer_settle(&composer));
+    EXPECT(strcmp(field.text, expected) == 0);
+    hangul_drop_Composer(&composer);
+  }
+}
+
+static void test_a_lost_composer_loses_no_syllable(const hangul_Keyboard *keyboard) {
+  expect_recovery(keyboard, "ekfr", 'i', "닭ㅑ");
+  expect_recovery(keyboard, "ekfr", '!', "닭!");
+  expect_recovery(keyboard, "ekfr", '<', "닭");
+  expect_recovery(keyboard, "ekfr", '|', "닭");
+  expect_recovery(keyboard, "gee", 'z', "ㅎㄷㄷㅋ");
+}
+
 static void test_bad_tables_are_refused(void) {
   hangul_Key rows[] = {{.key = 'r', .letter = U'ㄱ'}, {.key = 'r', .letter = U'ㄴ'}};
   hangul_KeySlice table = {rows, 2};
@@ -117,11 +187,13 @@ static void test_endings(const hangul_Keyboard *keyboard) {
 }
 
 int main(void) {
+  hangul_use_allocator(&allocator);
   hangul_KeyboardOrBadTable keyboard = hangul_Keyboard_new(two_set);
   EXPECT(keyboard.kind == hangul_KeyboardOrBadTable_ok);
 
   test_two_fields_type_apart(&keyboard.ok);
   test_double_presses(&keyboard.ok);
+  test_a_lost_composer_loses_no_syllable(&keyboard.ok);
   test_bad_tables_are_refused();
   test_suggestions_change_nothing(&keyboard.ok);
   test_endings(&keyboard.ok);
