@@ -88,6 +88,10 @@ int main(void) {
 | `WordList_with_endings` | Does the same with a text of endings too, so that gkrrydptj is offered 학교에서. Each entry has to be whole syllables, or one standalone letter that isn't a compound. Otherwise it fails with a `BadEnding`, whose `offset` is the byte where the first bad entry starts. 200 endings add nothing noticeable to the time or the memory. |
 | `WordList_suggest` | Offers replacements for ranges of bytes in a text. It allows for Caps Lock and an automatic capital, so RHAKDNJ and Rhakdnj are both offered 고마워. If the writer accepts one, make the edit yourself and ask again, since the offsets may have moved. |
 
+A soft hyphen (U+00AD) or a word joiner (U+2060) is *invisible*, unless your table has a key for it. The
+text, the list and the endings are read as if it weren't there, but offsets still count it. A suggestion
+covers the marks inside its word, so accepting it removes them.
+
 Text is UTF-8, with no zero byte after it, and a key is a code point. Free each result with its
 `hangul_drop_` function. Invalid UTF-8, an invalid code point or a lack of memory aborts the process,
 unless the call is inside `hangul_TRY`, as the letterer shows. Half of a UTF-16 surrogate pair is an
@@ -167,6 +171,13 @@ take their terms from src/spelling.stet and src/word_rules.stet, which are writt
   the table has no keys for those. That isn't so straight after another syllable, which may take the
   first press as its final: `wlswwk` gives 짅자, and not 진짜.
 
+**Invisible marks**
+- The text, the list and the endings are read without their invisible marks, and with every other
+  character. The rules below are about what's left.
+- Putting one in a text never changes which words get offers, or what they're offered.
+- Offsets are in the text as you gave it. A suggestion runs from the first visible character of its word
+  or part to the last, and never cuts a character. A refused entry starts at its first visible character.
+
 **Endings**
 - A text of endings is refused exactly when an entry is neither an ending nor a tail letter, and the
   refusal gives the offset of the first such entry. Otherwise all its entries are used, and no others.
@@ -199,8 +210,10 @@ your text and never sees a composer.
   takes in an inner apostrophe, and any punctuation that has a key in your table. So ‘do's’라고 is one
   word, and listing "e-mail" lists two.
 - To see if a word is listed or built, the library first evens out its case and normal form, by a
-  formula that the claims repeat. It's only tested, on every character, that the formula does ignore
-  case and normal form, and that it leaves endings and tails as they are.
+  formula that the claims repeat, as they do the one for a word in capitals. It's only tested that the
+  formula does ignore case and normal form: on every character alone, and on every letter that has a
+  case with each accent from U+0300 to U+036F. That it leaves endings and tails as they are is only
+  tested too, after every character.
 
 ## What's only tested
 - That a run of several syllables comes out as it was meant, with double presses off. The tests type
@@ -209,11 +222,13 @@ your text and never sees a composer.
   after every syllable.
 - Whole runs that mix keys, backspaces and settles, against a model, on drawn layouts, with double
   presses on and off.
-- The order of suggestions, against a model, on drawn tables, lists, endings and mixed words. Those
-  tests also check that an accepted repair is never offered another.
+- The order of suggestions, against a model, on drawn tables, lists, endings and mixed words, with
+  invisible marks and without. Those tests also check that no replacement has such a mark, and that an
+  accepted repair is never offered another.
 - That no emoji, blank, digit or symbol is taken for a letter. The test tries every one.
 - Carrying on from a lost composer. The test fails each allocation of some typing in turn.
 - The C interface, the table in two_set.h and the letterer, which also runs on half a million words,
-  with 200 endings and without, with `--double`, and on a tail of a million letters.
+  with 200 endings and without, with `--double`, with a word joiner between every two characters, and
+  on a tail of a million letters.
 
 Characters and UTF-8 from C are checked on every call.

@@ -3,10 +3,12 @@
 import ./src/composer { Composer }
 import ./src/keyboard { Key, Keyboard }
 import ./src/proofs/joins
+import ./src/proofs/marks
 import ./src/spelling { spelled, spelled_plainly }
-import ./src/word_list { WordList }
+import ./src/word_list { Suggestion, WordList, is_offered_at, no_offer_touches_a_listed_word }
 import ./src/word_rules {
-  are_the_words_of, as_read, folded, is_built_on, is_ending, is_tail, is_whole_word, keystrokes_of,
+  are_the_words_of, as_read, folded, is_built_on, is_ending, is_tail, is_given_at, is_whole_word,
+  keystrokes_of, visible_offsets, visible_text,
 }
 import ./src/words { Span }
 
@@ -124,8 +126,7 @@ pub proof fn the_list_needs_no_repair(keyboard: Keyboard, list: Str) {
 
   joins.every_stem_is_built_on_itself()
   if word_list.suggest(list).first() is some(first) {
-    spec span = Span { start: first.start, end: first.end }
-    prove is_whole_word(keyboard, list, span.start, span.end)
+    prove any span: Span { is_given_at(keyboard, list, span, first.start, first.end) }
   }
 }
 
@@ -137,16 +138,18 @@ pub proof fn a_listed_word_is_left_whole(
   text: Str,
   word: Span,
 ) {
-  require is_whole_word(keyboard, list, entry.start, entry.end)
-  require is_whole_word(keyboard, text, word.start, word.end)
-  require folded(as_read(keyboard, list[entry.start..entry.end]))
-    == folded(as_read(keyboard, text[word.start..word.end]))
+  require is_word_of(keyboard, list, entry), is_word_of(keyboard, text, word)
+  require folded(word_at(keyboard, list, entry)) == folded(word_at(keyboard, text, word))
 
   claim every suggestion in WordList.new(keyboard, list).suggest(text) {
-    suggestion.end < word.start or word.end < suggestion.start
+    is_clear_of(keyboard, text, word, suggestion)
   }
 
-  joins.every_stem_is_built_on_itself()
+  spec word_list = WordList.new(keyboard, list)
+  spec key = folded(word_at(keyboard, list, entry))
+  joins.a_stem_is_built_on_itself(word_list.ending_entries(), key)
+  prove word_list.is_listed(word_at(keyboard, list, entry))
+  what_counts_as_listed_is_left_whole(word_list, text, word)
 }
 
 // Take a listed word, up to three endings and perhaps a tail. If they make a word of the text, no
@@ -161,10 +164,9 @@ pub proof fn a_built_word_is_left_whole(
   text: Str,
   word: Span,
 ) {
-  require is_whole_word(keyboard, list, entry.start, entry.end)
-  require is_whole_word(keyboard, text, word.start, word.end)
+  require is_word_of(keyboard, list, entry), is_word_of(keyboard, text, word)
 
-  spec stem = folded(as_read(keyboard, list[entry.start..entry.end]))
+  spec stem = folded(word_at(keyboard, list, entry))
   spec body = stem.bytes + joins.joined(chosen)
 
   require chosen.size <= 3,
@@ -174,28 +176,65 @@ pub proof fn a_built_word_is_left_whole(
       has_entry(keyboard, endings, letter) and is_tail([letter], tail)
     }
 
-  require folded(as_read(keyboard, text[word.start..word.end])).bytes == body + tail.bytes
+  require folded(word_at(keyboard, text, word)).bytes == body + tail.bytes
 
   claim if WordList.with_endings(keyboard, list, endings) returns word_list {
-    every suggestion in word_list.suggest(text) {
-      suggestion.end < word.start or word.end < suggestion.start
-    }
+    every suggestion in word_list.suggest(text) { is_clear_of(keyboard, text, word, suggestion) }
   }
 
   if WordList.with_endings(keyboard, list, endings) returns word_list {
-    spec read = as_read(keyboard, text[word.start..word.end])
-    prove are_the_words_of(keyboard, word_list.ending_entries(), endings)
+    spec read = word_at(keyboard, text, word)
+    prove are_the_words_of(keyboard, word_list.ending_entries(), visible_text(keyboard, endings))
     joins.pieces_make_a_built_word(word_list.ending_entries(), stem, chosen, tail)
     prove is_built_on(word_list.ending_entries(), stem, folded(read))
-    prove word_list.is_listed(read)
+    what_counts_as_listed_is_left_whole(word_list, text, word)
   }
+}
+
+proof fn what_counts_as_listed_is_left_whole(word_list: WordList, text: Str, word: Span) {
+  spec keyboard = word_list.table()
+
+  require is_word_of(keyboard, text, word), word_list.is_listed(word_at(keyboard, text, word))
+
+  claim every suggestion in word_list.suggest(text) {
+    is_clear_of(keyboard, text, word, suggestion)
+  }
+
+  prove every suggestion in word_list.suggest(text) {
+    every span: Span {
+      if is_offered_at(word_list, text, span, suggestion) {
+        span.end < word.start or word.end < span.start
+      }
+    }
+  } by {
+    no_offer_touches_a_listed_word(word_list, text, word, span, suggestion)
+  }
+
+  marks.spans_stay_apart(keyboard, text)
 }
 
 spec fn has_entry(keyboard: Keyboard, text: Str, entry: Str) -> Bool {
   any span: Span {
-    is_whole_word(keyboard, text, span.start, span.end)
-      and entry == as_read(keyboard, text[span.start..span.end])
+    is_word_of(keyboard, text, span) and entry == word_at(keyboard, text, span)
   }
+}
+
+// A span's offsets are in the visible text, here and in the next two functions.
+spec fn is_word_of(keyboard: Keyboard, text: Str, span: Span) -> Bool {
+  is_whole_word(keyboard, visible_text(keyboard, text), span.start, span.end)
+}
+
+spec fn word_at(keyboard: Keyboard, text: Str, span: Span) -> Text {
+  require is_word_of(keyboard, text, span)
+
+  as_read(keyboard, visible_text(keyboard, text)[span.start..span.end])
+}
+
+// In the text as it was given, the suggestion ends before the word or starts after it.
+spec fn is_clear_of(keyboard: Keyboard, text: Str, word: Span, suggestion: Suggestion) -> Bool {
+  offsets = visible_offsets(keyboard, text)
+  word.end <= offsets.size
+    and (suggestion.end < offsets[word.start] or offsets[word.end - 1] + 1 < suggestion.start)
 }
 
 // The claims on `suggest` only allow a repair a tail that passes `is_tail`. Any such tail is
@@ -219,4 +258,64 @@ pub proof fn suggestions_never_overlap(word_list: WordList, text: Str) {
       a.start == b.start and a.end == b.end or a.end < b.start or b.end < a.start
     }
   }
+
+  marks.spans_stay_apart(word_list.table(), text)
+}
+
+// A tool can always make the edit, since a suggestion's range is whole characters of its text.
+pub proof fn a_suggestion_covers_whole_characters(word_list: WordList, text: Str) {
+  claim every suggestion in word_list.suggest(text) {
+    suggestion.start < suggestion.end
+      and text.is_boundary(suggestion.start)
+      and text.is_boundary(suggestion.end)
+  }
+
+  marks.offsets_lead_to_the_visible_bytes(word_list.table(), text, 0)
+  marks.offsets_rise(word_list.table(), text, 0)
+}
+
+// Putting in a soft hyphen or a word joiner that has no key leaves the visible text as it was.
+pub proof fn a_mark_is_not_seen(rows: [Key], text: Str, at: Size, mark: Char, marked: Str) {
+  require mark is '\u{ad}' | '\u{2060}', every row in rows { row.key != mark }
+  require text.is_boundary(at)
+  require utf8_chars(marked) == utf8_chars(text[..at]) + [Int(mark)] + utf8_chars(text[at..])
+
+  claim if Keyboard.new(rows) returns keyboard {
+    visible_text(keyboard, marked) == visible_text(keyboard, text)
+  }
+
+  utf8_chars_cut(text, at)
+  if Keyboard.new(rows) returns keyboard {
+    utf8_back(visible_text(keyboard, marked), visible_text(keyboard, text))
+  }
+}
+
+// If two texts differ only in their invisible marks, any word or part has the same offers in both.
+pub proof fn marks_change_no_offer(
+  word_list: WordList,
+  text: Str,
+  other: Str,
+  span: Span,
+  offer: Suggestion,
+  moved: Suggestion,
+) {
+  spec keyboard = word_list.table()
+
+  require visible_text(keyboard, text) == visible_text(keyboard, other)
+  require is_given_at(keyboard, text, span, offer.start, offer.end)
+  require is_given_at(keyboard, other, span, moved.start, moved.end)
+  require moved.replacement == offer.replacement
+
+  claim word_list.suggest(text).has(offer) == word_list.suggest(other).has(moved)
+
+  marks.offsets_rise(keyboard, text, 0)
+  marks.offsets_rise(keyboard, other, 0)
+  prove every found: Span {
+    if is_given_at(keyboard, text, found, offer.start, offer.end)
+        or is_given_at(keyboard, other, found, moved.start, moved.end) {
+      found == span
+    }
+  }
+
+  prove is_offered_at(word_list, text, span, offer) == is_offered_at(word_list, other, span, moved)
 }

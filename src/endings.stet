@@ -45,9 +45,11 @@ pub fn Endings.empty() -> Endings {
 }
 
 pub fn Endings.read(keyboard: Keyboard, given: Str) -> Endings fails BadEnding {
-  claim succeeds == word_rules.has_no_bad_entry_before(keyboard, given, given.size)
+  spec seen = word_rules.visible_text(keyboard, given)
+
+  claim succeeds == word_rules.has_no_bad_entry_before(keyboard, seen, seen.size)
   claim if fails BadEnding { offset } { word_rules.is_first_bad_entry(keyboard, given, offset) }
-  claim if succeeds { word_rules.are_the_words_of(keyboard, result.entries, given) }
+  claim if succeeds { word_rules.are_the_words_of(keyboard, result.entries, seen) }
 
   var endings = Endings.empty()
   text = visible.text(keyboard, given)

@@ -2,13 +2,28 @@
 // what's left, and their offsets are then taken back to the text as it was given.
 
 import ./keyboard { Keyboard }
+import ./proofs/marks
+import ./word_rules { is_visible, visible_offsets, visible_text }
 
 // Returns a text without its invisible marks.
 pub fn text(keyboard: Keyboard, given: Str) -> Text {
+  claim result == visible_text(keyboard, given)
+
+  proof word_rules.chars_have_their_codes(given)
+  prove every other: Text {
+    (utf8_chars(other) == utf8_chars(visible_text(keyboard, given)))
+      == (other == visible_text(keyboard, given))
+  } by {
+    utf8_back(other, visible_text(keyboard, given))
+  }
+
   if given.chars.all(char => not is_invisible(keyboard, char)) { return given }  // This saves time.
 
   var visible = ""
   for char in given.chars {
+    invariant utf8_chars(visible) + utf8_chars(_rest).filter(code => is_visible(keyboard, code))
+      == utf8_chars(visible_text(keyboard, given))
+
     if not is_invisible(keyboard, char) { visible.push_char(char) }
   }
 
@@ -17,10 +32,22 @@ pub fn text(keyboard: Keyboard, given: Str) -> Text {
 
 // Returns, for each byte of the visible text, its offset in the text as it was given.
 pub fn offsets(keyboard: Keyboard, given: Str) -> List<Size> {
+  claim result == visible_offsets(keyboard, given)
+  claim result.size == visible_text(keyboard, given).size
+
+  proof marks.offsets_lead_to_the_visible_bytes(keyboard, given, 0)
   var found = List<Size>(), at: Size = 0
   while given.decode_char(at) is some((char, size)) {
+    invariant found + word_rules.visible_offsets_from(keyboard, given, at)
+      == visible_offsets(keyboard, given)
+
     if not is_invisible(keyboard, char) {
-      for byte in at..at + size { found.push(byte) }
+      spec before = found
+      for byte in at..at + size {
+        invariant found == before + range_list(at, byte)
+
+        found.push(byte)
+      }
     }
 
     at += size

@@ -6,12 +6,13 @@ import ./endings { BadEnding, Built, Endings }
 import ./index { Form, Index, has_no_repeats }
 import ./keyboard { Keyboard }
 import ./proofs/joins
+import ./proofs/marks
 import ./spelling { spelled }
 import ./visible
 import ./word_rules {
   are_the_words_of, as_read, folded, has_no_bad_entry_before, is_built_on, is_first_bad_entry,
-  is_form_of, is_reading_of, is_whole_part, is_whole_word, keystrokes_of, modes_of,
-  repeats_one_letter, type_alike,
+  is_form_of, is_reading_of, is_whole_part, is_whole_word, keystrokes_of, modes_of, is_given_at,
+  repeats_one_letter, type_alike, visible_text,
 }
 import ./words { Span }
 
@@ -46,7 +47,8 @@ pub type WordList {
 // It keeps its own copy of them, and of the keyboard. A soft hyphen (U+00AD) or a word joiner
 // (U+2060) that has no key is invisible, and the list is read as if it weren't there.
 export fn WordList.new(keyboard: Keyboard, list: Str) -> WordList {
-  claim identical(result.keyboard, keyboard) and are_the_words_of(keyboard, result.entries, list)
+  claim identical(result.keyboard, keyboard)
+  claim are_the_words_of(keyboard, result.entries, visible_text(keyboard, list))
   claim result.endings.entries.is_empty()
 
   WordList.read(keyboard, list, Endings.empty())
@@ -57,12 +59,14 @@ export fn WordList.new(keyboard: Keyboard, list: Str) -> WordList {
 // syllables (에서), or a tail letter, which is one standalone letter that isn't a compound (ㅋ).
 export fn WordList.with_endings(keyboard: Keyboard, list: Str, endings: Str) -> WordList
     fails BadEnding {
-  claim succeeds == has_no_bad_entry_before(keyboard, endings, endings.size)
+  spec visible_endings = visible_text(keyboard, endings)
+
+  claim succeeds == has_no_bad_entry_before(keyboard, visible_endings, visible_endings.size)
   claim if fails BadEnding { offset } { is_first_bad_entry(keyboard, endings, offset) }
   claim if succeeds {
     identical(result.keyboard, keyboard)
-      and are_the_words_of(keyboard, result.entries, list)
-      and are_the_words_of(keyboard, result.endings.entries, endings)
+      and are_the_words_of(keyboard, result.entries, visible_text(keyboard, list))
+      and are_the_words_of(keyboard, result.endings.entries, visible_endings)
   }
 
   WordList.read(keyboard, list, Endings.read(keyboard, endings))
@@ -70,7 +74,7 @@ export fn WordList.with_endings(keyboard: Keyboard, list: Str, endings: Str) -> 
 
 fn WordList.read(keyboard: Keyboard, given: Str, take endings: Endings) -> WordList {
   claim identical(result.keyboard, keyboard) and identical(result.endings, old endings)
-  claim are_the_words_of(keyboard, result.entries, given)
+  claim are_the_words_of(keyboard, result.entries, visible_text(keyboard, given))
 
   var word_list = WordList { keyboard, endings }
   list = visible.text(keyboard, given)
@@ -153,9 +157,24 @@ fn add_form(edit forms: List<Form>, keyboard: Keyboard, take text: Text) {
 // has no repair, is cut at its apostrophes, and each part is tried as a word. Invisible marks are
 // skipped as they are in the list, but the offsets count them.
 export fn WordList.suggest(self, text: Str) -> List<Suggestion> {
-  visible_text = visible.text(@keyboard, text)
-  suggestions = @suggest_in_visible(visible_text)
-  if visible_text.size == text.size { return suggestions }  // This saves time and memory.
+  // Each suggestion is a fair one for the visible text, moved to where its word was given. Each
+  // fair one is made once.
+  claim has_no_repeats(result)
+  claim every suggestion in result {
+    any word: Span { is_offered_at(self, text, word, suggestion) }
+  }
+
+  claim every suggestion: Suggestion {
+    every word: Span {
+      if is_offered_at(self, text, word, suggestion) { result.has(suggestion) }
+    }
+  }
+
+  seen = visible.text(@keyboard, text)
+  suggestions = @suggest_in_visible(seen)
+  proof marks.offsets_lead_to_the_visible_bytes(@keyboard, text, 0)
+  proof marks.offsets_rise(@keyboard, text, 0)
+  if seen.size == text.size { return suggestions }  // This saves time and memory.
 
   offsets = visible.offsets(@keyboard, text)
   suggestions.map(it => Suggestion { ..it, start: offsets[it.start], end: offsets[it.end - 1] + 1 })
@@ -416,6 +435,16 @@ fn WordList.has(self, word: Str) -> Bool {
   false
 }
 
+// The suggestion is a fair one for this span of the visible text, and has the span's offsets in the
+// text as it was given.
+pub spec fn is_offered_at(list: WordList, given: Str, span: Span, suggestion: Suggestion) -> Bool {
+  is_given_at(list.keyboard, given, span, suggestion.start, suggestion.end)
+    and list.is_fair(
+      Suggestion { start: span.start, end: span.end, replacement: suggestion.replacement },
+      visible_text(list.keyboard, given),
+    )
+}
+
 spec fn WordList.is_fair(self, suggestion: Suggestion, text: Str) -> Bool {
   any word: Span {
     is_whole_word(@keyboard, text, word.start, word.end) and @is_fair_for(suggestion, text, word)
@@ -449,6 +478,7 @@ pub spec fn WordList.is_listed(self, word: Str) -> Bool {
   any entry in @entries { is_built_on(@endings.entries, folded(entry), folded(word)) }
 }
 
+pub spec fn WordList.table(self) -> Keyboard { @keyboard }
 pub spec fn WordList.ending_entries(self) -> [Text] { @endings.entries }
 
 // The repair has the reading's keystrokes, with at least one of them in the other mode.

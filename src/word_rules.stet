@@ -6,6 +6,53 @@ import ./keyboard { Keyboard }
 import ./spelling { is_korean, is_standalone, is_syllable, parts, spelled, spelling }
 import ./words { Span }
 
+// Returns a text without its invisible marks. Words are found in this, and not in what was given.
+pub spec fn visible_text(keyboard: Keyboard, given: Str) -> Text {
+  opaque
+
+  decreases given.size
+  claim result.size <= given.size
+  claim utf8_chars(result) == utf8_chars(given).filter(code => is_visible(keyboard, code))
+
+  (char, size) = given.decode_char(0) else return ""
+  proof utf8_rest(given)
+  rest = visible_text(keyboard, given[size..])
+  prove utf8_chars(given[..size]) == [Int(char)]
+  proof utf8_chars_join(given[..size], rest)
+  if is_visible(keyboard, Int(char)) { given[..size] + rest } else { rest }
+}
+
+// Only a soft hyphen or a word joiner is invisible, and only if it has no key.
+pub spec fn is_visible(keyboard: Keyboard, code: Int) -> Bool {
+  match code {
+    0xAD => keyboard.letter('\u{ad}') is not none
+    0x2060 => keyboard.letter('\u{2060}') is not none
+    else => true
+  }
+}
+
+// Returns the offset of each byte of each visible character.
+pub spec fn visible_offsets(keyboard: Keyboard, given: Str) -> [Int] {
+  visible_offsets_from(keyboard, given, 0)
+}
+
+pub spec fn visible_offsets_from(keyboard: Keyboard, given: Str, from: Int) -> [Int] {
+  decreases given.size - from
+  claim every at in result { from <= at < given.size }
+
+  if not (0 <= from < given.size) { return [] }
+  (char, size) = given.decode_char(from) else return []
+  later = visible_offsets_from(keyboard, given, from + size)
+  if is_visible(keyboard, Int(char)) { range_list(from, from + size) + later } else { later }
+}
+
+// The bytes from `start` to `end` of the given text run from the first character of a span of the
+// visible text to its last. So they take in the marks between those, and none outside.
+pub spec fn is_given_at(keyboard: Keyboard, given: Str, span: Span, start: Int, end: Int) -> Bool {
+  offsets = visible_offsets(keyboard, given)
+  span.end <= offsets.size and start == offsets[span.start] and end == offsets[span.end - 1] + 1
+}
+
 // The bytes from `start` to `end` are a word, and the bytes on either side aren't part of one.
 pub spec fn is_whole_word(keyboard: Keyboard, text: Str, start: Int, end: Int) -> Bool {
   0 <= start < end <= text.size
@@ -151,9 +198,14 @@ pub spec fn has_no_bad_entry_before(keyboard: Keyboard, text: Str, offset: Int) 
   }
 }
 
-pub spec fn is_first_bad_entry(keyboard: Keyboard, text: Str, offset: Int) -> Bool {
-  has_no_bad_entry_before(keyboard, text, offset)
-    and any span: Span { span.start == offset and is_bad_entry(keyboard, text, span) }
+// The first bad entry of the visible text starts at this offset of the text as it was given.
+pub spec fn is_first_bad_entry(keyboard: Keyboard, given: Str, offset: Int) -> Bool {
+  text = visible_text(keyboard, given)
+  any span: Span {
+    is_bad_entry(keyboard, text, span)
+      and has_no_bad_entry_before(keyboard, text, span.start)
+      and visible_offsets(keyboard, given).get(span.start) == offset
+  }
 }
 
 // A word may be read as it stands, as if Caps Lock was on, or as if an editor gave it a capital.

@@ -1,4 +1,5 @@
-// Lemmas for the proof that trying each listed prefix finds every built word.
+// Lemmas for the proof that trying each listed prefix finds every built word, and that a listed
+// word is spared.
 
 part of word_list
 
@@ -40,4 +41,28 @@ proof fn a_stem_is_a_prefix(list: WordList, keystrokes: Str, text: Text, word: S
   joins.cut_between(keystrokes, first, spelled(word.bytes[text.size..]))
   spec stem = Form { text, keystrokes: keystrokes[..joins.size_of_first(keystrokes, first.size)] }
   prove has_its_keystrokes(list.keyboard, stem)
+}
+
+pub proof fn no_offer_touches_a_listed_word(
+  list: WordList,
+  given: Str,
+  word: Span,
+  span: Span,
+  suggestion: Suggestion,
+) {
+  spec text = visible_text(list.keyboard, given)
+
+  require is_whole_word(list.keyboard, text, word.start, word.end)
+  require list.is_listed(as_read(list.keyboard, text[word.start..word.end]))
+  require is_offered_at(list, given, span, suggestion)
+
+  claim span.end < word.start or word.end < span.start
+
+  spec found = Suggestion { start: span.start, end: span.end, replacement: suggestion.replacement }
+  prove not list.is_fair_for(found, text, word)
+  prove every other: Span {
+    if is_whole_word(list.keyboard, text, other.start, other.end) {
+      other == word or other.end < word.start or word.end < other.start
+    }
+  }
 }
