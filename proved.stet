@@ -7,7 +7,7 @@ import ./src/proofs/marks
 import ./src/spelling { spelled, spelled_plainly }
 import ./src/word_list { Suggestion, WordList, is_offered_at, no_offer_touches_a_listed_word }
 import ./src/word_rules {
-  are_the_words_of, as_read, folded, is_built_on, is_ending, is_tail, is_given_at, is_whole_word,
+  are_the_words_of, as_read, folded, is_built_on, is_ending, is_given_at, is_tail, is_whole_word,
   keystrokes_of, visible_offsets, visible_text,
 }
 import ./src/words { Span }
@@ -310,12 +310,4 @@ pub proof fn marks_change_no_offer(
 
   marks.offsets_rise(keyboard, text, 0)
   marks.offsets_rise(keyboard, other, 0)
-  prove every found: Span {
-    if is_given_at(keyboard, text, found, offer.start, offer.end)
-        or is_given_at(keyboard, other, found, moved.start, moved.end) {
-      found == span
-    }
-  }
-
-  prove is_offered_at(word_list, text, span, offer) == is_offered_at(word_list, other, span, moved)
 }

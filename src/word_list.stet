@@ -11,7 +11,7 @@ import ./spelling { spelled }
 import ./visible
 import ./word_rules {
   are_the_words_of, as_read, folded, has_no_bad_entry_before, is_built_on, is_first_bad_entry,
-  is_form_of, is_reading_of, is_whole_part, is_whole_word, keystrokes_of, modes_of, is_given_at,
+  is_form_of, is_given_at, is_reading_of, is_whole_part, is_whole_word, keystrokes_of, modes_of,
   repeats_one_letter, type_alike, visible_text,
 }
 import ./words { Span }

@@ -4,17 +4,13 @@ import /src/keyboard { Keyboard }
 import /src/word_rules { is_visible, visible_offsets, visible_offsets_from, visible_text }
 import /src/words { Span }
 
-pub proof fn visible_text_join(keyboard: Keyboard, whole: Str, first: Str, second: Str) {
+proof fn visible_text_join(keyboard: Keyboard, whole: Str, first: Str, second: Str) {
   require whole.bytes == first.bytes + second.bytes
 
   spec joined = visible_text(keyboard, first).bytes + visible_text(keyboard, second).bytes
 
   claim visible_text(keyboard, whole).bytes == joined
 
-  utf8_chars_join(first, second)
-  utf8_join(visible_text(keyboard, first), visible_text(keyboard, second))
-  utf8_chars_join(visible_text(keyboard, first), visible_text(keyboard, second))
-  filter_join(utf8_chars(first), utf8_chars(second), code => is_visible(keyboard, code))
   utf8_back(visible_text(keyboard, whole), joined)
 }
 
@@ -33,7 +29,6 @@ proof fn a_character_is_kept_or_left_out(keyboard: Keyboard, given: Str, at: Int
   prove utf8_chars(first) == [Int(char)]
   visible_text_join(keyboard, given[at..], first, given[at + size..])
   utf8_back(visible_text(keyboard, first), first)
-  utf8_back(visible_text(keyboard, first), "")
 }
 
 // The visible text has the bytes at the visible offsets, and its characters end where those do.
@@ -53,8 +48,6 @@ pub proof fn offsets_lead_to_the_visible_bytes(keyboard: Keyboard, given: Str, f
   if from < given.size {
     a_character_is_kept_or_left_out(keyboard, given, from)
     offsets_lead_to_the_visible_bytes(keyboard, given, from + utf8_width(given[from]))
-  } else {
-    utf8_back(text, "")
   }
 }
 
@@ -91,11 +84,4 @@ pub proof fn spans_stay_apart(keyboard: Keyboard, given: Str) {
 
   offsets_lead_to_the_visible_bytes(keyboard, given, 0)
   offsets_rise(keyboard, given, 0)
-  prove every a: Span {
-    every b: Span {
-      if a.end < b.start and b.end <= offsets.size {
-        offsets[a.end - 1] < offsets[a.end] < offsets[b.start]
-      }
-    }
-  }
 }
