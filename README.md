@@ -104,7 +104,8 @@ over. Don't use it again, even to ask what's forming, and don't free it. To carr
 writer's syllable:
 1. Keep your keyboard. After each call that returns an update, copy its `forming` into a buffer of your
    own. It's at most 6 bytes.
-2. When a call stops, insert that copy into your text, as if it had been settled.
+2. When a call stops, insert that copy into your text, as if it had been settled. Then empty the copy,
+   so that another stop doesn't insert it again.
 3. Make a new composer, with double presses if the old one had them.
 4. If a press ran out of memory, press that key again. Don't repeat a backspace, since you would then
    delete the whole syllable.

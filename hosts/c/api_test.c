@@ -117,6 +117,7 @@ static void expect_recovery(const hangul_Keyboard *keyboard, const char *keys, c
 
     EXPECT(status == hangul_OUT_OF_MEMORY);
     memcpy(field.text + strlen(field.text), field.forming, sizeof field.forming);
+    field.forming[0] = 0;
     hangul_Composer_with_double_presses(keyboard, &composer);
     if (last != '<') apply(&field, edit(&composer, last));
     apply(&field, hangul_Composer_settle(&composer));
