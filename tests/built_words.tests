@@ -27,6 +27,11 @@ test "a tail is one letter, and stays standalone" {
     == "0-8 진짜ㅋㅋㅋ, 9-17 슬픔ㅠㅠ, 18-28 고마워요ㅋ"
 }
 
+test "a mixed tail stops a repair, and so does the dash ー" {
+  expect offers("고마워", "rhakdnjzzbb rhakdnj\u{30fc} rhakdnjbb", endings: "ㅋ ㅠ")
+    == "23-32 고마워ㅠㅠ"
+}
+
 test "a built word is offered no replacement, and a stem may be in either language" {
   (list, text) = ("재 work PC 학교", "재가 pc를 ㅖㅊ를 PCfmf 학교dp")
   expect offers(list, text) == "13-22 PC를, 23-28 PC를, 29-37 학교에"
@@ -64,6 +69,11 @@ test "an ending may be decomposed or repeated" {
   expect offers("학교", "gkrrydpdpdpRR", endings: "-에 ㄲ ".repeat(1000)) == "0-13 학교에에에ㄲㄲ"
 }
 
+test "the ending (으)로 is read as two endings" {
+  expect offers("학교", "gkrrydm gkrryfh gkrrydmfh", endings: "(으)로")
+    == "0-7 학교으, 8-15 학교로, 16-25 학교으로"
+}
+
 test "a stem takes the capitals that shift left a trace of" {
   expect offers("the", "솓rk 쏟rk 쏘ㄸrk") == "0-5 the가, 6-11 The가, 12-20 THE가"
 }
@@ -71,6 +81,11 @@ test "a stem takes the capitals that shift left a trace of" {
 test "an unlisted word may be offered a listed one with an ending" {
   expect offers("win", "windy") == "0-5 win요"
   expect offers("win windy", "windy") == ""
+}
+
+test "a tail letter can hide a word in the wrong mode" {
+  expect offers("내 son", "내ㅜ", endings: "") == "0-6 son"
+  expect offers("내 son", "내ㅜ", endings: "ㅜ") == ""
 }
 
 test "endings that make a run in many ways don't multiply the work" {

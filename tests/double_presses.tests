@@ -125,6 +125,16 @@ test "a consonant that backspace leaves standing alone may pair" {
   expect typed("rk⌫rk ekfrk⌫rk dhqk⌫qk gkrry⌫rk") == "까 달까 오빠 학까"
 }
 
+test "erasing a stray vowel doesn't give the moved consonant back" {
+  expect typed_on(Composer.new(two_set.keyboard()), "dksk⌫sud") == "아ㄴ녕"
+  expect typed("dlttj⌫ek") == "잇ㅅ다"
+}
+
+test "a pair in a sound effect joins the syllable before it, or the vowel after it" {
+  expect typed_on(Composer.new(two_set.keyboard()), "gjrrr geebb") == "헉ㄱㄱ ㅎㄷ듀ㅠ"
+  expect typed("gjrrr geebb") == "헊ㄱ ㅎ뜌ㅠ"
+}
+
 test "every syllable can be typed with no key for a tense consonant, and backspace retraces it" {
   rows = two_set.rows().filter(row => row.letter is not ('ㄲ' | 'ㄸ' | 'ㅃ' | 'ㅆ' | 'ㅉ'))
   var composer = Composer.with_double_presses(Keyboard.new(rows))

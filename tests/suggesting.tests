@@ -114,6 +114,10 @@ test "Caps Lock is only allowed for if at least half of the letters from A to Z 
   expect offers("따 깎 따따요", "eK rKr eK따요") == "eK>따 eK따요>따따요"
 }
 
+test "Caps Lock is missed if most of a word's keys are shifted" {
+  expect suggestions("껐", "rJt RjT") == [Suggestion { start: 4, end: 7, replacement: "껐" }]
+}
+
 test "a reading has the same repairs as a word that's written that way" {
   expect offers("PC방 the", "pcQKD Tㅗㄷ") == "pcQKD>PC방 Tㅗㄷ>The Tㅗㄷ>the"
 }
@@ -174,6 +178,14 @@ test "half of a contraction may get an offer, unless the whole word around it is
   expect offers("애 do's", "‘do's’ ‘do's’라고") == "do>애"
 }
 
+test "‘, ´ and a backtick aren't apostrophes" {
+  expect suggestions("do's 애", "do\u{2018}s do\u{b4}s do\u{60}s do\u{2019}s") == [
+    Suggestion { start: 0, end: 2, replacement: "애" },
+    Suggestion { start: 7, end: 9, replacement: "애" },
+    Suggestion { start: 13, end: 15, replacement: "애" },
+  ]
+}
+
 test "an entry in the list is never cut" {
   expect offers("안녕'이라고", "dkssud dlfkrh") == ""
   expect offers("애 do's", "do") == "do>애"
@@ -225,6 +237,13 @@ test "a repair keeps the capitals that shift left a trace of" {
   expect offers("the", "솓 쏟 쏘ㄸ") == "솓>the 쏟>The 쏘ㄸ>THE"
   expect offers("the The", "쏟") == "쏟>The"
   expect offers("go", "해 ㅎㅒ") == "해>go ㅎㅒ>GO"
+}
+
+test "a listed capital has to be typed if shift changes that key" {
+  expect suggestions("Paris Seoul", "ㅔㅁ갼 ㅖㅁ갼 ㄴ대ㅕㅣ") == [
+    Suggestion { start: 10, end: 19, replacement: "Paris" },
+    Suggestion { start: 20, end: 32, replacement: "Seoul" },
+  ]
 }
 
 test "any Korean word that's typed in Latin mode is repaired" (
