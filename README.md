@@ -143,7 +143,8 @@ the lost composer's memory leaks.
 
 ## What's proved
 These hold for every keyboard table, sequence of keys, word list, text of endings and text. The claims
-take their terms from src/spelling.stet and src/word_rules.stet, which are written apart from the code.
+take their terms from src/spelling.stet, src/word_rules.stet and src/offer_rules.stet, which are written
+apart from the code.
 
 **Tables**
 - A table is refused exactly when a row has no usable letter or contradicts an earlier one. The

@@ -5,7 +5,7 @@ import ./src/keyboard { Key, Keyboard }
 import ./src/proofs/joins
 import ./src/proofs/marks
 import ./src/spelling { spelled, spelled_plainly }
-import ./src/word_list { Suggestion, WordList, is_offered_at, no_offer_touches_a_listed_word }
+import ./src/word_list { Suggestion, WordList, no_offer_touches_a_listed_word, vocabulary }
 import ./src/word_rules {
   are_the_words_of, as_read, folded, is_built_on, is_ending, is_given_at, is_tail, is_whole_word,
   keystrokes_of, visible_offsets, visible_text,
@@ -147,8 +147,8 @@ pub proof fn a_listed_word_is_left_whole(
 
   spec word_list = WordList.new(keyboard, list)
   spec key = folded(word_at(keyboard, list, entry))
-  joins.a_stem_is_built_on_itself(word_list.ending_entries(), key)
-  prove word_list.is_listed(word_at(keyboard, list, entry))
+  joins.a_stem_is_built_on_itself(vocabulary(word_list).endings, key)
+  prove vocabulary(word_list).counts_as_listed(word_at(keyboard, list, entry))
   what_counts_as_listed_is_left_whole(word_list, text, word)
 }
 
@@ -184,17 +184,18 @@ pub proof fn a_built_word_is_left_whole(
 
   if WordList.with_endings(keyboard, list, endings) returns word_list {
     spec read = word_at(keyboard, text, word)
-    prove are_the_words_of(keyboard, word_list.ending_entries(), visible_text(keyboard, endings))
-    joins.pieces_make_a_built_word(word_list.ending_entries(), stem, chosen, tail)
-    prove is_built_on(word_list.ending_entries(), stem, folded(read))
+    prove are_the_words_of(keyboard, vocabulary(word_list).endings, visible_text(keyboard, endings))
+    joins.pieces_make_a_built_word(vocabulary(word_list).endings, stem, chosen, tail)
+    prove is_built_on(vocabulary(word_list).endings, stem, folded(read))
     what_counts_as_listed_is_left_whole(word_list, text, word)
   }
 }
 
 proof fn what_counts_as_listed_is_left_whole(word_list: WordList, text: Str, word: Span) {
-  spec keyboard = word_list.table()
+  spec keyboard = vocabulary(word_list).keyboard
 
-  require is_word_of(keyboard, text, word), word_list.is_listed(word_at(keyboard, text, word))
+  require is_word_of(keyboard, text, word),
+    vocabulary(word_list).counts_as_listed(word_at(keyboard, text, word))
 
   claim every suggestion in word_list.suggest(text) {
     is_clear_of(keyboard, text, word, suggestion)
@@ -202,7 +203,7 @@ proof fn what_counts_as_listed_is_left_whole(word_list: WordList, text: Str, wor
 
   prove every suggestion in word_list.suggest(text) {
     every span: Span {
-      if is_offered_at(word_list, text, span, suggestion) {
+      if vocabulary(word_list).is_offered_at(text, span, suggestion) {
         span.end < word.start or word.end < span.start
       }
     }
@@ -259,7 +260,7 @@ pub proof fn suggestions_never_overlap(word_list: WordList, text: Str) {
     }
   }
 
-  marks.spans_stay_apart(word_list.table(), text)
+  marks.spans_stay_apart(vocabulary(word_list).keyboard, text)
 }
 
 // A tool can always make the edit, since a suggestion's range is whole characters of its text.
@@ -270,8 +271,8 @@ pub proof fn a_suggestion_covers_whole_characters(word_list: WordList, text: Str
       and text.is_boundary(suggestion.end)
   }
 
-  marks.offsets_lead_to_the_visible_bytes(word_list.table(), text, 0)
-  marks.offsets_rise(word_list.table(), text, 0)
+  marks.offsets_lead_to_the_visible_bytes(vocabulary(word_list).keyboard, text, 0)
+  marks.offsets_rise(vocabulary(word_list).keyboard, text, 0)
 }
 
 // Putting in a soft hyphen or a word joiner that has no key leaves the visible text as it was.
@@ -299,7 +300,7 @@ pub proof fn marks_change_no_offer(
   offer: Suggestion,
   moved: Suggestion,
 ) {
-  spec keyboard = word_list.table()
+  spec keyboard = vocabulary(word_list).keyboard
 
   require visible_text(keyboard, text) == visible_text(keyboard, other)
   require is_given_at(keyboard, text, span, offer.start, offer.end)

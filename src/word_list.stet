@@ -5,6 +5,7 @@ part proofs/word_list
 import ./endings { BadEnding, Built, Endings }
 import ./index { Form, Index, has_no_repeats }
 import ./keyboard { Keyboard }
+import ./offer_rules { Vocabulary }
 import ./proofs/joins
 import ./proofs/marks
 import ./spelling { spelled }
@@ -40,7 +41,8 @@ pub type WordList {
   }
   claim every key in @folded_words { @folded_sizes.has(key.size) }
   claim every form: Form {
-    @by_keystrokes.holds(form) == (@is_stem(form.text) and has_its_keystrokes(@keyboard, form))
+    @by_keystrokes.holds(form)
+      == (vocabulary(self).is_stem(form.text) and has_its_keystrokes(@keyboard, form))
   }
 
 // Makes a word list from the words in `list`, which may be a file's contents with one on each line.
@@ -161,12 +163,12 @@ export fn WordList.suggest(self, text: Str) -> List<Suggestion> {
   // fair one is made once.
   claim has_no_repeats(result)
   claim every suggestion in result {
-    any word: Span { is_offered_at(self, text, word, suggestion) }
+    any word: Span { vocabulary(self).is_offered_at(text, word, suggestion) }
   }
 
   claim every suggestion: Suggestion {
     every word: Span {
-      if is_offered_at(self, text, word, suggestion) { result.has(suggestion) }
+      if vocabulary(self).is_offered_at(text, word, suggestion) { result.has(suggestion) }
     }
   }
 
@@ -184,9 +186,9 @@ export fn WordList.suggest(self, text: Str) -> List<Suggestion> {
 fn WordList.suggest_in_visible(self, text: Str) -> List<Suggestion> {
   // Every suggestion is a fair one, and each fair one is made once.
   claim has_no_repeats(result)
-  claim every suggestion in result { @is_fair(suggestion, text) }
+  claim every suggestion in result { vocabulary(self).is_fair(suggestion, text) }
   claim every suggestion: Suggestion {
-    if @is_fair(suggestion, text) { result.has(suggestion) }
+    if vocabulary(self).is_fair(suggestion, text) { result.has(suggestion) }
   }
 
   var suggestions = List<Suggestion>()
@@ -198,7 +200,7 @@ fn WordList.suggest_in_visible(self, text: Str) -> List<Suggestion> {
     }
 
     invariant every suggestion: Suggestion {
-      if spans[..done].any(word => @is_fair_for(suggestion, text, word)) {
+      if spans[..done].any(word => vocabulary(self).is_fair_for(suggestion, text, word)) {
         suggestions.has(suggestion)
       }
     }
@@ -217,29 +219,32 @@ fn WordList.suggest_for(self, edit suggestions: List<Suggestion>, text: Str, spa
 
   claim has_no_repeats(suggestions)
   claim every suggestion in suggestions {
-    (old suggestions).has(suggestion) or @is_fair_for(suggestion, text, span)
+    (old suggestions).has(suggestion) or vocabulary(self).is_fair_for(suggestion, text, span)
   }
 
   claim every suggestion: Suggestion {
-    if (old suggestions).has(suggestion) or @is_fair_for(suggestion, text, span) {
+    if (old suggestions).has(suggestion) or vocabulary(self).is_fair_for(suggestion, text, span) {
       suggestions.has(suggestion)
     }
   }
 
   word = words.normalize(@keyboard, span.of(text))
-  repairs = @repairs(word)
+  repairs = @repairs_of_word(word)
 
   // A word that has a repair is never cut.
-  prove if not repairs.is_empty() { @may_replace(word, repairs[0]) and not @may_cut(word) }
+  prove if not repairs.is_empty() {
+    vocabulary(self).is_repair_of_word(repairs[0], word) and not vocabulary(self).may_cut(word)
+  }
+
   if not repairs.is_empty() { return offer(edit suggestions, span, repairs) }
 
   parts = words.parts(@keyboard, text, span)
-  if parts.is_empty() or @has(word) { return }
-  prove @may_cut(word)
+  if parts.is_empty() or @is_listed_or_built(word) { return }
+  prove vocabulary(self).may_cut(word)
 
   // The word has no repair, so each fair suggestion is for one of its parts.
   prove every suggestion: Suggestion {
-    if @is_fair_for(suggestion, text, span) {
+    if vocabulary(self).is_fair_for(suggestion, text, span) {
       suggestion.start < suggestion.end
         and parts.has(Span { start: suggestion.start, end: suggestion.end })
     }
@@ -252,19 +257,20 @@ fn WordList.suggest_for(self, edit suggestions: List<Suggestion>, text: Str, spa
     }
 
     invariant every suggestion in suggestions {
-      (old suggestions).has(suggestion) or @is_fair_for(suggestion, text, span)
+      (old suggestions).has(suggestion) or vocabulary(self).is_fair_for(suggestion, text, span)
     }
 
     invariant every suggestion in old suggestions { suggestions.has(suggestion) }
     invariant every earlier in parts[..done] {
       every replacement: Text {
-        if @may_replace(as_read(@keyboard, text[earlier.start..earlier.end]), replacement) {
+        if vocabulary(self)
+            .is_repair_of_word(replacement, as_read(@keyboard, text[earlier.start..earlier.end])) {
           suggestions.has(Suggestion { start: earlier.start, end: earlier.end, replacement })
         }
       }
     }
 
-    offer(edit suggestions, part, @repairs(words.normalize(@keyboard, part.of(text))))
+    offer(edit suggestions, part, @repairs_of_word(words.normalize(@keyboard, part.of(text))))
   }
 }
 
@@ -293,46 +299,52 @@ fn offer(edit suggestions: List<Suggestion>, span: Span, take repairs: List<Text
   }
 }
 
-fn WordList.repairs(self, word: Str) -> List<Text> {
+fn WordList.repairs_of_word(self, word: Str) -> List<Text> {
   claim has_no_repeats(result)
-  claim every repair in result { @may_replace(word, repair) }
+  claim every repair in result { vocabulary(self).is_repair_of_word(repair, word) }
   claim every repair: Text {
-    if @may_replace(word, repair) { result.has(repair) }
+    if vocabulary(self).is_repair_of_word(repair, word) { result.has(repair) }
   }
 
-  if @has(word) or words.is_sound_effect(word) { return [] }
+  if @is_listed_or_built(word) or words.is_sound_effect(word) { return [] }
   others = words.other_readings(word)
-  prove not @is_listed(word) and not repeats_one_letter(word)
+  prove not vocabulary(self).counts_as_listed(word) and not repeats_one_letter(word)
   prove is_reading_of(word, word)
   prove every repair: Text {
-    if @fits(repair, word) { @may_replace(word, repair) }
+    if vocabulary(self).is_repair_of_reading(repair, word) {
+      vocabulary(self).is_repair_of_word(repair, word)
+    }
   }
 
-  if others.is_empty() { return @fitting(word) }  // This saves time on a word with no capitals.
+  // This saves time on a word with no capitals.
+  if others.is_empty() { return @repairs_of_reading(word) }
 
   // Shift leaves no trace on most keys, so readings often share a repair.
-  var repairs = Set.of(@fitting(word))
+  var repairs = Set.of(@repairs_of_reading(word))
   for done, reading in others {
-    invariant every repair in repairs { @may_replace(word, repair) }
+    invariant every repair in repairs { vocabulary(self).is_repair_of_word(repair, word) }
     invariant every repair: Text {
-      if @fits(repair, word) or others[..done].any(it => @fits(repair, it)) { repairs.has(repair) }
+      if vocabulary(self).is_repair_of_reading(repair, word)
+          or others[..done].any(it => vocabulary(self).is_repair_of_reading(repair, it)) {
+        repairs.has(repair)
+      }
     }
 
     prove is_reading_of(reading, word)
-    repairs.extend(@fitting(reading))
+    repairs.extend(@repairs_of_reading(reading))
   }
 
   repairs.into_list()
 }
 
-fn WordList.fitting(self, reading: Str) -> List<Text> {
+fn WordList.repairs_of_reading(self, reading: Str) -> List<Text> {
   claim has_no_repeats(result)
-  claim every repair in result { @fits(repair, reading) }
+  claim every repair in result { vocabulary(self).is_repair_of_reading(repair, reading) }
   claim every repair: Text {
-    if @fits(repair, reading) { result.has(repair) }
+    if vocabulary(self).is_repair_of_reading(repair, reading) { result.has(repair) }
   }
 
-  candidates = @typed_by(words.keystrokes(@keyboard, reading))
+  candidates = @candidates(words.keystrokes(@keyboard, reading))
   if candidates.is_empty() { return [] }
 
   // ㅇㅏㄴ has the keystrokes of 안, but the writer kept its letters apart on purpose.
@@ -341,15 +353,18 @@ fn WordList.fitting(self, reading: Str) -> List<Text> {
 }
 
 // Returns the listed and built words that have these keystrokes, in the order that they're offered.
-fn WordList.typed_by(self, keystrokes: Str) -> List<Text> {
+fn WordList.candidates(self, keystrokes: Str) -> List<Text> {
   claim has_no_repeats(result)
   claim every text: Text {
     result.has(text)
-      == (@can_offer(text) and keystrokes_of(@keyboard, text) == utf8_chars(keystrokes))
+      == (vocabulary(self).is_candidate(text)
+        and keystrokes_of(@keyboard, text) == utf8_chars(keystrokes))
   }
 
   prove every text: Text {
-    if @endings.entries.is_empty() { @can_offer(text) == @is_stem(text) }
+    if @endings.entries.is_empty() {
+      vocabulary(self).is_candidate(text) == vocabulary(self).is_stem(text)
+    }
   } by {
     prove every stem: Text { is_built_on(@endings.entries, stem, text) == (text == stem) } by {
       joins.nothing_is_built_without_endings(@endings.entries, stem, text)
@@ -378,7 +393,8 @@ fn WordList.typed_by(self, keystrokes: Str) -> List<Text> {
 
   prove every text: Text {
     (any stem in stems { @grows_into(stem, keystrokes, text) })
-      == (@can_offer(text) and keystrokes_of(@keyboard, text) == utf8_chars(keystrokes))
+      == (vocabulary(self).is_candidate(text)
+        and keystrokes_of(@keyboard, text) == utf8_chars(keystrokes))
   } by {
     built_words_grow_from_prefixes(self, keystrokes, text)
   }
@@ -397,8 +413,8 @@ fn add_new(edit tail_sizes: Map<Text, Size>, built: [Built]) {
   }
 }
 
-fn WordList.has(self, word: Str) -> Bool {
-  claim result == @is_listed(word)
+fn WordList.is_listed_or_built(self, word: Str) -> Bool {
+  claim result == vocabulary(self).counts_as_listed(word)
 
   // Folding leaves endings and tails as they are, so they can be found after it.
   key = words.fold(word)
@@ -435,73 +451,9 @@ fn WordList.has(self, word: Str) -> Bool {
   false
 }
 
-// The suggestion is a fair one for this span of the visible text, and has the span's offsets in the
-// text as it was given.
-pub spec fn is_offered_at(list: WordList, given: Str, span: Span, suggestion: Suggestion) -> Bool {
-  is_given_at(list.keyboard, given, span, suggestion.start, suggestion.end)
-    and list.is_fair(
-      Suggestion { start: span.start, end: span.end, replacement: suggestion.replacement },
-      visible_text(list.keyboard, given),
-    )
-}
-
-spec fn WordList.is_fair(self, suggestion: Suggestion, text: Str) -> Bool {
-  any word: Span {
-    is_whole_word(@keyboard, text, word.start, word.end) and @is_fair_for(suggestion, text, word)
-  }
-}
-
-// The suggestion covers the word, or a whole part of it if it's cut, and may replace what it
-// covers.
-spec fn WordList.is_fair_for(self, suggestion: Suggestion, text: Str, word: Span) -> Bool {
-  require word.end <= text.size, text.is_boundary(word.start), text.is_boundary(word.end)
-
-  (start, end) = (suggestion.start, suggestion.end)
-  (start == word.start and end == word.end
-      or is_whole_part(@keyboard, text, word, start, end)
-        and @may_cut(as_read(@keyboard, text[word.start..word.end])))
-    and @may_replace(as_read(@keyboard, text[start..end]), suggestion.replacement)
-}
-
-spec fn WordList.may_cut(self, word: Str) -> Bool {
-  not @is_listed(word) and every repair: Text { not @may_replace(word, repair) }
-}
-
-spec fn WordList.may_replace(self, word: Str, repair: Str) -> Bool {
-  not @is_listed(word)
-    and not repeats_one_letter(word)
-    and any reading: Text { is_reading_of(reading, word) and @fits(repair, reading) }
-}
-
-// A built word counts as listed. Each entry is built on itself, with no endings and no tail.
-pub spec fn WordList.is_listed(self, word: Str) -> Bool {
-  any entry in @entries { is_built_on(@endings.entries, folded(entry), folded(word)) }
-}
-
-pub spec fn WordList.table(self) -> Keyboard { @keyboard }
-pub spec fn WordList.ending_entries(self) -> [Text] { @endings.entries }
-
-// The repair has the reading's keystrokes, with at least one of them in the other mode.
-spec fn WordList.fits(self, repair: Str, reading: Str) -> Bool {
-  opaque
-
-  @can_offer(repair)
-    and type_alike(@keyboard, repair, reading)
-    and modes_of(@keyboard, repair) != modes_of(@keyboard, reading)
-}
-
-// The text is a stem, alone or with endings and a tail.
-spec fn WordList.can_offer(self, text: Str) -> Bool {
-  opaque
-
-  any stem: Text { @is_stem(stem) and is_built_on(@endings.entries, stem, text) }
-}
-
-// The text is a listed word, perhaps with capitals.
-spec fn WordList.is_stem(self, form: Str) -> Bool {
-  opaque
-
-  any entry in @entries { is_form_of(@keyboard, form, entry) }
+// What the claims need to know of a word list. As a method, it would be public to callers too.
+pub spec fn vocabulary(list: WordList) -> Vocabulary {
+  Vocabulary { keyboard: list.keyboard, entries: list.entries, endings: list.endings.entries }
 }
 
 spec fn has_its_keystrokes(keyboard: Keyboard, form: Form) -> Bool {

@@ -4,21 +4,24 @@
 part of word_list
 
 proof fn built_words_grow_from_prefixes(list: WordList, keystrokes: Str, word: Str) {
-  spec fits = list.can_offer(word) and keystrokes_of(list.keyboard, word) == utf8_chars(keystrokes)
+  spec is_wanted = vocabulary(list).is_candidate(word)
+    and keystrokes_of(list.keyboard, word) == utf8_chars(keystrokes)
 
-  claim fits == any stem: Form {
+  claim is_wanted == any stem: Form {
     list.by_keystrokes.holds(stem) and list.grows_into(stem, keystrokes, word)
   }
 
   prove every stem: Form {
-    if list.by_keystrokes.holds(stem) and list.grows_into(stem, keystrokes, word) { fits }
+    if list.by_keystrokes.holds(stem) and list.grows_into(stem, keystrokes, word) { is_wanted }
   } by {
     joins.keystrokes_of_built(list.keyboard, list.endings.entries, stem.text, word)
     joins.cut_after(keystrokes, stem.keystrokes)
   }
 
   prove every text: Text {
-    if fits and list.is_stem(text) and is_built_on(list.endings.entries, text, word) {
+    if is_wanted
+        and vocabulary(list).is_stem(text)
+        and is_built_on(list.endings.entries, text, word) {
       any stem: Form {
         list.by_keystrokes.holds(stem) and list.grows_into(stem, keystrokes, word)
       }
@@ -29,7 +32,7 @@ proof fn built_words_grow_from_prefixes(list: WordList, keystrokes: Str, word: S
 }
 
 proof fn a_stem_is_a_prefix(list: WordList, keystrokes: Str, text: Text, word: Str) {
-  require list.is_stem(text), is_built_on(list.endings.entries, text, word)
+  require vocabulary(list).is_stem(text), is_built_on(list.endings.entries, text, word)
   require keystrokes_of(list.keyboard, word) == utf8_chars(keystrokes)
 
   claim any stem: Form {
@@ -53,13 +56,13 @@ pub proof fn no_offer_touches_a_listed_word(
   spec text = visible_text(list.keyboard, given)
 
   require is_whole_word(list.keyboard, text, word.start, word.end)
-  require list.is_listed(as_read(list.keyboard, text[word.start..word.end]))
-  require is_offered_at(list, given, span, suggestion)
+  require vocabulary(list).counts_as_listed(as_read(list.keyboard, text[word.start..word.end]))
+  require vocabulary(list).is_offered_at(given, span, suggestion)
 
   claim span.end < word.start or word.end < span.start
 
   spec found = Suggestion { start: span.start, end: span.end, replacement: suggestion.replacement }
-  prove not list.is_fair_for(found, text, word)
+  prove not vocabulary(list).is_fair_for(found, text, word)
   prove every other: Span {
     if is_whole_word(list.keyboard, text, other.start, other.end) {
       other == word or other.end < word.start or word.end < other.start
