@@ -1,6 +1,6 @@
 import ./keyboard { Key }
-import /tests/alphabet
-import /tests/two_set
+import /tests/helpers/alphabet
+import /tests/helpers/two_set
 
 fn words_in(text: Str, extra_rows: [Key] = []) -> List<Text> {
   spans = find(Keyboard.new(two_set.rows() + extra_rows), text)

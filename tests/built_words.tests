@@ -1,6 +1,6 @@
 import hangul { WordList }
 import unicode
-import ./two_set
+import ./helpers/two_set
 
 const common_endings = "에 에서 에게 엔 은 도 들 만 랑 가 를 요 ㅋ ㅠ ㄴ"
 

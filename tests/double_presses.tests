@@ -1,5 +1,5 @@
 import hangul { Composer, Key, Keyboard, Update }
-import ./two_set
+import ./helpers/two_set
 
 fn doubling() -> Composer { Composer.with_double_presses(two_set.keyboard()) }
 

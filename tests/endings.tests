@@ -1,8 +1,8 @@
 import hangul { BadEnding, Key, Keyboard, WordList }
 import unicode
-import ./alphabet
-import ./marks { Marks }
-import ./two_set
+import ./helpers/alphabet
+import ./helpers/marks { Marks }
+import ./helpers/two_set
 
 // Returns the offset at which a text of endings is refused.
 fn refusal(endings: Str, keyboard: Keyboard = two_set.keyboard()) -> Size? {

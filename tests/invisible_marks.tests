@@ -1,6 +1,6 @@
 import hangul { BadEnding, Composer, Key, Keyboard, Update, WordList }
 import unicode
-import ./two_set
+import ./helpers/two_set
 
 // Puts a soft hyphen for each [S], and a word joiner for each [J].
 fn marked(text: Str) -> Text { text.replace("[S]", "\u{ad}").replace("[J]", "\u{2060}") }

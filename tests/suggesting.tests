@@ -1,5 +1,5 @@
 import hangul { Composer, Key, Keyboard, Suggestion, WordList }
-import ./two_set
+import ./helpers/two_set
 
 fn suggestions(list: Str, text: Str) -> List<Suggestion> {
   WordList.new(two_set.keyboard(), list).suggest(text)

@@ -3,9 +3,9 @@
 
 import hangul { Composer, Key, Keyboard, Suggestion, WordList }
 import unicode
-import ./alphabet
-import ./marks { Marks }
-import ./two_set
+import ./helpers/alphabet
+import ./helpers/marks { Marks }
+import ./helpers/two_set
 
 // The model is given its words already separated, and searches the whole list for each one.
 type Model {

@@ -1,5 +1,5 @@
 import hangul { Composer, Key, Keyboard, Update }
-import ./two_set
+import ./helpers/two_set
 
 // Presses the keys in order, and returns all the text that they settle.
 fn press_all(edit composer: Composer, keys: Str) -> Text {

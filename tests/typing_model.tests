@@ -1,7 +1,7 @@
 // Compares a composer with a model, on runs that mix keys, backspaces and settles.
 
 import hangul { Composer, Key, Keyboard, Update }
-import ./alphabet
+import ./helpers/alphabet
 
 // The model just remembers the keystrokes that aren't settled, and looks up what they form.
 type Model { rows: List<Key>, has_double_presses: Bool, pending: List<Keystroke> = [] }
