@@ -1,5 +1,6 @@
-import hangul { Composer, Key, Keyboard, Suggestion, WordList }
+import hangul { Key, Keyboard, Suggestion, WordList }
 import ./helpers/two_set
+import ./helpers/typist { typed, typed_in_modes }
 
 fn suggestions(list: Str, text: Str) -> List<Suggestion> {
   WordList.new(two_set.keyboard(), list).suggest(text)
@@ -277,27 +278,12 @@ type LatinLetter = Char where it is 'a'..='z' | 'A'..='Z'
 test "any Latin word that's typed in Korean mode is repaired" (rest: List<LatinLetter>) {
   // Two different letters come first, so that the word isn't a sound effect.
   word = each("ab", "ak", "ha", "hk") + Text.from_chars(rest)
-  var composer = Composer.new(two_set.keyboard()), typed = ""
-  for key in word.chars { typed.add(composer.press(key).settled) }
-  typed.add(composer.settle().settled)
-  expect offers(word, "({typed}) {word}") == "{typed}>{word}"
+  mistyped = typed(word)
+  expect offers(word, "({mistyped}) {word}") == "{mistyped}>{word}"
 }
 
 // A key, the mode that the writer meant it for, and the mode that it was typed in.
 data Press { key: LatinLetter, is_meant_korean: Bool, is_typed_korean: Bool }
-
-fn written(presses: [Press], is_korean: fn(Press) -> Bool) -> Text {
-  var composer = Composer.new(two_set.keyboard()), text = ""
-  for press in presses {
-    if is_korean(press) {
-      text.add(composer.press(press.key).settled)
-    } else {
-      text.add("{composer.settle().settled}{press.key}")
-    }
-  }
-
-  text + composer.settle().settled
-}
 
 test "a word is repaired whichever of its keys were in the wrong mode" (rest: List<Press>) {
   // The first two letters differ, so that the word isn't a sound effect.
@@ -305,16 +291,18 @@ test "a word is repaired whichever of its keys were in the wrong mode" (rest: Li
     Press { key: 'r', is_meant_korean: each(false, true), is_typed_korean: each(false, true) },
     Press { key: 'k', is_meant_korean: each(false, true), is_typed_korean: each(false, true) },
   ] + rest
-  meant = written(presses, press => press.is_meant_korean)
-  typed = written(presses, press => press.is_typed_korean)
-  found = offers(meant, typed)
-  if typed == meant {
+  (keys, keyboard) = (Text.from_chars(presses.map(press => press.key)), two_set.keyboard())
+  meant = typed_in_modes(keys, keyboard, at => presses[at].is_meant_korean)
+  mistyped = typed_in_modes(keys, keyboard, at => presses[at].is_typed_korean)
+  found = offers(meant, mistyped)
+  if mistyped == meant {
     expect found == ""
-  } else if suggests_caps_lock(typed) {
+  } else if suggests_caps_lock(mistyped) {
     // Its first key may then have been shifted, which adds the same word with capitals.
     capitals: List<Text> = ["R{meant.trim_prefix("r")}", meant.upper_ascii()]
-    expect found == "{typed}>{meant}" or capitals.any(it => found == "{typed}>{meant} {typed}>{it}")
+    expect found == "{mistyped}>{meant}"
+      or capitals.any(it => found == "{mistyped}>{meant} {mistyped}>{it}")
   } else {
-    expect found == "{typed}>{meant}"
+    expect found == "{mistyped}>{meant}"
   }
 }

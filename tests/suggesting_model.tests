@@ -1,11 +1,12 @@
 // Compares suggestions with a model, on drawn tables, lists and texts. All the words of one run
 // come from three runs of keys, so that they often match each other.
 
-import hangul { Composer, Key, Keyboard, Suggestion, WordList }
+import hangul { Key, Keyboard, Suggestion, WordList }
 import unicode
 import ./helpers/alphabet
 import ./helpers/marks { Marks }
 import ./helpers/two_set
+import ./helpers/typist
 
 // The model is given its words already separated, and searches the whole list for each one.
 type Model {
@@ -178,20 +179,14 @@ fn Word.written(self, keyboard: Keyboard, stems: [Stem; 3], suffix: Str = "") ->
     :caps_lock => two_set.with_caps_lock(stem)
   }
 
-  var composer = Composer.new(keyboard), text = ""
-  for at, key in keys.char_list() {
-    is_korean = match @mode {
-      :latin => false
-      :korean | :letters_apart => true
-      :korean_then_latin => at < 2
-      :latin_then_korean => at >= 1
-    }
-
-    if not is_korean or @mode is :letters_apart { text.add(composer.settle().settled) }
-    if is_korean { text.add(composer.press(key).settled) } else { text.push_char(key) }
+  text = match @mode {
+    :latin => keys
+    :korean => typist.typed(keys, keyboard)
+    :korean_then_latin => typist.typed_in_modes(keys, keyboard, at => at < 2)
+    :latin_then_korean => typist.typed_in_modes(keys, keyboard, at => at >= 1)
+    :letters_apart => typist.typed(keys.chars.map(key => "{key}|").join(""), keyboard)
   }
 
-  text.add(composer.settle().settled)
   if @is_decomposed { unicode.nfd(text) } else { text }
 }
 
@@ -257,19 +252,13 @@ test "suggestions agree with the model when there are endings" (
   }
 
   texts = listed.flat_map(variants).map(word => (word.written(keyboard, stems, keys), word.gap))
-    + model.listed.map(entry => (entry + typed_in_korean(keyboard, keys), Gap(0)))
+    + model.listed.map(entry => (entry + typist.typed(keys, keyboard), Gap(0)))
   (list, entries) = (model.listed.join(" "), (model.endings + model.tail_letters).join("\n"))
   word_lists = [
     WordList.with_endings(keyboard, list, entries),
     WordList.with_endings(keyboard, marks.put_in(list), marks.put_in(entries)),
   ]
   expect_agreement(word_lists, model, texts, marks)
-}
-
-fn typed_in_korean(keyboard: Keyboard, keys: Str) -> Text {
-  var composer = Composer.new(keyboard), text = ""
-  for key in keys.chars { text.add(composer.press(key).settled) }
-  text + composer.settle().settled
 }
 
 fn expect_agreement(word_lists: [WordList], model: Model, texts: [(Text, Gap)], marks: Marks) {

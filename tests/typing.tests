@@ -1,18 +1,6 @@
 import hangul { Composer, Key, Keyboard, Update }
 import ./helpers/two_set
-
-// Presses the keys in order, and returns all the text that they settle.
-fn press_all(edit composer: Composer, keys: Str) -> Text {
-  var text = ""
-  for key in keys.chars { text.add(composer.press(key).settled) }
-  text
-}
-
-fn typed(keys: Str) -> Text {
-  var composer = Composer.new(two_set.keyboard())
-  text = press_all(edit composer, keys)
-  text + composer.settle().settled
-}
+import ./helpers/typist { expect_formed_and_retraced, press_all, typed }
 
 test "each keystroke reports what it settled and what's still forming" {
   var composer = Composer.new(two_set.keyboard())
@@ -80,18 +68,7 @@ test "a compound vowel that has its own key is one keystroke" {
 test "every syllable can be typed, and backspace retraces each of its keystrokes" {
   var composer = Composer.new(two_set.keyboard())
   for number in 0..two_set.syllable_count {
-    var earlier = List<Text>()
-    for key in two_set.keys_of(number).chars {
-      earlier.push(composer.forming())
-      expect composer.press(key).settled == ""
-    }
-
-    expect composer.forming() == two_set.syllable(number)
-    for forming in reverse earlier {
-      expect composer.backspace() == Update { settled: "", forming }
-    }
-
-    expect composer.backspace() is none
+    expect_formed_and_retraced(edit composer, two_set.keys_of(number), two_set.syllable(number))
   }
 }
 
