@@ -1,30 +1,25 @@
-import hangul { WordList }
 import unicode
-import ./helpers/two_set
+import ./helpers/suggester { offers }
 
 const common_endings = "에 에서 에게 엔 은 도 들 만 랑 가 를 요 ㅋ ㅠ ㄴ"
 
-// Returns each suggestion as its range of bytes and its replacement.
-fn offers(list: Str, text: Str, endings: Str = common_endings) -> Text {
-  WordList.with_endings(two_set.keyboard(), list, endings)
-    .suggest(text)
-    .map(it => "{it.start}-{it.end} {it.replacement}")
-    .join(", ")
-}
-
 test "a word is repaired with its ending" {
   (list, text) = ("내일 학교 친구 가자", "sodlf gkrrydptj clsrnfkd rkwk")
-  expect offers(list, text) == "0-5 내일, 6-15 학교에서, 16-24 친구랑, 25-29 가자"
-  expect offers(list, text, endings: "") == "0-5 내일, 25-29 가자"
+  expect offers(list, text, common_endings) == "0-5 내일, 6-15 학교에서, 16-24 친구랑, 25-29 가자"
+  expect offers(list, text) == "0-5 내일, 25-29 가자"
 }
 
 test "a repair needs a stem, and has at most three endings" {
-  expect offers("친구", "clsrnemfaksdms clsrnemfdprpaksdms dptj zz") == "0-14 친구들만은"
+  expect offers("친구", "clsrnemfaksdms clsrnemfdprpaksdms dptj zz", common_endings)
+    == "0-14 친구들만은"
 }
 
 test "a tail is one letter, and stays standalone" {
-  expect offers("진짜 슬픔 고마워", "wlsWkzzz tmfvmabb RHAKDNJDYZ wlsWkzzbb 진짴ㅋㅋ")
-    == "0-8 진짜ㅋㅋㅋ, 9-17 슬픔ㅠㅠ, 18-28 고마워요ㅋ"
+  expect offers(
+    "진짜 슬픔 고마워",
+    "wlsWkzzz tmfvmabb RHAKDNJDYZ wlsWkzzbb 진짴ㅋㅋ",
+    common_endings,
+  ) == "0-8 진짜ㅋㅋㅋ, 9-17 슬픔ㅠㅠ, 18-28 고마워요ㅋ"
 }
 
 test "a mixed tail stops a repair, and so does the dash ー" {
@@ -34,24 +29,24 @@ test "a mixed tail stops a repair, and so does the dash ー" {
 
 test "a built word is offered no replacement, and a stem may be in either language" {
   (list, text) = ("재 work PC 학교", "재가 pc를 ㅖㅊ를 PCfmf 학교dp")
-  expect offers(list, text) == "13-22 PC를, 23-28 PC를, 29-37 학교에"
-  expect offers(list, text, endings: "") == "0-6 work"
+  expect offers(list, text, common_endings) == "13-22 PC를, 23-28 PC를, 29-37 학교에"
+  expect offers(list, text) == "0-6 work"
 }
 
 test "a tail only follows Korean, and one letter is still spared" {
-  expect offers("zzz ㅋㅋ", "zzzz ㅋㅋㅋ") == "0-4 ㅋㅋㅋㅋ"
-  expect offers("zz", "ㅋㅋ") == ""
+  expect offers("zzz ㅋㅋ", "zzzz ㅋㅋㅋ", common_endings) == "0-4 ㅋㅋㅋㅋ"
+  expect offers("zz", "ㅋㅋ", common_endings) == ""
 }
 
 test "repairs come by reading, then by tail, then by stem, and each comes once" {
-  expect offers("so 내 내가 잘 짤 학교", "sork Wkfeh gkrrydps")
+  expect offers("so 내 내가 잘 짤 학교", "sork Wkfeh gkrrydps", common_endings)
     == "0-4 내가, 0-4 so가, 5-10 짤도, 5-10 잘도, 11-19 학교엔, 11-19 학교에ㄴ"
 }
 
 test "a shorter tail leads a longer stem, and equal stems come in the list's order" {
   expect offers("가나 가", "rksks", endings: "난 ㄴ") == "0-5 가난, 0-5 가나ㄴ"
-  expect offers("so 내", "sork") == "0-4 so가, 0-4 내가"
-  expect offers("내 so", "sork") == "0-4 내가, 0-4 so가"
+  expect offers("so 내", "sork", common_endings) == "0-4 so가, 0-4 내가"
+  expect offers("내 so", "sork", common_endings) == "0-4 내가, 0-4 so가"
 }
 
 test "a repair that's reached in several ways comes at its earliest place" {
@@ -60,7 +55,7 @@ test "a repair that's reached in several ways comes at its earliest place" {
 }
 
 test "a part is repaired with its ending, and a word that's built or has a repair isn't cut" {
-  expect offers("학교 라고 애 do's", "‘gkrrydp’fkrh do's가 do'srk")
+  expect offers("학교 라고 애 do's", "‘gkrrydp’fkrh do's가 do'srk", common_endings)
     == "3-10 학교에, 13-17 라고, 26-32 do's가"
 }
 
@@ -75,16 +70,16 @@ test "the ending (으)로 is read as two endings" {
 }
 
 test "a stem takes the capitals that shift left a trace of" {
-  expect offers("the", "솓rk 쏟rk 쏘ㄸrk") == "0-5 the가, 6-11 The가, 12-20 THE가"
+  expect offers("the", "솓rk 쏟rk 쏘ㄸrk", common_endings) == "0-5 the가, 6-11 The가, 12-20 THE가"
 }
 
 test "an unlisted word may be offered a listed one with an ending" {
-  expect offers("win", "windy") == "0-5 win요"
-  expect offers("win windy", "windy") == ""
+  expect offers("win", "windy", common_endings) == "0-5 win요"
+  expect offers("win windy", "windy", common_endings) == ""
 }
 
 test "a tail letter can hide a word in the wrong mode" {
-  expect offers("내 son", "내ㅜ", endings: "") == "0-6 son"
+  expect offers("내 son", "내ㅜ") == "0-6 son"
   expect offers("내 son", "내ㅜ", endings: "ㅜ") == ""
 }
 
@@ -95,7 +90,9 @@ test "endings that make a run in many ways don't multiply the work" {
 }
 
 // A word that isn't built is cut, and then its first part is offered 애.
-fn is_built(stem: Str, suffix: Str) -> Bool { offers("애 do'{stem}", "do'{stem}{suffix}") == "" }
+fn is_built(stem: Str, suffix: Str) -> Bool {
+  offers("애 do'{stem}", "do'{stem}{suffix}", common_endings) == ""
+}
 
 test is_built {
   "s", ""             => true
@@ -119,8 +116,10 @@ test is_built {
 
 test "a word is built whatever its case, curl or normal form" {
   word = each("do'sé에서ㅋ", "DO’SÉ에서ㅋ", unicode.nfd("Do'sé에서ㅋ"))
-  expect offers("애 do'sé", word) == ""
-  expect offers("애 do'sé", word, endings: "") == "0-2 애"
+  expect offers("애 do'sé", word, common_endings) == ""
+  expect offers("애 do'sé", word) == "0-2 애"
 }
 
-test "a part that's built is spared" { expect offers("재 work 애", "재가'do") == "7-9 애" }
+test "a part that's built is spared" {
+  expect offers("재 work 애", "재가'do", common_endings) == "7-9 애"
+}
