@@ -120,7 +120,7 @@ pub fn Draft.without_last(self) -> Draft? {
       some(vowel) => :open(initial, Medial { vowel })
       none => :consonant(initial)
     }
-    :closed(initial, medial, coda) => ending_in(initial, medial, coda.split().0)
+    :closed(initial, medial, coda) => open_or_closed(initial, medial, coda.split().0)
   }
 }
 
@@ -151,13 +151,13 @@ fn Draft.with_vowel(self, vowel: Vowel) -> (Draft, Draft) {
       (:empty, :open(initial, compound))
     :closed(initial, medial, coda) => {
       (kept, moved) = coda.split()
-      (ending_in(initial, medial, kept), :open(:single(moved), fresh))
+      (open_or_closed(initial, medial, kept), :open(:single(moved), fresh))
     }
     else => (self, :vowel(fresh))
   }
 }
 
-fn ending_in(initial: Initial, medial: Medial, final: Final?) -> Draft {
+fn open_or_closed(initial: Initial, medial: Medial, final: Final?) -> Draft {
   if final is some(letter) {
     :closed(initial, medial, :final(letter))
   } else {

@@ -32,7 +32,7 @@ test "a vowel takes only the last part of a final" {
   expect typed("ㅇㅓㅂㅅㅇㅓ") == "없[어]"
 }
 
-test "a double consonant is one letter" {
+test "a tense consonant is one letter" {
   expect typed("ㅇㅣㅆㅓ") == "이[써]"
   expect typed("ㅂㅏㄲㅜ") == "바[꾸]"
   expect typed("ㅎㅏㄱㄱㅛ") == "학[교]"

@@ -31,7 +31,7 @@ const finals: [Char; 27] = [
 ]
 
 const vowel_count = 21
-const ending_count = 28  // A syllable ends in one of the finals, or in none.
+const final_choices = 28  // A syllable ends in one of the finals, or in none.
 
 pub fn is_consonant(char: Char) -> Bool { initials.has(char) }
 pub fn is_vowel(char: Char) -> Bool { char is 'ㅏ'..='ㅣ' }
@@ -124,8 +124,8 @@ pub fn syllable(initial: Consonant, vowel: Vowel, final: Final?) -> Char {
 
   row = initials.find(initial) else never
   column = Int(vowel) - Int('ㅏ')
-  ending = if final is some(letter) { 1 + (finals.find(letter) else never) } else { 0 }
-  Char.of(u32(Int('가') + (row * vowel_count + column) * ending_count + ending)) else never
+  final_number = if final is some(letter) { 1 + (finals.find(letter) else never) } else { 0 }
+  Char.of(u32(Int('가') + (row * vowel_count + column) * final_choices + final_number)) else never
 }
 
 // Appends the simple letters of a character, so that 뷁 adds ㅂㅜㅔㄹㄱ. A character that isn't
@@ -136,11 +136,11 @@ pub fn spell(edit text: Text, char: Char) {
   if not is_syllable(char) { return spell_letter(edit text, char) }
 
   number = Int(char) - Int('가')
-  (row, ending) = (number / ending_count / vowel_count, number % ending_count)
-  column = number / ending_count % vowel_count
+  (row, final_number) = (number / final_choices / vowel_count, number % final_choices)
+  column = number / final_choices % vowel_count
   text.push_char(initials[row])
   spell_letter(edit text, Char.of(u32(Int('ㅏ') + column)) else never)
-  if ending > 0 { spell_letter(edit text, finals[ending - 1]) }
+  if final_number > 0 { spell_letter(edit text, finals[final_number - 1]) }
 }
 
 fn spell_letter(edit text: Text, letter: Char) {

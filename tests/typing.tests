@@ -77,9 +77,9 @@ fn expect_round_trip(numbers: [two_set.SyllableNumber]) {
   expect typed(keys) == numbers.map(two_set.syllable).join("")
 }
 
-test "every ending keeps its place before every initial" {
-  for ending in 0..28 {
-    for initial in 0..19 { expect_round_trip([ending, initial * 588]) }
+test "every final keeps its place before every initial" {
+  for final in 0..28 {
+    for initial in 0..19 { expect_round_trip([final, initial * 588]) }
   }
 }
 

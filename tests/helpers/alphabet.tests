@@ -13,12 +13,12 @@ fn entries(line: Str) -> List<(Char, Text)> {
 }
 
 fn syllables() -> List<(Char, Text)> {
-  endings = [Text()] + entries(finals).map(entry => entry.1)
+  final_choices = [Text()] + entries(finals).map(entry => entry.1)
   var all = List<(Char, Text)>()
   for (_, initial) in entries(initials) {
     for (_, vowel) in entries(vowels) {
-      for ending in endings {
-        all.push((Char.of(u32(0xAC00 + all.size)) else never, "{initial}{vowel}{ending}"))
+      for final in final_choices {
+        all.push((Char.of(u32(0xAC00 + all.size)) else never, "{initial}{vowel}{final}"))
       }
     }
   }
