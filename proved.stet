@@ -1,9 +1,9 @@
 // Rules that compare several calls. Each one makes the real calls.
 
 import ./src/composer { Composer }
+import ./src/invisible_marks
 import ./src/keyboard { Key, Keyboard }
 import ./src/proofs/joins
-import ./src/proofs/marks
 import ./src/spelling { spelled, spelled_plainly }
 import ./src/word_list { Suggestion, WordList, no_offer_touches_a_listed_word, vocabulary }
 import ./src/word_rules {
@@ -211,7 +211,7 @@ proof fn what_counts_as_listed_is_left_whole(word_list: WordList, text: Str, wor
     no_offer_touches_a_listed_word(word_list, text, word, span, suggestion)
   }
 
-  marks.spans_stay_apart(keyboard, text)
+  invisible_marks.spans_stay_apart(keyboard, text)
 }
 
 spec fn has_entry(keyboard: Keyboard, text: Str, entry: Str) -> Bool {
@@ -260,7 +260,7 @@ pub proof fn suggestions_never_overlap(word_list: WordList, text: Str) {
     }
   }
 
-  marks.spans_stay_apart(vocabulary(word_list).keyboard, text)
+  invisible_marks.spans_stay_apart(vocabulary(word_list).keyboard, text)
 }
 
 // A tool can always make the edit, since a suggestion's range is whole characters of its text.
@@ -271,28 +271,34 @@ pub proof fn a_suggestion_covers_whole_characters(word_list: WordList, text: Str
       and text.is_boundary(suggestion.end)
   }
 
-  marks.offsets_lead_to_the_visible_bytes(vocabulary(word_list).keyboard, text, 0)
-  marks.offsets_rise(vocabulary(word_list).keyboard, text, 0)
+  invisible_marks.offsets_lead_to_the_visible_bytes(vocabulary(word_list).keyboard, text, 0)
+  invisible_marks.offsets_rise(vocabulary(word_list).keyboard, text, 0)
 }
 
 // Putting in a soft hyphen or a word joiner that has no key leaves the visible text as it was.
-pub proof fn a_mark_is_not_seen(rows: [Key], text: Str, at: Size, mark: Char, marked: Str) {
-  require mark is '\u{ad}' | '\u{2060}', every row in rows { row.key != mark }
+pub proof fn an_invisible_mark_is_not_seen(
+  rows: [Key],
+  text: Str,
+  at: Size,
+  invisible: Char,
+  longer: Str,
+) {
+  require invisible is '\u{ad}' | '\u{2060}', every row in rows { row.key != invisible }
   require text.is_boundary(at)
-  require utf8_chars(marked) == utf8_chars(text[..at]) + [Int(mark)] + utf8_chars(text[at..])
+  require utf8_chars(longer) == utf8_chars(text[..at]) + [Int(invisible)] + utf8_chars(text[at..])
 
   claim if Keyboard.new(rows) returns keyboard {
-    visible_text(keyboard, marked) == visible_text(keyboard, text)
+    visible_text(keyboard, longer) == visible_text(keyboard, text)
   }
 
   utf8_chars_cut(text, at)
   if Keyboard.new(rows) returns keyboard {
-    utf8_back(visible_text(keyboard, marked), visible_text(keyboard, text))
+    utf8_back(visible_text(keyboard, longer), visible_text(keyboard, text))
   }
 }
 
 // If two texts differ only in their invisible marks, any word or part has the same offers in both.
-pub proof fn marks_change_no_offer(
+pub proof fn invisible_marks_change_no_offer(
   word_list: WordList,
   text: Str,
   other: Str,
@@ -309,6 +315,6 @@ pub proof fn marks_change_no_offer(
 
   claim word_list.suggest(text).has(offer) == word_list.suggest(other).has(moved)
 
-  marks.offsets_rise(keyboard, text, 0)
-  marks.offsets_rise(keyboard, other, 0)
+  invisible_marks.offsets_rise(keyboard, text, 0)
+  invisible_marks.offsets_rise(keyboard, other, 0)
 }

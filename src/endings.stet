@@ -3,11 +3,11 @@
 part proofs/endings
 
 import ./index { Form, Index }
+import ./invisible_marks
 import ./keyboard { Keyboard }
 import ./letters
 import ./proofs/joins
 import ./spelling { spelled }
-import ./visible
 import ./word_rules { as_read, is_built_on, is_built_with, is_run_of_endings }
 import ./words { Span }
 
@@ -52,7 +52,7 @@ pub fn Endings.read(keyboard: Keyboard, given: Str) -> Endings fails BadEnding {
   claim if succeeds { word_rules.are_the_words_of(keyboard, result.entries, seen) }
 
   var endings = Endings.empty()
-  text = visible.text(keyboard, given)
+  text = invisible_marks.strip(keyboard, given)
   spans = words.find(keyboard, text)
   for done, span in spans {
     invariant endings.entries.size == done
@@ -71,7 +71,7 @@ pub fn Endings.read(keyboard: Keyboard, given: Str) -> Endings fails BadEnding {
       // The bad entry is this one, and each entry that starts before it has been tried.
       prove word_rules.is_bad_entry(keyboard, text, span)
         and every other in spans { other.start >= span.start or spans[..done].has(other) }
-      fail BadEnding { offset: visible.offsets(keyboard, given)[span.start] }
+      fail BadEnding { offset: invisible_marks.given_offsets(keyboard, given)[span.start] }
     }
 
     endings.add(entry)

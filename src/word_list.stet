@@ -6,12 +6,11 @@ part word_list/suggestions, word_list/offers, word_list/repairs, word_list/liste
 
 import ./endings { BadEnding, Built, Endings }
 import ./index { Form, Index, has_no_repeats }
+import ./invisible_marks
 import ./keyboard { Keyboard }
 import ./offer_rules { Vocabulary }
 import ./proofs/joins
-import ./proofs/marks
 import ./spelling { spelled }
-import ./visible
 import ./word_rules {
   are_the_words_of, as_read, folded, has_no_bad_entry_before, is_built_on, is_first_bad_entry,
   is_form_of, is_given_at, is_reading_of, is_whole_part, is_whole_word, keystrokes_of, modes_of,
@@ -83,7 +82,7 @@ fn WordList.read(keyboard: Keyboard, given: Str, take endings: Endings) -> WordL
   claim are_the_words_of(keyboard, result.entries, visible_text(keyboard, given))
 
   var word_list = WordList { keyboard, endings }
-  list = visible.text(keyboard, given)
+  list = invisible_marks.strip(keyboard, given)
   spans = words.find(keyboard, list)
   for done, span in spans {
     invariant identical(word_list.keyboard, keyboard) and word_list.entries.size == done

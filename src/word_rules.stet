@@ -47,7 +47,7 @@ pub spec fn visible_offsets_from(keyboard: Keyboard, given: Str, from: Int) -> [
 }
 
 // The bytes from `start` to `end` of the given text run from the first character of a span of the
-// visible text to its last. So they take in the marks between those, and none outside.
+// visible text to its last. So they take in the invisible marks between those, and no others.
 pub spec fn is_given_at(keyboard: Keyboard, given: Str, span: Span, start: Int, end: Int) -> Bool {
   offsets = visible_offsets(keyboard, given)
   span.end <= offsets.size and start == offsets[span.start] and end == offsets[span.end - 1] + 1
@@ -63,8 +63,8 @@ pub spec fn is_whole_word(keyboard: Keyboard, text: Str, start: Int, end: Int) -
     and every at in start..end { is_in_a_word(keyboard, text, at) }
 }
 
-// Letters and keys are always in a word. So is a mark that follows a word's character, and an
-// apostrophe that follows one and has a letter or a key after it.
+// Letters and keys are always in a word. So is a combining mark that follows a word's character,
+// and an apostrophe that follows one and has a letter or a key after it.
 pub spec fn is_in_a_word(keyboard: Keyboard, text: Str, at: Int) -> Bool {
   decreases at + 1
 
@@ -72,7 +72,7 @@ pub spec fn is_in_a_word(keyboard: Keyboard, text: Str, at: Int) -> Bool {
   follows_word = is_in_a_word(keyboard, text, at - 1)
   (char, size) = text.decode_char(at) else return follows_word  // It's a later byte of a character.
   is_letter_or_key(keyboard, char)
-    or follows_word and is_mark(char)
+    or follows_word and is_combining_mark(char)
     or follows_word and is_apostrophe(char) and has_letter_or_key_at(keyboard, text, at + size)
 }
 
@@ -91,7 +91,9 @@ spec fn is_letter_or_key(keyboard: Keyboard, char: Char) -> Bool {
       and not unicode.is_default_ignorable(char)
 }
 
-spec fn is_mark(char: Char) -> Bool { unicode.category(char) is :nonspacing_mark | :spacing_mark }
+spec fn is_combining_mark(char: Char) -> Bool {
+  unicode.category(char) is :nonspacing_mark | :spacing_mark
+}
 
 // The bytes from `start` to `end` are one of the pieces that are left when a word is cut at each
 // apostrophe that has no key. A word without such an apostrophe has no parts.

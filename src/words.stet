@@ -23,7 +23,7 @@ pub fn Span.of(self, text: Str) -> Str {
 
 // Returns each run of letters and of the keyboard's keys. An apostrophe inside one is part of it,
 // so that "don't" is one word. A combining mark belongs to the character before it, so the
-// invisible one that ends ❤️ doesn't start a word.
+// variation selector that ends ❤️ doesn't start a word.
 pub fn find(keyboard: Keyboard, text: Str) -> List<Span> {
   claim every span in result { span.fits(text) }
   claim every span: Span {
@@ -52,7 +52,9 @@ pub fn find(keyboard: Keyboard, text: Str) -> List<Span> {
 
     proof word_rules.bytes_go_together(keyboard, text, at)
     follows_word = word?.end == at
-    if keyboard.letter(char) is not none or is_letter(char) or follows_word and is_mark(char) {
+    if keyboard.letter(char) is not none
+        or is_letter(char)
+        or follows_word and is_combining_mark(char) {
       word = Span { start: word?.start else at, end: at + size }
     } else if word is some(span) and not (follows_word and is_apostrophe(char)) {
       spans.push(span)
@@ -123,7 +125,9 @@ fn is_letter(char: Char) -> Bool {
   unicode.is_letter(char) and char is not ('ℹ' | 'ㆍ') and not unicode.is_default_ignorable(char)
 }
 
-fn is_mark(char: Char) -> Bool { unicode.category(char) is :nonspacing_mark | :spacing_mark }
+fn is_combining_mark(char: Char) -> Bool {
+  unicode.category(char) is :nonspacing_mark | :spacing_mark
+}
 
 fn is_apostrophe(char: Char) -> Bool { char is '\'' | '’' }
 

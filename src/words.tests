@@ -45,7 +45,7 @@ test "an accent or an inner apostrophe doesn't split a word" {
   expect words_in("'don't' 애ㅜ’ㅅ a''b") == ["don't", "애ㅜ’ㅅ", "a", "b"]
 }
 
-test "a mark that isn't on a letter is no part of a word" {
+test "a combining mark that isn't on a letter is no part of a word" {
   expect words_in("\u{301}a \u{301}\u{301} b'\u{301}c") == ["a", "b", "c"]
   expect words_in("a\u{301}\u{302}'b") == ["a\u{301}\u{302}'b"]
 }

@@ -1,7 +1,7 @@
 import hangul { BadEnding, Key, Keyboard, WordList }
 import unicode
 import ./helpers/alphabet
-import ./helpers/marks { Marks }
+import ./helpers/invisible_runs { InvisibleRuns }
 import ./helpers/two_set
 
 // Returns the offset at which a text of endings is refused.
@@ -36,9 +36,10 @@ test "endings are split as words are, so punctuation that has a key is part of a
 const pieces: List<Text> = ["에", "ㅋ", " 서", " ㅋ", " ", "s", "’", "\u{301}", "\u{1112}\u{1161}"]
 type Piece = Int where 0 <= it < 9
 
-test "invisible marks only move a refusal" (drawn: List<Piece>, marks: Marks) {
+test "invisible marks only move a refusal" (drawn: List<Piece>, invisible: InvisibleRuns) {
   text = drawn.map(piece => pieces[piece]).join("")
-  expect refusal(marks.put_in(text)) == refusal(text).map(offset => marks.moved_start(text, offset))
+  expect refusal(invisible.put_in(text))
+    == refusal(text).map(offset => invisible.moved_start(text, offset))
 }
 
 test "the only letters that are entries by themselves are syllables and simple standalone ones" {

@@ -6,28 +6,28 @@ import ./helpers/two_set
 const shy = '\u{ad}'   // A soft hyphen.
 const wj = '\u{2060}'  // A word joiner.
 
-test "a mark doesn't split a listed word" {
+test "an invisible mark doesn't split a listed word" {
   expect offers("rocket 개", "ro{shy}cket ro{wj}cket") == ""
 }
 
-test "a suggestion covers the marks inside its word, and none outside" {
+test "a suggestion covers the invisible marks inside its word, and none outside" {
   expect offers("고마워", "rhak{wj}dnj") == "0-10 고마워"
   expect offers("고마워", "{wj}rhak{wj}{shy}dnj{wj}!") == "3-15 고마워"
   expect offers("고마워", "{shy}{wj} {wj}") == ""
 }
 
-test "a mark beside an apostrophe changes neither the word nor its parts" {
+test "an invisible mark beside an apostrophe changes neither the word nor its parts" {
   expect offers("do's 애 안녕", "do{wj}'{wj}s") == ""
   expect offers("do's 애 안녕", "‘{wj}dkssud{wj}’{wj}이라고") == "6-12 안녕"
   expect offers("안녕 이라고", "dkssud{shy}’{shy}dlfkrh") == "0-6 안녕, 13-19 이라고"
 }
 
-test "a mark doesn't keep an accent from its letter, or the parts of a syllable apart" {
+test "an invisible mark splits neither a letter from its accent nor the parts of a syllable" {
   expect offers("roé 개", "ro{shy}e{shy}\u{301}") == ""
   expect offers("\u{1112}{wj}\u{1161}{wj}\u{11ab}", "gks") == "0-3 한"
 }
 
-test "a listed word is read and offered without its marks" {
+test "a listed word is read and offered without its invisible marks" {
   expect offers("ro{shy}cket", "개찯ㅅ 찯ㅅ") == "0-9 rocket"
 }
 
@@ -50,16 +50,16 @@ test "other blanks still separate words" {
   }
 }
 
-test "a mark that has a key is a keystroke, and the other mark is still invisible" {
+test "a soft hyphen or a word joiner that has a key is a keystroke, and the other is invisible" {
   soft_hyphen = [Key { key: shy, letter: 'ㅏ' }]
   expect offers("가", "r{shy}", extra_rows: soft_hyphen) == "0-3 가"
   expect offers("가", "r{wj}{shy}{wj}", extra_rows: soft_hyphen) == "0-6 가"
   expect offers("가", "r{shy}{wj}{shy}", extra_rows: [Key { key: wj, letter: 'ㅏ' }]) == "0-6 가"
 }
 
-test "typing a mark ends the syllable, and keeps the mark" {
-  mark = each(shy, wj)
+test "typing a soft hyphen or a word joiner ends the syllable, and keeps the character" {
+  key = each(shy, wj)
   var composer = Composer.new(two_set.keyboard())
   expect composer.press('r') == Update { settled: "", forming: "ㄱ" }
-  expect composer.press(mark) == Update { settled: "ㄱ{mark}", forming: "" }
+  expect composer.press(key) == Update { settled: "ㄱ{key}", forming: "" }
 }

@@ -4,7 +4,7 @@
 import hangul { Key, Keyboard, Suggestion, WordList }
 import unicode
 import ./helpers/alphabet
-import ./helpers/marks { Marks }
+import ./helpers/invisible_runs { InvisibleRuns }
 import ./helpers/two_set
 import ./helpers/typist
 
@@ -200,15 +200,15 @@ test "suggestions agree with the model" (
   stems: [Stem; 3],
   listed: Words,
   others: Words,
-  marks: Marks,
+  invisible: InvisibleRuns,
 ) {
   keyboard = Keyboard.new(layout.rows())
   model = Model { rows: layout.rows(), listed: listed.map(word => word.written(keyboard, stems)) }
   list = listed.map(word => word.written(keyboard, stems) + gaps[word.gap]).join("")
   texts =
     (others + listed.flat_map(variants)).map(word => (word.written(keyboard, stems), word.gap))
-  word_lists = [WordList.new(keyboard, list), WordList.new(keyboard, marks.put_in(list))]
-  expect_agreement(word_lists, model, texts, marks)
+  word_lists = [WordList.new(keyboard, list), WordList.new(keyboard, invisible.put_in(list))]
+  expect_agreement(word_lists, model, texts, invisible)
 }
 
 const endings: List<Text> = ["가", "각", "가가", "과", "사"]
@@ -227,7 +227,7 @@ test "suggestions agree with the model when there are endings" (
   lacks_ending: [Bool; 5],
   lacks_tail_letter: [Bool; 3],
   lists_longer_words: Bool,
-  marks: Marks,
+  invisible: InvisibleRuns,
 ) {
   keyboard = Keyboard.new(layout.rows())
   keys = suffix.map(piece => suffix_pieces[piece]).join("")
@@ -256,12 +256,17 @@ test "suggestions agree with the model when there are endings" (
   (list, entries) = (model.listed.join(" "), (model.endings + model.tail_letters).join("\n"))
   word_lists = [
     WordList.with_endings(keyboard, list, entries),
-    WordList.with_endings(keyboard, marks.put_in(list), marks.put_in(entries)),
+    WordList.with_endings(keyboard, invisible.put_in(list), invisible.put_in(entries)),
   ]
-  expect_agreement(word_lists, model, texts, marks)
+  expect_agreement(word_lists, model, texts, invisible)
 }
 
-fn expect_agreement(word_lists: [WordList], model: Model, texts: [(Text, Gap)], marks: Marks) {
+fn expect_agreement(
+  word_lists: [WordList],
+  model: Model,
+  texts: [(Text, Gap)],
+  invisible: InvisibleRuns,
+) {
   var text = "", expected = List<Suggestion>()
   var previous = "r"
   for (alone, gap) in texts {
@@ -277,13 +282,13 @@ fn expect_agreement(word_lists: [WordList], model: Model, texts: [(Text, Gap)], 
   // Invisible marks in the text move the offsets, and change nothing else.
   moved = expected.map(it => Suggestion {
     ..it,
-    start: marks.moved_start(text, it.start),
-    end: marks.moved_end(text, it.end),
+    start: invisible.moved_start(text, it.start),
+    end: invisible.moved_end(text, it.end),
   })
 
   for word_list in word_lists {
     expect word_list.suggest(text) == expected
-    expect word_list.suggest(marks.put_in(text)) == moved
+    expect word_list.suggest(invisible.put_in(text)) == moved
 
     // Whatever the model says, a writer who accepts a repair is never asked to change it again.
     for suggestion in expected { expect word_list.suggest(suggestion.replacement).is_empty() }

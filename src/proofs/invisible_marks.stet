@@ -1,8 +1,6 @@
 // Lemmas about how a text and its visible text line up.
 
-import /src/keyboard { Keyboard }
-import /src/word_rules { is_visible, visible_offsets, visible_offsets_from, visible_text }
-import /src/words { Span }
+part of invisible_marks
 
 proof fn visible_text_join(keyboard: Keyboard, whole: Str, first: Str, second: Str) {
   require whole.bytes == first.bytes + second.bytes
@@ -51,7 +49,7 @@ pub proof fn offsets_lead_to_the_visible_bytes(keyboard: Keyboard, given: Str, f
   }
 }
 
-// Each offset is further on than the one before, and there's one for every byte if no mark was left
+// Each offset is further on than the one before, and there's one for every byte if nothing was left
 // out.
 pub proof fn offsets_rise(keyboard: Keyboard, given: Str, from: Int) {
   require 0 <= from <= given.size

@@ -1,12 +1,14 @@
 // Leaves out the invisible marks that tell a balloon where its lines may break. Words are found in
 // what's left, and their offsets are then taken back to the text as it was given.
 
+part proofs/invisible_marks
+
 import ./keyboard { Keyboard }
-import ./proofs/marks
-import ./word_rules { is_visible, visible_offsets, visible_text }
+import ./word_rules { is_visible, visible_offsets, visible_offsets_from, visible_text }
+import ./words { Span }
 
 // Returns a text without its invisible marks.
-pub fn text(keyboard: Keyboard, given: Str) -> Text {
+pub fn strip(keyboard: Keyboard, given: Str) -> Text {
   claim result == visible_text(keyboard, given)
 
   proof word_rules.chars_have_their_codes(given)
@@ -31,15 +33,14 @@ pub fn text(keyboard: Keyboard, given: Str) -> Text {
 }
 
 // Returns, for each byte of the visible text, its offset in the text as it was given.
-pub fn offsets(keyboard: Keyboard, given: Str) -> List<Size> {
+pub fn given_offsets(keyboard: Keyboard, given: Str) -> List<Size> {
   claim result == visible_offsets(keyboard, given)
   claim result.size == visible_text(keyboard, given).size
 
-  proof marks.offsets_lead_to_the_visible_bytes(keyboard, given, 0)
+  proof offsets_lead_to_the_visible_bytes(keyboard, given, 0)
   var found = List<Size>(), at: Size = 0
   while given.decode_char(at) is some((char, size)) {
-    invariant found + word_rules.visible_offsets_from(keyboard, given, at)
-      == visible_offsets(keyboard, given)
+    invariant found + visible_offsets_from(keyboard, given, at) == visible_offsets(keyboard, given)
 
     if not is_invisible(keyboard, char) {
       spec before = found
