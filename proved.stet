@@ -214,26 +214,26 @@ proof fn what_counts_as_listed_is_left_whole(word_list: WordList, text: Str, wor
   invisible_marks.spans_stay_apart(keyboard, text)
 }
 
-spec fn has_entry(keyboard: Keyboard, text: Str, entry: Str) -> Bool {
+spec fn has_entry(keyboard: Keyboard, given: Str, entry: Str) -> Bool {
   any span: Span {
-    is_word_of(keyboard, text, span) and entry == word_at(keyboard, text, span)
+    is_word_of(keyboard, given, span) and entry == word_at(keyboard, given, span)
   }
 }
 
 // A span's offsets are in the visible text, here and in the next two functions.
-spec fn is_word_of(keyboard: Keyboard, text: Str, span: Span) -> Bool {
-  is_whole_word(keyboard, visible_text(keyboard, text), span.start, span.end)
+spec fn is_word_of(keyboard: Keyboard, given: Str, span: Span) -> Bool {
+  is_whole_word(keyboard, visible_text(keyboard, given), span.start, span.end)
 }
 
-spec fn word_at(keyboard: Keyboard, text: Str, span: Span) -> Text {
-  require is_word_of(keyboard, text, span)
+spec fn word_at(keyboard: Keyboard, given: Str, span: Span) -> Text {
+  require is_word_of(keyboard, given, span)
 
-  as_read(keyboard, visible_text(keyboard, text)[span.start..span.end])
+  as_read(keyboard, visible_text(keyboard, given)[span.start..span.end])
 }
 
 // In the text as it was given, the suggestion ends before the word or starts after it.
-spec fn is_clear_of(keyboard: Keyboard, text: Str, word: Span, suggestion: Suggestion) -> Bool {
-  offsets = visible_offsets(keyboard, text)
+spec fn is_clear_of(keyboard: Keyboard, given: Str, word: Span, suggestion: Suggestion) -> Bool {
+  offsets = visible_offsets(keyboard, given)
   word.end <= offsets.size
     and (suggestion.end < offsets[word.start] or offsets[word.end - 1] + 1 < suggestion.start)
 }

@@ -45,31 +45,34 @@ pub fn Endings.empty() -> Endings {
 }
 
 pub fn Endings.read(keyboard: Keyboard, given: Str) -> Endings fails BadEnding {
-  spec seen = word_rules.visible_text(keyboard, given)
+  spec visible_endings = word_rules.visible_text(keyboard, given)
 
-  claim succeeds == word_rules.has_no_bad_entry_before(keyboard, seen, seen.size)
+  claim succeeds
+    == word_rules.has_no_bad_entry_before(keyboard, visible_endings, visible_endings.size)
   claim if fails BadEnding { offset } { word_rules.is_first_bad_entry(keyboard, given, offset) }
-  claim if succeeds { word_rules.are_the_words_of(keyboard, result.entries, seen) }
+  claim if succeeds {
+    word_rules.are_the_words_of(keyboard, result.entries, visible_endings)
+  }
 
   var endings = Endings.empty()
-  text = invisible_marks.strip(keyboard, given)
-  spans = words.find(keyboard, text)
+  visible = invisible_marks.strip(keyboard, given)
+  spans = words.find(keyboard, visible)
   for done, span in spans {
     invariant endings.entries.size == done
 
     // The entries so far are all good.
     invariant every earlier in spans[..done] {
-      not word_rules.is_bad_entry(keyboard, text, earlier)
+      not word_rules.is_bad_entry(keyboard, visible, earlier)
     }
 
     invariant every at in 0..done {
-      endings.entries[at] == as_read(keyboard, text[spans[at].start..spans[at].end])
+      endings.entries[at] == as_read(keyboard, visible[spans[at].start..spans[at].end])
     }
 
-    entry = words.normalize(keyboard, span.of(text))
+    entry = words.normalize(keyboard, span.of(visible))
     if not is_ending(entry) and not is_tail_letter(entry) {
       // The bad entry is this one, and each entry that starts before it has been tried.
-      prove word_rules.is_bad_entry(keyboard, text, span)
+      prove word_rules.is_bad_entry(keyboard, visible, span)
         and every other in spans { other.start >= span.start or spans[..done].has(other) }
       fail BadEnding { offset: invisible_marks.given_offsets(keyboard, given)[span.start] }
     }

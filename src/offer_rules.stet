@@ -54,19 +54,20 @@ pub spec fn Vocabulary.may_cut(self, word: Str) -> Bool {
 }
 
 // The suggestion covers the word, or a whole part of it if it's cut, and repairs what it covers.
-pub spec fn Vocabulary.is_fair_for(self, suggestion: Suggestion, text: Str, word: Span) -> Bool {
-  require word.end <= text.size, text.is_boundary(word.start), text.is_boundary(word.end)
+pub spec fn Vocabulary.is_fair_for(self, suggestion: Suggestion, visible: Str, word: Span) -> Bool {
+  require word.end <= visible.size, visible.is_boundary(word.start), visible.is_boundary(word.end)
 
   (start, end) = (suggestion.start, suggestion.end)
   (start == word.start and end == word.end
-      or is_whole_part(@keyboard, text, word, start, end)
-        and @may_cut(as_read(@keyboard, text[word.start..word.end])))
-    and @is_repair_of_word(suggestion.replacement, as_read(@keyboard, text[start..end]))
+      or is_whole_part(@keyboard, visible, word, start, end)
+        and @may_cut(as_read(@keyboard, visible[word.start..word.end])))
+    and @is_repair_of_word(suggestion.replacement, as_read(@keyboard, visible[start..end]))
 }
 
-pub spec fn Vocabulary.is_fair(self, suggestion: Suggestion, text: Str) -> Bool {
+pub spec fn Vocabulary.is_fair(self, suggestion: Suggestion, visible: Str) -> Bool {
   any word: Span {
-    is_whole_word(@keyboard, text, word.start, word.end) and @is_fair_for(suggestion, text, word)
+    is_whole_word(@keyboard, visible, word.start, word.end)
+      and @is_fair_for(suggestion, visible, word)
   }
 }
 

@@ -82,15 +82,15 @@ fn WordList.read(keyboard: Keyboard, given: Str, take endings: Endings) -> WordL
   claim are_the_words_of(keyboard, result.entries, visible_text(keyboard, given))
 
   var word_list = WordList { keyboard, endings }
-  list = invisible_marks.strip(keyboard, given)
-  spans = words.find(keyboard, list)
+  visible = invisible_marks.strip(keyboard, given)
+  spans = words.find(keyboard, visible)
   for done, span in spans {
     invariant identical(word_list.keyboard, keyboard) and word_list.entries.size == done
     invariant every at in 0..done {
-      word_list.entries[at] == as_read(keyboard, list[spans[at].start..spans[at].end])
+      word_list.entries[at] == as_read(keyboard, visible[spans[at].start..spans[at].end])
     }
 
-    word_list.add(words.normalize(keyboard, span.of(list)))
+    word_list.add(words.normalize(keyboard, span.of(visible)))
   }
 
   word_list

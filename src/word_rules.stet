@@ -54,31 +54,33 @@ pub spec fn is_given_at(keyboard: Keyboard, given: Str, span: Span, start: Int, 
 }
 
 // The bytes from `start` to `end` are a word, and the bytes on either side aren't part of one.
-pub spec fn is_whole_word(keyboard: Keyboard, text: Str, start: Int, end: Int) -> Bool {
-  0 <= start < end <= text.size
-    and text.is_boundary(start)
-    and text.is_boundary(end)
-    and not is_in_a_word(keyboard, text, start - 1)
-    and not is_in_a_word(keyboard, text, end)
-    and every at in start..end { is_in_a_word(keyboard, text, at) }
+pub spec fn is_whole_word(keyboard: Keyboard, visible: Str, start: Int, end: Int) -> Bool {
+  0 <= start < end <= visible.size
+    and visible.is_boundary(start)
+    and visible.is_boundary(end)
+    and not is_in_a_word(keyboard, visible, start - 1)
+    and not is_in_a_word(keyboard, visible, end)
+    and every at in start..end { is_in_a_word(keyboard, visible, at) }
 }
 
 // Letters and keys are always in a word. So is a combining mark that follows a word's character,
 // and an apostrophe that follows one and has a letter or a key after it.
-pub spec fn is_in_a_word(keyboard: Keyboard, text: Str, at: Int) -> Bool {
+pub spec fn is_in_a_word(keyboard: Keyboard, visible: Str, at: Int) -> Bool {
   decreases at + 1
 
-  if not (0 <= at < text.size) { return false }
-  follows_word = is_in_a_word(keyboard, text, at - 1)
-  (char, size) = text.decode_char(at) else return follows_word  // It's a later byte of a character.
+  if not (0 <= at < visible.size) { return false }
+  follows_word = is_in_a_word(keyboard, visible, at - 1)
+
+  // A later byte of a character goes with the byte before it.
+  (char, size) = visible.decode_char(at) else return follows_word
   is_letter_or_key(keyboard, char)
     or follows_word and is_combining_mark(char)
-    or follows_word and is_apostrophe(char) and has_letter_or_key_at(keyboard, text, at + size)
+    or follows_word and is_apostrophe(char) and has_letter_or_key_at(keyboard, visible, at + size)
 }
 
-pub spec fn has_letter_or_key_at(keyboard: Keyboard, text: Str, at: Int) -> Bool {
-  0 <= at < text.size
-    and text.decode_char(at) is some((char, _))
+pub spec fn has_letter_or_key_at(keyboard: Keyboard, visible: Str, at: Int) -> Bool {
+  0 <= at < visible.size
+    and visible.decode_char(at) is some((char, _))
     and is_letter_or_key(keyboard, char)
 }
 
@@ -97,22 +99,28 @@ spec fn is_combining_mark(char: Char) -> Bool {
 
 // The bytes from `start` to `end` are one of the pieces that are left when a word is cut at each
 // apostrophe that has no key. A word without such an apostrophe has no parts.
-pub spec fn is_whole_part(keyboard: Keyboard, text: Str, word: Span, start: Int, end: Int) -> Bool {
+pub spec fn is_whole_part(
+  keyboard: Keyboard,
+  visible: Str,
+  word: Span,
+  start: Int,
+  end: Int,
+) -> Bool {
   word.start <= start < end <= word.end
     and end - start < word.end - word.start
-    and text.is_boundary(start)
-    and text.is_boundary(end)
-    and (start == word.start or is_in_a_cut(keyboard, text, start - 1))
-    and (end == word.end or is_in_a_cut(keyboard, text, end))
-    and every at in start..end { not is_in_a_cut(keyboard, text, at) }
+    and visible.is_boundary(start)
+    and visible.is_boundary(end)
+    and (start == word.start or is_in_a_cut(keyboard, visible, start - 1))
+    and (end == word.end or is_in_a_cut(keyboard, visible, end))
+    and every at in start..end { not is_in_a_cut(keyboard, visible, at) }
 }
 
 // The byte belongs to an apostrophe that has no key.
-pub spec fn is_in_a_cut(keyboard: Keyboard, text: Str, at: Int) -> Bool {
+pub spec fn is_in_a_cut(keyboard: Keyboard, visible: Str, at: Int) -> Bool {
   decreases at + 1
 
-  if not (0 <= at < text.size) { return false }
-  (char, _) = text.decode_char(at) else return is_in_a_cut(keyboard, text, at - 1)
+  if not (0 <= at < visible.size) { return false }
+  (char, _) = visible.decode_char(at) else return is_in_a_cut(keyboard, visible, at - 1)
   is_apostrophe(char) and keyboard.letter(char) is none
 }
 
@@ -121,17 +129,17 @@ pub spec fn as_read(keyboard: Keyboard, word: Str) -> Text {
   if keyboard.letter('’') is none { unicode.nfc(word).replace("’", "'") } else { unicode.nfc(word) }
 }
 
-// The entries are the words of `text` as they're read, with none added and none left out.
-pub spec fn are_the_words_of(keyboard: Keyboard, entries: [Text], text: Str) -> Bool {
+// The entries are the words of `visible` as they're read, with none added and none left out.
+pub spec fn are_the_words_of(keyboard: Keyboard, entries: [Text], visible: Str) -> Bool {
   (every entry in entries {
     any span: Span {
-      is_whole_word(keyboard, text, span.start, span.end)
-        and entry == as_read(keyboard, text[span.start..span.end])
+      is_whole_word(keyboard, visible, span.start, span.end)
+        and entry == as_read(keyboard, visible[span.start..span.end])
     }
   })
     and every span: Span {
-      if is_whole_word(keyboard, text, span.start, span.end) {
-        entries.has(as_read(keyboard, text[span.start..span.end]))
+      if is_whole_word(keyboard, visible, span.start, span.end) {
+        entries.has(as_read(keyboard, visible[span.start..span.end]))
       }
     }
 }
@@ -188,24 +196,24 @@ pub spec fn ends_in_korean(text: [u8]) -> Bool {
 }
 
 // The span is a word of a text of endings, and it's neither an ending nor a tail letter.
-pub spec fn is_bad_entry(keyboard: Keyboard, text: Str, span: Span) -> Bool {
-  if not is_whole_word(keyboard, text, span.start, span.end) { return false }
-  entry = as_read(keyboard, text[span.start..span.end])
+pub spec fn is_bad_entry(keyboard: Keyboard, visible: Str, span: Span) -> Bool {
+  if not is_whole_word(keyboard, visible, span.start, span.end) { return false }
+  entry = as_read(keyboard, visible[span.start..span.end])
   not is_ending(entry) and not is_tail_letter(entry)
 }
 
-pub spec fn has_no_bad_entry_before(keyboard: Keyboard, text: Str, offset: Int) -> Bool {
+pub spec fn has_no_bad_entry_before(keyboard: Keyboard, visible: Str, offset: Int) -> Bool {
   every span: Span {
-    span.start >= offset or not is_bad_entry(keyboard, text, span)
+    span.start >= offset or not is_bad_entry(keyboard, visible, span)
   }
 }
 
 // The first bad entry of the visible text starts at this offset of the text as it was given.
 pub spec fn is_first_bad_entry(keyboard: Keyboard, given: Str, offset: Int) -> Bool {
-  text = visible_text(keyboard, given)
+  visible = visible_text(keyboard, given)
   any span: Span {
-    is_bad_entry(keyboard, text, span)
-      and has_no_bad_entry_before(keyboard, text, span.start)
+    is_bad_entry(keyboard, visible, span)
+      and has_no_bad_entry_before(keyboard, visible, span.start)
       and visible_offsets(keyboard, given).get(span.start) == offset
   }
 }

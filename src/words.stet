@@ -8,49 +8,50 @@ import ./word_rules {
   has_letter_or_key_at, is_in_a_cut, is_in_a_word, is_whole_part, is_whole_word,
 }
 
-// Where a word is in its text, in bytes.
+// Where a word or a part is in the visible text, in bytes. That's the text without its invisible
+// marks, and it's called `visible` wherever it's passed.
 pub data Span { start: Size, end: Size } where start < end
 
-pub fn Span.fits(self, text: Str) -> Bool {
-  @end <= text.size and text.is_boundary(@start) and text.is_boundary(@end)
+pub fn Span.fits(self, visible: Str) -> Bool {
+  @end <= visible.size and visible.is_boundary(@start) and visible.is_boundary(@end)
 }
 
-pub fn Span.of(self, text: Str) -> Str {
-  require @fits(text)
+pub fn Span.of(self, visible: Str) -> Str {
+  require @fits(visible)
 
-  text[@start..@end]
+  visible[@start..@end]
 }
 
 // Returns each run of letters and of the keyboard's keys. An apostrophe inside one is part of it,
 // so that "don't" is one word. A combining mark belongs to the character before it, so the
 // variation selector that ends ❤️ doesn't start a word.
-pub fn find(keyboard: Keyboard, text: Str) -> List<Span> {
-  claim every span in result { span.fits(text) }
+pub fn find(keyboard: Keyboard, visible: Str) -> List<Span> {
+  claim every span in result { span.fits(visible) }
   claim every span: Span {
-    result.has(span) == is_whole_word(keyboard, text, span.start, span.end)
+    result.has(span) == is_whole_word(keyboard, visible, span.start, span.end)
   }
 
   claim every i in 1..result.size { result[i - 1].end < result[i].start }
 
   var spans = List<Span>(), word: Span? = none, at: Size = 0
-  while text.decode_char(at) is some((char, size)) {
-    invariant every span in spans { is_whole_word(keyboard, text, span.start, span.end) }
+  while visible.decode_char(at) is some((char, size)) {
+    invariant every span in spans { is_whole_word(keyboard, visible, span.start, span.end) }
     invariant every span in spans { span.end < (word?.start else at) }
-    invariant covers_words_before(keyboard, text, spans, word?.start else at)
+    invariant covers_words_before(keyboard, visible, spans, word?.start else at)
     invariant if word is some(span) {
-      span.fits(text)
+      span.fits(visible)
         and span.end <= at
-        and every byte in span.start..span.end { is_in_a_word(keyboard, text, byte) }
+        and every byte in span.start..span.end { is_in_a_word(keyboard, visible, byte) }
     }
 
     // An apostrophe after the word is waiting to see what comes next.
     invariant if word is some(span) {
       every byte in span.end..at {
-        is_in_a_word(keyboard, text, byte) == has_letter_or_key_at(keyboard, text, at)
+        is_in_a_word(keyboard, visible, byte) == has_letter_or_key_at(keyboard, visible, at)
       }
     }
 
-    proof word_rules.bytes_go_together(keyboard, text, at)
+    proof word_rules.bytes_go_together(keyboard, visible, at)
     follows_word = word?.end == at
     if keyboard.letter(char) is not none
         or is_letter(char)
@@ -64,16 +65,16 @@ pub fn find(keyboard: Keyboard, text: Str) -> List<Span> {
     at += size
   }
 
-  proof if at < text.size { word_rules.bytes_go_together(keyboard, text, at) }
+  proof if at < visible.size { word_rules.bytes_go_together(keyboard, visible, at) }
   if word is some(span) { spans.push(span) }
-  prove covers_words_before(keyboard, text, spans, text.size)
+  prove covers_words_before(keyboard, visible, spans, visible.size)
 
   spans
 }
 
-spec fn covers_words_before(keyboard: Keyboard, text: Str, spans: [Span], end: Int) -> Bool {
+spec fn covers_words_before(keyboard: Keyboard, visible: Str, spans: [Span], end: Int) -> Bool {
   every byte in 0..end {
-    if is_in_a_word(keyboard, text, byte) {
+    if is_in_a_word(keyboard, visible, byte) {
       any span in spans { span.start <= byte < span.end }
     }
   }
@@ -81,31 +82,31 @@ spec fn covers_words_before(keyboard: Keyboard, text: Str, spans: [Span], end: I
 
 // Cuts a word at each apostrophe that has no key, since that may be a closing quote. Returns
 // nothing if there's nowhere to cut it.
-pub fn parts(keyboard: Keyboard, text: Str, word: Span) -> List<Span> {
-  require word.fits(text)
+pub fn parts(keyboard: Keyboard, visible: Str, word: Span) -> List<Span> {
+  require word.fits(visible)
 
-  claim every part in result { part.fits(text) }
+  claim every part in result { part.fits(visible) }
   claim every part: Span {
-    result.has(part) == is_whole_part(keyboard, text, word, part.start, part.end)
+    result.has(part) == is_whole_part(keyboard, visible, word, part.start, part.end)
   }
 
   claim every i in 1..result.size { result[i - 1].end < result[i].start }
 
   var spans = List<Span>(), start = word.start, at = word.start
-  while at < word.end and text.decode_char(at) is some((char, size)) {
+  while at < word.end and visible.decode_char(at) is some((char, size)) {
     invariant word.start <= start <= at <= word.end
-      and text.is_boundary(start)
-      and text.is_boundary(at)
-    invariant start == word.start or is_in_a_cut(keyboard, text, start - 1)
-    invariant every byte in start..at { not is_in_a_cut(keyboard, text, byte) }
+      and visible.is_boundary(start)
+      and visible.is_boundary(at)
+    invariant start == word.start or is_in_a_cut(keyboard, visible, start - 1)
+    invariant every byte in start..at { not is_in_a_cut(keyboard, visible, byte) }
     invariant every part in spans { part.end < start }
     invariant every i in 1..spans.size { spans[i - 1].end < spans[i].start }
     invariant every part: Span {
       spans.has(part)
-        == (part.start < start and is_whole_part(keyboard, text, word, part.start, part.end))
+        == (part.start < start and is_whole_part(keyboard, visible, word, part.start, part.end))
     }
 
-    proof word_rules.bytes_go_together(keyboard, text, at)
+    proof word_rules.bytes_go_together(keyboard, visible, at)
     if is_apostrophe(char) and keyboard.letter(char) is none {
       if start < at { spans.push(Span { start, end: at }) }
       start = at + size
@@ -114,7 +115,7 @@ pub fn parts(keyboard: Keyboard, text: Str, word: Span) -> List<Span> {
     at += size
   }
 
-  proof if at < text.size { word_rules.bytes_go_together(keyboard, text, at) }
+  proof if at < visible.size { word_rules.bytes_go_together(keyboard, visible, at) }
   if word.start < start < word.end { spans.push(Span { start, end: word.end }) }
   spans
 }

@@ -34,13 +34,13 @@ pub proof fn offsets_lead_to_the_visible_bytes(keyboard: Keyboard, given: Str, f
   require given.is_boundary(from)
   decreases given.size - from
 
-  spec text = visible_text(keyboard, given[from..])
+  spec visible = visible_text(keyboard, given[from..])
   spec offsets = visible_offsets_from(keyboard, given, from)
 
-  claim offsets.size == text.size
-  claim every at in 0..text.size { given[offsets[at]] == text[at] }
-  claim every at in 0..text.size {
-    if text.is_boundary(at + 1) { given.is_boundary(offsets[at] + 1) }
+  claim offsets.size == visible.size
+  claim every at in 0..visible.size { given[offsets[at]] == visible[at] }
+  claim every at in 0..visible.size {
+    if visible.is_boundary(at + 1) { given.is_boundary(offsets[at] + 1) }
   }
 
   if from < given.size {

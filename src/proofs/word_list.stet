@@ -53,18 +53,18 @@ pub proof fn no_offer_touches_a_listed_word(
   span: Span,
   suggestion: Suggestion,
 ) {
-  spec text = visible_text(list.keyboard, given)
+  spec visible = visible_text(list.keyboard, given)
 
-  require is_whole_word(list.keyboard, text, word.start, word.end)
-  require vocabulary(list).counts_as_listed(as_read(list.keyboard, text[word.start..word.end]))
+  require is_whole_word(list.keyboard, visible, word.start, word.end)
+  require vocabulary(list).counts_as_listed(as_read(list.keyboard, visible[word.start..word.end]))
   require vocabulary(list).is_offered_at(given, span, suggestion)
 
   claim span.end < word.start or word.end < span.start
 
   spec found = Suggestion { start: span.start, end: span.end, replacement: suggestion.replacement }
-  prove not vocabulary(list).is_fair_for(found, text, word)
+  prove not vocabulary(list).is_fair_for(found, visible, word)
   prove every other: Span {
-    if is_whole_word(list.keyboard, text, other.start, other.end) {
+    if is_whole_word(list.keyboard, visible, other.start, other.end) {
       other == word or other.end < word.start or word.end < other.start
     }
   }

@@ -3,16 +3,16 @@
 part of word_list
 
 // Suggests repairs for a text that has no invisible marks.
-fn WordList.suggest_in_visible(self, text: Str) -> List<Suggestion> {
+fn WordList.suggest_in_visible(self, visible: Str) -> List<Suggestion> {
   // Every suggestion is a fair one, and each fair one is made once.
   claim has_no_repeats(result)
-  claim every suggestion in result { vocabulary(self).is_fair(suggestion, text) }
+  claim every suggestion in result { vocabulary(self).is_fair(suggestion, visible) }
   claim every suggestion: Suggestion {
-    if vocabulary(self).is_fair(suggestion, text) { result.has(suggestion) }
+    if vocabulary(self).is_fair(suggestion, visible) { result.has(suggestion) }
   }
 
   var suggestions = List<Suggestion>()
-  spans = words.find(@keyboard, text)
+  spans = words.find(@keyboard, visible)
   for done, span in spans {
     // The suggestions so far are for earlier words, so this word's can't repeat one.
     invariant every suggestion in suggestions {
@@ -20,35 +20,36 @@ fn WordList.suggest_in_visible(self, text: Str) -> List<Suggestion> {
     }
 
     invariant every suggestion: Suggestion {
-      if spans[..done].any(word => vocabulary(self).is_fair_for(suggestion, text, word)) {
+      if spans[..done].any(word => vocabulary(self).is_fair_for(suggestion, visible, word)) {
         suggestions.has(suggestion)
       }
     }
 
-    @suggest_for(edit suggestions, text, span)
+    @suggest_for(edit suggestions, visible, span)
   }
 
   suggestions
 }
 
 // Adds the suggestions for one word of the text, or else for its parts.
-fn WordList.suggest_for(self, edit suggestions: List<Suggestion>, text: Str, span: Span) {
-  require span.fits(text)
+fn WordList.suggest_for(self, edit suggestions: List<Suggestion>, visible: Str, span: Span) {
+  require span.fits(visible)
   proved require has_no_repeats(suggestions)
   proved require every suggestion in suggestions { suggestion.start < span.start }
 
   claim has_no_repeats(suggestions)
   claim every suggestion in suggestions {
-    (old suggestions).has(suggestion) or vocabulary(self).is_fair_for(suggestion, text, span)
+    (old suggestions).has(suggestion) or vocabulary(self).is_fair_for(suggestion, visible, span)
   }
 
   claim every suggestion: Suggestion {
-    if (old suggestions).has(suggestion) or vocabulary(self).is_fair_for(suggestion, text, span) {
+    if (old suggestions).has(suggestion)
+        or vocabulary(self).is_fair_for(suggestion, visible, span) {
       suggestions.has(suggestion)
     }
   }
 
-  word = words.normalize(@keyboard, span.of(text))
+  word = words.normalize(@keyboard, span.of(visible))
   repairs = @repairs_of_word(word)
 
   // A word that has a repair is never cut.
@@ -58,13 +59,13 @@ fn WordList.suggest_for(self, edit suggestions: List<Suggestion>, text: Str, spa
 
   if not repairs.is_empty() { return offer(edit suggestions, span, repairs) }
 
-  parts = words.parts(@keyboard, text, span)
+  parts = words.parts(@keyboard, visible, span)
   if parts.is_empty() or @is_listed_or_built(word) { return }
   prove vocabulary(self).may_cut(word)
 
   // The word has no repair, so each fair suggestion is for one of its parts.
   prove every suggestion: Suggestion {
-    if vocabulary(self).is_fair_for(suggestion, text, span) {
+    if vocabulary(self).is_fair_for(suggestion, visible, span) {
       suggestion.start < suggestion.end
         and parts.has(Span { start: suggestion.start, end: suggestion.end })
     }
@@ -77,20 +78,22 @@ fn WordList.suggest_for(self, edit suggestions: List<Suggestion>, text: Str, spa
     }
 
     invariant every suggestion in suggestions {
-      (old suggestions).has(suggestion) or vocabulary(self).is_fair_for(suggestion, text, span)
+      (old suggestions).has(suggestion) or vocabulary(self).is_fair_for(suggestion, visible, span)
     }
 
     invariant every suggestion in old suggestions { suggestions.has(suggestion) }
     invariant every earlier in parts[..done] {
       every replacement: Text {
-        if vocabulary(self)
-            .is_repair_of_word(replacement, as_read(@keyboard, text[earlier.start..earlier.end])) {
+        if vocabulary(self).is_repair_of_word(
+          replacement,
+          as_read(@keyboard, visible[earlier.start..earlier.end]),
+        ) {
           suggestions.has(Suggestion { start: earlier.start, end: earlier.end, replacement })
         }
       }
     }
 
-    offer(edit suggestions, part, @repairs_of_word(words.normalize(@keyboard, part.of(text))))
+    offer(edit suggestions, part, @repairs_of_word(words.normalize(@keyboard, part.of(visible))))
   }
 }
 

@@ -29,11 +29,11 @@ export fn WordList.suggest(self, text: Str) -> List<Suggestion> {
     }
   }
 
-  seen = invisible_marks.strip(@keyboard, text)
-  suggestions = @suggest_in_visible(seen)
+  visible = invisible_marks.strip(@keyboard, text)
+  suggestions = @suggest_in_visible(visible)
   proof invisible_marks.offsets_lead_to_the_visible_bytes(@keyboard, text, 0)
   proof invisible_marks.offsets_rise(@keyboard, text, 0)
-  if seen.size == text.size { return suggestions }  // This saves time and memory.
+  if visible.size == text.size { return suggestions }  // This saves time and memory.
 
   offsets = invisible_marks.given_offsets(@keyboard, text)
   suggestions.map(it => Suggestion { ..it, start: offsets[it.start], end: offsets[it.end - 1] + 1 })
