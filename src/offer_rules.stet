@@ -3,7 +3,7 @@
 // offer.
 
 import ./keyboard { Keyboard }
-import ./word_list { Suggestion }
+import ./word_list { Offer, Suggestion }
 import ./word_rules {
   as_read, folded, is_built_on, is_form_of, is_given_at, is_reading_of, is_whole_part,
   is_whole_word, modes_of, repeats_one_letter, type_alike, visible_text,
@@ -53,30 +53,26 @@ pub spec fn Vocabulary.may_cut(self, word: Str) -> Bool {
   not @counts_as_listed(word) and every repair: Text { not @is_repair_of_word(repair, word) }
 }
 
-// The suggestion covers the word, or a whole part of it if it's cut, and repairs what it covers.
-pub spec fn Vocabulary.is_fair_for(self, suggestion: Suggestion, visible: Str, word: Span) -> Bool {
+// The offer covers the word, or a whole part of it if it's cut, and repairs what it covers.
+pub spec fn Vocabulary.is_fair_for(self, offer: Offer, visible: Str, word: Span) -> Bool {
   require word.end <= visible.size, visible.is_boundary(word.start), visible.is_boundary(word.end)
 
-  (start, end) = (suggestion.start, suggestion.end)
-  (start == word.start and end == word.end
+  (start, end) = (offer.span.start, offer.span.end)
+  (offer.span == word
       or is_whole_part(@keyboard, visible, word, start, end)
         and @may_cut(as_read(@keyboard, visible[word.start..word.end])))
-    and @is_repair_of_word(suggestion.replacement, as_read(@keyboard, visible[start..end]))
+    and @is_repair_of_word(offer.repair, as_read(@keyboard, visible[start..end]))
 }
 
-pub spec fn Vocabulary.is_fair(self, suggestion: Suggestion, visible: Str) -> Bool {
+pub spec fn Vocabulary.is_fair(self, offer: Offer, visible: Str) -> Bool {
   any word: Span {
-    is_whole_word(@keyboard, visible, word.start, word.end)
-      and @is_fair_for(suggestion, visible, word)
+    is_whole_word(@keyboard, visible, word.start, word.end) and @is_fair_for(offer, visible, word)
   }
 }
 
-// The suggestion is a fair one for this span of the visible text, and has the span's offsets in the
-// text as it was given.
+// The suggestion is a fair offer for this span of the visible text, and has the span's offsets in
+// the text as it was given.
 pub spec fn Vocabulary.is_offered_at(self, given: Str, span: Span, suggestion: Suggestion) -> Bool {
   is_given_at(@keyboard, given, span, suggestion.start, suggestion.end)
-    and @is_fair(
-      Suggestion { start: span.start, end: span.end, replacement: suggestion.replacement },
-      visible_text(@keyboard, given),
-    )
+    and @is_fair(Offer { span, repair: suggestion.replacement }, visible_text(@keyboard, given))
 }

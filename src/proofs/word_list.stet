@@ -61,7 +61,7 @@ pub proof fn no_offer_touches_a_listed_word(
 
   claim span.end < word.start or word.end < span.start
 
-  spec found = Suggestion { start: span.start, end: span.end, replacement: suggestion.replacement }
+  spec found = Offer { span, repair: suggestion.replacement }
   prove not vocabulary(list).is_fair_for(found, visible, word)
   prove every other: Span {
     if is_whole_word(list.keyboard, visible, other.start, other.end) {

@@ -2,51 +2,50 @@
 
 part of word_list
 
-// Suggests repairs for a text that has no invisible marks.
-fn WordList.suggest_in_visible(self, visible: Str) -> List<Suggestion> {
-  // Every suggestion is a fair one, and each fair one is made once.
+// A repair for a span of the visible text. It becomes a Suggestion once it has the span's offsets
+// in the text as it was given.
+pub data Offer { span: Span, repair: Text }
+
+fn WordList.offers(self, visible: Str) -> List<Offer> {
+  // Every offer is a fair one, and each fair one is made once.
   claim has_no_repeats(result)
-  claim every suggestion in result { vocabulary(self).is_fair(suggestion, visible) }
-  claim every suggestion: Suggestion {
-    if vocabulary(self).is_fair(suggestion, visible) { result.has(suggestion) }
+  claim every offer in result { vocabulary(self).is_fair(offer, visible) }
+  claim every offer: Offer {
+    if vocabulary(self).is_fair(offer, visible) { result.has(offer) }
   }
 
-  var suggestions = List<Suggestion>()
+  var offers = List<Offer>()
   spans = words.find(@keyboard, visible)
   for done, span in spans {
-    // The suggestions so far are for earlier words, so this word's can't repeat one.
-    invariant every suggestion in suggestions {
-      done > 0 and suggestion.start < spans[done - 1].end
-    }
-
-    invariant every suggestion: Suggestion {
-      if spans[..done].any(word => vocabulary(self).is_fair_for(suggestion, visible, word)) {
-        suggestions.has(suggestion)
+    // The offers so far are for earlier words, so this word's can't repeat one.
+    invariant every offer in offers { done > 0 and offer.span.start < spans[done - 1].end }
+    invariant every offer: Offer {
+      if spans[..done].any(word => vocabulary(self).is_fair_for(offer, visible, word)) {
+        offers.has(offer)
       }
     }
 
-    @suggest_for(edit suggestions, visible, span)
+    @add_offers_for(edit offers, visible, span)
   }
 
-  suggestions
+  offers
 }
 
-// Adds the suggestions for one word of the text, or else for its parts.
-fn WordList.suggest_for(self, edit suggestions: List<Suggestion>, visible: Str, span: Span) {
+// Adds the offers for one word of the text, or else for its parts.
+fn WordList.add_offers_for(self, edit offers: List<Offer>, visible: Str, span: Span) {
   require span.fits(visible)
-  proved require has_no_repeats(suggestions)
-  proved require every suggestion in suggestions { suggestion.start < span.start }
+  proved require has_no_repeats(offers)
+  proved require every offer in offers { offer.span.start < span.start }
 
-  claim has_no_repeats(suggestions)
-  claim every suggestion in suggestions {
-    (old suggestions).has(suggestion) or vocabulary(self).is_fair_for(suggestion, visible, span)
+  spec known = vocabulary(self)
+
+  claim has_no_repeats(offers)
+  claim every offer in offers {
+    (old offers).has(offer) or known.is_fair_for(offer, visible, span)
   }
 
-  claim every suggestion: Suggestion {
-    if (old suggestions).has(suggestion)
-        or vocabulary(self).is_fair_for(suggestion, visible, span) {
-      suggestions.has(suggestion)
-    }
+  claim every offer: Offer {
+    if (old offers).has(offer) or known.is_fair_for(offer, visible, span) { offers.has(offer) }
   }
 
   word = words.normalize(@keyboard, span.of(visible))
@@ -54,70 +53,62 @@ fn WordList.suggest_for(self, edit suggestions: List<Suggestion>, visible: Str, 
 
   // A word that has a repair is never cut.
   prove if not repairs.is_empty() {
-    vocabulary(self).is_repair_of_word(repairs[0], word) and not vocabulary(self).may_cut(word)
+    known.is_repair_of_word(repairs[0], word) and not known.may_cut(word)
   }
 
-  if not repairs.is_empty() { return offer(edit suggestions, span, repairs) }
+  if not repairs.is_empty() { return offer_each(edit offers, span, repairs) }
 
   parts = words.parts(@keyboard, visible, span)
   if parts.is_empty() or @is_listed_or_built(word) { return }
-  prove vocabulary(self).may_cut(word)
+  prove known.may_cut(word)
 
-  // The word has no repair, so each fair suggestion is for one of its parts.
-  prove every suggestion: Suggestion {
-    if vocabulary(self).is_fair_for(suggestion, visible, span) {
-      suggestion.start < suggestion.end
-        and parts.has(Span { start: suggestion.start, end: suggestion.end })
-    }
+  // The word has no repair, so each fair offer is for one of its parts.
+  prove every offer: Offer {
+    if known.is_fair_for(offer, visible, span) { parts.has(offer.span) }
   }
 
   for done, part in parts {
-    invariant has_no_repeats(suggestions)
-    invariant every suggestion in suggestions {
-      suggestion.start < if done == 0 { span.start } else { parts[done - 1].end }
+    invariant has_no_repeats(offers)
+    invariant every offer in offers {
+      offer.span.start < if done == 0 { span.start } else { parts[done - 1].end }
     }
 
-    invariant every suggestion in suggestions {
-      (old suggestions).has(suggestion) or vocabulary(self).is_fair_for(suggestion, visible, span)
+    invariant every offer in offers {
+      (old offers).has(offer) or known.is_fair_for(offer, visible, span)
     }
 
-    invariant every suggestion in old suggestions { suggestions.has(suggestion) }
-    invariant every earlier in parts[..done] {
-      every replacement: Text {
-        if vocabulary(self).is_repair_of_word(
-          replacement,
-          as_read(@keyboard, visible[earlier.start..earlier.end]),
-        ) {
-          suggestions.has(Suggestion { start: earlier.start, end: earlier.end, replacement })
-        }
+    invariant every offer in old offers { offers.has(offer) }
+    invariant every offer: Offer {
+      if parts[..done].has(offer.span) and known.is_fair_for(offer, visible, span) {
+        offers.has(offer)
       }
     }
 
-    offer(edit suggestions, part, @repairs_of_word(words.normalize(@keyboard, part.of(visible))))
+    part_as_read = words.normalize(@keyboard, part.of(visible))
+    prove every offer: Offer {
+      if offer.span == part {
+        known.is_fair_for(offer, visible, span)
+          == known.is_repair_of_word(offer.repair, part_as_read)
+      }
+    }
+
+    offer_each(edit offers, part, @repairs_of_word(part_as_read))
   }
 }
 
-fn offer(edit suggestions: List<Suggestion>, span: Span, take repairs: List<Text>) {
-  proved require has_no_repeats(suggestions) and has_no_repeats(repairs)
-  proved require every suggestion in suggestions { suggestion.start < span.start }
+fn offer_each(edit offers: List<Offer>, span: Span, take repairs: List<Text>) {
+  proved require has_no_repeats(offers) and has_no_repeats(repairs)
+  proved require every offer in offers { offer.span.start < span.start }
 
-  claim has_no_repeats(suggestions)
-  claim every suggestion: Suggestion {
-    suggestions.has(suggestion)
-      == ((old suggestions).has(suggestion)
-        or suggestion.start == span.start
-          and suggestion.end == span.end
-          and (old repairs).has(suggestion.replacement))
+  claim has_no_repeats(offers)
+  claim every offer: Offer {
+    offers.has(offer)
+      == ((old offers).has(offer) or offer.span == span and (old repairs).has(offer.repair))
   }
 
-  for done, replacement in take repairs {
-    invariant suggestions
-      == old suggestions + (old repairs)[..done].map(it => Suggestion {
-        start: span.start,
-        end: span.end,
-        replacement: it,
-      })
+  for done, repair in take repairs {
+    invariant offers == old offers + (old repairs)[..done].map(it => Offer { span, repair: it })
 
-    suggestions.push(Suggestion { start: span.start, end: span.end, replacement })
+    offers.push(Offer { span, repair })
   }
 }

@@ -52,7 +52,7 @@ fn WordList.repairs_of_reading(self, reading: Str) -> List<Text> {
 
   // ㅇㅏㄴ has the keystrokes of 안, but the writer kept its letters apart on purpose.
   modes = words.modes(@keyboard, reading)
-  candidates.filter(candidate => words.modes(@keyboard, candidate) != modes)
+  candidates.into_filtered(candidate => words.modes(@keyboard, candidate) != modes)
 }
 
 // Returns the listed and built words that have these keystrokes, in the order that they're offered.
