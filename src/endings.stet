@@ -6,6 +6,7 @@ import ./index { Form, Index }
 import ./invisible_marks
 import ./keyboard { Keyboard }
 import ./letters
+import ./proofs/code_points
 import ./proofs/joins
 import ./spelling { spelled }
 import ./word_rules { as_read, is_built_on, is_built_with, is_run_of_endings }
@@ -90,12 +91,7 @@ fn Endings.add(edit self, entry: Str) {
 
   @entries = proof_only(@entries + [entry])
   keystrokes = words.spell(entry)
-  prove every other: Text {
-    (utf8_chars(other) == utf8_chars(keystrokes)) == (other == keystrokes)
-  } by {
-    utf8_back(other, keystrokes)
-  }
-
+  proof code_points.identify(keystrokes)
   if is_ending(entry) { @by_keystrokes.add(Form { text: entry, keystrokes }) }
   if is_tail_letter(entry) { @tail_letters.add(entry) }
 }
@@ -232,13 +228,8 @@ fn Endings.is_tail(self, text: Str) -> Bool {
   (first, _) = text.decode_char(0) else return false
   letter = Text.from_chars([first])
   prove utf8_chars(text).size > 0 and utf8_chars(letter) == [utf8_chars(text)[0]]
-  prove every other: Text {
-    (utf8_chars(other) == utf8_chars(letter)) == (other == letter)
-  } by {
-    utf8_back(other, letter)
-  }
-
-  proof word_rules.chars_have_their_codes(text)
+  proof code_points.identify(letter)
+  proof code_points.chars_have_their_codes(text)
   @tail_letters.has(letter) and text.chars.all(char => char == first)
 }
 

@@ -4,6 +4,7 @@
 part proofs/invisible_marks
 
 import ./keyboard { Keyboard }
+import ./proofs/code_points
 import ./word_rules { is_visible, visible_offsets, visible_offsets_from, visible_text }
 import ./words { Span }
 
@@ -11,14 +12,8 @@ import ./words { Span }
 pub fn strip(keyboard: Keyboard, given: Str) -> Text {
   claim result == visible_text(keyboard, given)
 
-  proof word_rules.chars_have_their_codes(given)
-  prove every other: Text {
-    (utf8_chars(other) == utf8_chars(visible_text(keyboard, given)))
-      == (other == visible_text(keyboard, given))
-  } by {
-    utf8_back(other, visible_text(keyboard, given))
-  }
-
+  proof code_points.chars_have_their_codes(given)
+  proof code_points.identify(visible_text(keyboard, given))
   if given.chars.all(char => not is_invisible(keyboard, char)) { return given }  // This saves time.
 
   var visible = ""

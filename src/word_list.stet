@@ -9,6 +9,7 @@ import ./index { Form, Index, has_no_repeats }
 import ./invisible_marks
 import ./keyboard { Keyboard }
 import ./offer_rules { Vocabulary }
+import ./proofs/code_points
 import ./proofs/joins
 import ./spelling { spelled }
 import ./word_rules {
@@ -146,11 +147,6 @@ fn add_form(edit forms: List<Form>, keyboard: Keyboard, take text: Text) {
 
   if forms.any(form => form.text == text) { return }  // This saves time on a Korean word.
   keystrokes = words.keystrokes(keyboard, text)
-  prove every other: Text {
-    (utf8_chars(other) == utf8_chars(keystrokes)) == (other == keystrokes)
-  } by {
-    utf8_back(other, keystrokes)
-  }
-
+  proof code_points.identify(keystrokes)
   if not forms.any(form => form.keystrokes == keystrokes) { forms.push(Form { text, keystrokes }) }
 }

@@ -1,8 +1,11 @@
 // What the rules in NOTES.md say about a word, for the claims to use. Like spelling.stet, this
 // calls none of the code that it judges. It looks keys up, which Keyboard.new's claims cover.
 
+part proofs/word_rules
+
 import unicode
 import ./keyboard { Keyboard }
+import ./proofs/code_points
 import ./spelling { is_korean, is_standalone, is_syllable, parts, spelled, spelling }
 import ./words { Span }
 
@@ -300,46 +303,3 @@ spec fn modes_of_char(keyboard: Keyboard, char: Char) -> [Bool] {
 }
 
 spec fn is_apostrophe(char: Char) -> Bool { Int(char) is 0x27 | 0x2019 }
-
-// All the bytes of a character are in a word, or none of them is. The same goes for a cut.
-pub proof fn bytes_go_together(keyboard: Keyboard, text: Str, at: Int) {
-  require 0 <= at < text.size, text.is_boundary(at)
-
-  spec end = at + utf8_width(text[at])
-
-  claim utf8_whole(text, at) and text.is_boundary(end)
-  claim every byte in at..end {
-    is_in_a_word(keyboard, text, byte) == is_in_a_word(keyboard, text, at)
-  }
-
-  claim every byte in at..end {
-    is_in_a_cut(keyboard, text, byte) == is_in_a_cut(keyboard, text, at)
-  }
-
-  utf8_chars_cut(text, at)
-  utf8_rest(text[at..])
-  prove utf8_whole(text, at)
-  if end < text.size { utf8_rest(text[at..][end - at..]) }
-}
-
-pub proof fn chars_have_their_codes(text: Str) {
-  spec chars = text.chars.remaining()
-
-  claim chars.size == utf8_chars(text).size
-  claim every at in 0..chars.size { Int(chars[at]) == utf8_chars(text)[at] }
-}
-
-pub proof fn korean_types_itself(keyboard: Keyboard, word: Str) {
-  require utf8_chars(word).all(code => is_korean(code))
-
-  claim keystrokes_of(keyboard, word) == spelled(word)
-
-  chars_have_their_codes(word)
-
-  flat_map_same(
-    word.chars.remaining(),
-    char => keystrokes_of_char(keyboard, char),
-    utf8_chars(word),
-    code => spelling(code),
-  )
-}

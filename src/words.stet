@@ -3,6 +3,7 @@
 import unicode
 import ./keyboard { Keyboard }
 import ./letters
+import ./proofs/code_points
 import ./spelling { spelled }
 import ./word_rules {
   has_letter_or_key_at, is_in_a_cut, is_in_a_word, is_whole_part, is_whole_word,
@@ -195,12 +196,7 @@ fn swap_case(word: Str) -> Text {
 
   swapped = Text.from_chars(word.char_list()
     .map(char => if char is 'A'..='Z' { char.lower_ascii() } else { char.upper_ascii() }))
-  prove every other: Text {
-    (utf8_chars(other) == utf8_chars(swapped)) == (other == swapped)
-  } by {
-    utf8_back(other, swapped)
-  }
-
+  proof code_points.identify(swapped)
   swapped
 }
 

@@ -1,6 +1,7 @@
 // Lemmas about joining and cutting texts, for the proofs about built words.
 
 import /src/keyboard { Keyboard }
+import /src/proofs/code_points
 import /src/spelling { is_korean, spelled }
 import /src/word_rules { is_built_on, is_built_with, is_run_of_endings, is_tail, keystrokes_of }
 
@@ -122,9 +123,9 @@ proof fn chars_join(whole: Str, first: Str, second: Str) {
 
   claim whole.chars.remaining() == first.chars.remaining() + second.chars.remaining()
 
-  word_rules.chars_have_their_codes(whole)
-  word_rules.chars_have_their_codes(first)
-  word_rules.chars_have_their_codes(second)
+  code_points.chars_have_their_codes(whole)
+  code_points.chars_have_their_codes(first)
+  code_points.chars_have_their_codes(second)
 }
 
 pub proof fn a_stem_is_built_on_itself(endings: [Text], stem: [u8]) {
