@@ -124,7 +124,6 @@ pub proof fn the_list_needs_no_repair(keyboard: Keyboard, list: Str) {
 
   claim word_list.suggest(list).is_empty()
 
-  joins.every_stem_is_built_on_itself()
   if word_list.suggest(list).first() is some(first) {
     prove any span: Span { is_given_at(keyboard, list, span, first.start, first.end) }
   }
@@ -146,8 +145,6 @@ pub proof fn a_listed_word_is_left_whole(
   }
 
   spec word_list = WordList.new(keyboard, list)
-  spec key = folded(word_at(keyboard, list, entry))
-  joins.a_stem_is_built_on_itself(vocabulary(word_list).endings, key)
   prove vocabulary(word_list).counts_as_listed(word_at(keyboard, list, entry))
   what_counts_as_listed_is_left_whole(word_list, text, word)
 }

@@ -160,6 +160,8 @@ pub spec fn is_tail_letter(entry: [u8]) -> Bool {
 pub spec fn is_built_on(endings: [Text], stem: [u8], word: [u8]) -> Bool {
   opaque
 
+  claim if word == stem { result }
+
   any tail_start in stem.size..=word.size { is_built_with(endings, stem, word, tail_start) }
 }
 

@@ -128,20 +128,28 @@ proof fn chars_join(whole: Str, first: Str, second: Str) {
   code_points.chars_have_their_codes(second)
 }
 
-pub proof fn a_stem_is_built_on_itself(endings: [Text], stem: [u8]) {
-  claim is_built_on(endings, stem, stem)
-}
+pub proof fn nothing_is_built_without_endings(endings: [Text]) {
+  require endings.is_empty()
 
-pub proof fn every_stem_is_built_on_itself() {
-  claim every endings: List<Text> {
-    every stem: Text { is_built_on(endings, stem, stem) }
+  claim every stem: Text {
+    every word: Text { is_built_on(endings, stem, word) == (word == stem) }
   }
 }
 
-pub proof fn nothing_is_built_without_endings(endings: [Text], stem: [u8], word: [u8]) {
-  require endings.is_empty()
+// A word starts with any stem that it's built on. With no endings, that's the whole word.
+pub proof fn stems_are_prefixes(endings: [Text], word: Str) {
+  claim every stem: Text {
+    if is_built_on(endings, stem, word) {
+      word.starts_with(stem)
+        and word.is_boundary(stem.size)
+        and (stem == word or not endings.is_empty())
+    }
+  } by {
+    a_suffix_is_korean(endings, stem, word)
+    cut_after(word, stem)
+  }
 
-  claim is_built_on(endings, stem, word) == (word == stem)
+  if endings.is_empty() { nothing_is_built_without_endings(endings) }
 }
 
 pub spec fn joined(texts: [Text]) -> [u8] {

@@ -3,6 +3,27 @@
 
 part of word_list
 
+// The candidates with some keystrokes are the words that grow from the stems that those start with.
+// With no endings, the only candidates are the stems.
+proof fn candidates_grow_from_prefixes(list: WordList, keystrokes: Str) {
+  spec known = vocabulary(list)
+
+  claim every word: Text {
+    (known.is_candidate(word) and keystrokes_of(list.keyboard, word) == utf8_chars(keystrokes))
+      == any stem: Form {
+        list.by_keystrokes.holds(stem) and list.grows_into(stem, keystrokes, word)
+      }
+  } by {
+    built_words_grow_from_prefixes(list, keystrokes, word)
+  }
+
+  claim if known.endings.is_empty() {
+    every word: Text { known.is_candidate(word) == known.is_stem(word) }
+  }
+
+  if known.endings.is_empty() { joins.nothing_is_built_without_endings(known.endings) }
+}
+
 proof fn built_words_grow_from_prefixes(list: WordList, keystrokes: Str, word: Str) {
   spec is_wanted = vocabulary(list).is_candidate(word)
     and keystrokes_of(list.keyboard, word) == utf8_chars(keystrokes)

@@ -7,24 +7,9 @@ fn WordList.is_listed_or_built(self, word: Str) -> Bool {
 
   // Folding leaves endings and tails as they are, so they can be found after it.
   key = words.fold(word)
-  proof joins.a_stem_is_built_on_itself(@endings.entries, key)
+  proof joins.stems_are_prefixes(@endings.entries, key)
   if @folded_words.has(key) { return true }
-
-  prove every entry in @entries {
-    if @endings.entries.is_empty() { not is_built_on(@endings.entries, folded(entry), key) }
-  } by {
-    joins.nothing_is_built_without_endings(@endings.entries, folded(entry), key)
-  }
-
   if @endings.is_empty() { return false }  // This saves time.
-  prove every stem: Text {
-    if is_built_on(@endings.entries, stem, key) {
-      key.starts_with(stem) and key.is_boundary(stem.size)
-    }
-  } by {
-    joins.a_suffix_is_korean(@endings.entries, stem, key)
-    joins.cut_after(key, stem)
-  }
 
   for size in @folded_sizes {
     invariant every stem in @folded_words {

@@ -2,6 +2,7 @@
 
 part of word_list
 
+// Returns the repairs of each reading of a word in turn, or nothing if the word is spared.
 fn WordList.repairs_of_word(self, word: Str) -> List<Text> {
   claim has_no_repeats(result)
   claim every repair in result { vocabulary(self).is_repair_of_word(repair, word) }
@@ -40,6 +41,7 @@ fn WordList.repairs_of_word(self, word: Str) -> List<Text> {
   repairs.into_list()
 }
 
+// Returns the candidates that have a reading's keystrokes, with at least one in the other mode.
 fn WordList.repairs_of_reading(self, reading: Str) -> List<Text> {
   claim has_no_repeats(result)
   claim every repair in result { vocabulary(self).is_repair_of_reading(repair, reading) }
@@ -64,16 +66,7 @@ fn WordList.candidates(self, keystrokes: Str) -> List<Text> {
         and keystrokes_of(@keyboard, text) == utf8_chars(keystrokes))
   }
 
-  prove every text: Text {
-    if @endings.entries.is_empty() {
-      vocabulary(self).is_candidate(text) == vocabulary(self).is_stem(text)
-    }
-  } by {
-    prove every stem: Text { is_built_on(@endings.entries, stem, text) == (text == stem) } by {
-      joins.nothing_is_built_without_endings(@endings.entries, stem, text)
-    }
-  }
-
+  proof candidates_grow_from_prefixes(self, keystrokes)
   if @endings.is_empty() { return @by_keystrokes.get(keystrokes) }  // This saves time.
 
   // Longer stems come first, so the first way to a word also has its shortest tail.
@@ -85,24 +78,22 @@ fn WordList.candidates(self, keystrokes: Str) -> List<Text> {
         == any earlier in stems[..done] { @grows_into(earlier, keystrokes, text) }
     }
 
-    proof joins.cut_after(keystrokes, stem.keystrokes)
-    built = @endings.build(stem.text, keystrokes[stem.keystrokes.size..])
-    prove every text: Text {
-      built.any(word => word.text == text) == @grows_into(stem, keystrokes, text)
-    }
-
-    add_new(edit tail_sizes, built)
-  }
-
-  prove every text: Text {
-    (any stem in stems { @grows_into(stem, keystrokes, text) })
-      == (vocabulary(self).is_candidate(text)
-        and keystrokes_of(@keyboard, text) == utf8_chars(keystrokes))
-  } by {
-    built_words_grow_from_prefixes(self, keystrokes, text)
+    add_new(edit tail_sizes, @built_on(stem, keystrokes))
   }
 
   tail_sizes.keys().sorted_by(text => tail_sizes[text])
+}
+
+// Returns the words that the keystrokes after a stem's own make of it.
+fn WordList.built_on(self, stem: Form, keystrokes: Str) -> List<Built> {
+  proved require keystrokes.starts_with(stem.keystrokes)
+
+  claim every text: Text {
+    result.any(word => word.text == text) == @grows_into(stem, keystrokes, text)
+  }
+
+  proof joins.cut_after(keystrokes, stem.keystrokes)
+  @endings.build(stem.text, keystrokes[stem.keystrokes.size..])
 }
 
 // Adds the words that the map lacks, in order. The others keep their places and their tails.
