@@ -43,19 +43,20 @@ pub fn backspace_removes_only_the_key(before: Composer, key: Char) -> ProofOnly<
 pub fn any_syllable_can_be_typed(rows: [Key], presses: [Key], syllable: Char) -> ProofOnly<Bool> {
   proved require spelling.is_syllable(Int(syllable))
   proved require every press in presses { rows.has(press) }
-  proved require letters_of(presses) == spelling.spelling(Int(syllable))
+  proved require letters_pressed(presses) == spelling.spelling(Int(syllable))
 
   claim if succeeds { result }
 
   keyboard = Keyboard.new(rows)
   var composer = Composer.new(keyboard)
   for done, press in presses {
-    invariant spelled(composer.forming()) == letters_of(presses[..done])
+    invariant spelled(composer.forming()) == letters_pressed(presses[..done])
 
     spec shown = utf8_chars(composer.forming())
-    prove letters_of(presses[..done + 1])
-      == letters_of(presses[..done]) + spelling.parts(Int(press.letter))
-    prove letters_of(presses) == letters_of(presses[..done + 1]) + letters_of(presses[done + 1..])
+    prove letters_pressed(presses[..done + 1])
+      == letters_pressed(presses[..done]) + spelling.parts(Int(press.letter))
+    prove letters_pressed(presses)
+      == letters_pressed(presses[..done + 1]) + letters_pressed(presses[done + 1..])
     proof if shown.size > 0 {
       spelling.joins_on_the_way(shown[0], Int(press.letter), Int(syllable))
     }
@@ -68,7 +69,7 @@ pub fn any_syllable_can_be_typed(rows: [Key], presses: [Key], syllable: Char) ->
   proof_only(utf8_chars(composer.forming()) == [Int(syllable)])
 }
 
-spec fn letters_of(presses: [Key]) -> [Int] {
+spec fn letters_pressed(presses: [Key]) -> [Int] {
   presses.flat_map(press => spelling.parts(Int(press.letter)))
 }
 
@@ -81,20 +82,20 @@ pub fn any_syllable_can_be_typed_with_pairs(
 ) -> ProofOnly<Bool> {
   proved require spelling.is_syllable(Int(syllable))
   proved require every press in presses { rows.has(press) }
-  proved require plain_letters_of(presses) == spelling.plain_spelling(Int(syllable))
+  proved require plain_letters_pressed(presses) == spelling.plain_spelling(Int(syllable))
 
   claim if succeeds { result }
 
   keyboard = Keyboard.new(rows)
   var composer = Composer.with_double_presses(keyboard)
   for done, press in presses {
-    invariant spelled_plainly(composer.forming()) == plain_letters_of(presses[..done])
+    invariant spelled_plainly(composer.forming()) == plain_letters_pressed(presses[..done])
 
     spec shown = utf8_chars(composer.forming())
-    prove plain_letters_of(presses[..done + 1])
-      == plain_letters_of(presses[..done]) + spelling.plain_parts(Int(press.letter))
-    prove plain_letters_of(presses)
-      == plain_letters_of(presses[..done + 1]) + plain_letters_of(presses[done + 1..])
+    prove plain_letters_pressed(presses[..done + 1])
+      == plain_letters_pressed(presses[..done]) + spelling.plain_parts(Int(press.letter))
+    prove plain_letters_pressed(presses)
+      == plain_letters_pressed(presses[..done + 1]) + plain_letters_pressed(presses[done + 1..])
     proof if shown.size == 1 {
       spelling.joins_or_pairs_on_the_way(shown[0], Int(press.letter), Int(syllable))
     }
@@ -114,7 +115,7 @@ pub fn any_syllable_can_be_typed_with_pairs(
   proof_only(utf8_chars(composer.forming()) == [Int(syllable)])
 }
 
-spec fn plain_letters_of(presses: [Key]) -> [Int] {
+spec fn plain_letters_pressed(presses: [Key]) -> [Int] {
   presses.flat_map(press => spelling.plain_parts(Int(press.letter)))
 }
 

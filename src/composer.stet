@@ -3,8 +3,8 @@
 import ./draft { Draft }
 import ./keyboard { Keyboard }
 import ./spelling {
-  has_room, is_korean, is_one_syllable, is_plain, is_standalone, makes_a_pair, plain_spelling,
-  shows_final, shows_lone_letter, spelled, spelled_plainly, spelling,
+  fewer_letters, has_room, is_korean, is_one_syllable, is_plain, is_standalone, letters_in,
+  letters_of, makes_a_pair, same_letters, shows_final, spelled, spelled_plainly, spelling,
 }
 
 // What to show after a keystroke.
@@ -43,19 +43,18 @@ export fn Composer.press(edit self, key: Char) -> Update {
   spec before = (old self).forming()
   spec follows_pair = (old self).ends_in_pair()
   spec is_pair = (old self).pairs_with(key)
+  spec is_vowel = (old @keyboard).letter(key) is some(:vowel(_))
 
   // A key pairs just when double presses are on and the rule for pairs says so.
   claim @ends_in_pair() == is_pair
 
-  // No letter is lost, repeated or moved past another, where a pair counts as both of its letters.
-  claim spelled_plainly(result.settled) + spelled_plainly(result.forming)
-    == spelled_plainly(before) + plain_spelling(@keyboard.types(key))
-
-  // Only a pair, or a vowel after one, turns plain letters into a tense one or back.
-  claim if not is_pair and not (follows_pair and @keyboard.letter(key) is some(:vowel(_))) {
-    spelled(result.settled) + spelled(result.forming)
-      == spelled(before) + spelling(@keyboard.types(key))
-  }
+  // No letter is lost, repeated or moved past another. Only a pair, or a vowel after one, turns
+  // plain letters into a tense one or back.
+  claim same_letters(
+    letters_in(result.settled).then(letters_in(result.forming)),
+    letters_in(before).then(letters_of(@keyboard.types(key))),
+    has_pair: is_pair or follows_pair and is_vowel,
+  )
 
   claim result.forming == @forming()
 
@@ -80,25 +79,21 @@ export fn Composer.press(edit self, key: Char) -> Update {
 
   // Otherwise a character is settled just as it was shown, and never falls apart into its letters.
   claim if @keyboard.letter(key) is some(letter) {
-    if not result.settled.is_empty() and not (letter is :vowel(_) and shows_final(before)) {
+    if not result.settled.is_empty() and not (is_vowel and shows_final(before)) {
       result.settled == before and utf8_chars(result.forming) == [Int(letter.char())]
     }
   } else {
     utf8_chars(result.settled) == utf8_chars(before) + [Int(key)]
   }
 
-  // Except in a pair, a consonant never joins a standalone letter, and a letter never joins a
-  // standalone copy of itself.
-  claim if shows_lone_letter(before) and @keyboard.letter(key) is some(letter) and not is_pair {
-    if letter is :consonant(_) or utf8_chars(before) == [Int(letter.char())] {
-      result.settled == before and utf8_chars(result.forming) == [Int(letter.char())]
-    }
-  }
-
-  // Pair or not, a sound effect such as ㅎㄷㄷ stays as it was typed.
-  claim if @keyboard.letter(key) is some(:consonant(consonant))
+  // A sound effect such as ㅎㄷㄷ or ㅠㅠ stays as it was typed. After standalone letters, a
+  // consonant stands alone too, even in a pair, and so does a repeated vowel.
+  claim if @keyboard.letter(key) is some(letter)
       and utf8_chars(before).all(code => is_standalone(code)) {
-    utf8_chars(result.settled) + utf8_chars(result.forming) == utf8_chars(before) + [Int(consonant)]
+    if not is_vowel or utf8_chars(before) == [Int(letter.char())] {
+      utf8_chars(result.settled) + utf8_chars(result.forming)
+        == utf8_chars(before) + [Int(letter.char())]
+    }
   }
 
   letter = @keyboard.letter(key) else {
@@ -120,15 +115,13 @@ export fn Composer.backspace(edit self) -> Update? {
   claim if result is some(update) { update.settled.is_empty() and update.forming == @forming() }
 
   // However the syllable came about, backspace shortens it and changes none of the letters left.
-  claim if result is some(update) {
-    spelled_plainly(update.forming).is_prefix_of(spelled_plainly((old self).forming()))
-      and spelled_plainly(update.forming) != spelled_plainly((old self).forming())
-  }
-
   // Unless it has a pair, a tense consonant in it stays tense.
-  claim if result is some(update) and not (old @draft).has_pair() {
-    spelled(update.forming).is_prefix_of(spelled((old self).forming()))
-      and spelled(update.forming) != spelled((old self).forming())
+  claim if result is some(update) {
+    fewer_letters(
+      letters_in(update.forming),
+      letters_in((old self).forming()),
+      (old @draft).has_pair(),
+    )
   }
 
   @draft = try @draft.without_last()

@@ -1,7 +1,13 @@
 // The syllable that's still being formed, and what each keystroke does to it.
+//
+// The claims compare Letters, which are spelled in two ways. A pair turns ㄱㄱ into ㄲ and back, so
+// it only keeps the plain spelling, in which those are the same. Every other step has to keep the
+// exact one too, or a ㄲ from its own key could fall apart and no claim would notice.
 
 import ./letters { Consonant, Final, Letter, Plain, PlainFinal, Vowel }
-import ./spelling { parts, plain_parts, spelled, spelled_plainly }
+import ./spelling {
+  Letters, fewer_letters, letters_in, letters_of, parts, plain_parts, same_letters, spelled_plainly,
+}
 
 pub type Draft =
   | empty
@@ -25,7 +31,7 @@ pub type Medial { vowel: Vowel, first_half: Vowel? = none }
 // Returns the text to show for the draft.
 pub fn Draft.shown(self) -> Text {
   claim utf8_chars(result) == @codes()
-  claim spelled(result) == @simple_letters() and spelled_plainly(result) == @plain_letters()
+  claim letters_in(result) == @letters()
 
   var text = ""
   match self {
@@ -49,15 +55,21 @@ pub fn Draft.shown(self) -> Text {
 pub fn Draft.push(edit self, letter: Letter) -> Text {
   spec before = (old self).shown()
 
-  claim spelled_plainly(result) + spelled_plainly(@shown())
-    == spelled_plainly(before) + plain_parts(Int(letter.char()))
+  // A vowel after a pair joins its presses into a tense consonant, or takes a final one apart.
+  spec has_pair = letter is :vowel(_) and (old self).ends_in_pair()
+
+  // The letter comes after the others, and backspace would remove just it.
+  claim same_letters(
+    letters_in(result).then(letters_in(@shown())),
+    letters_in(before).then(letters_of(Int(letter.char()))),
+    has_pair,
+  )
   claim @without_last() is some(rest)
-    and spelled_plainly(result) + spelled_plainly(rest.shown()) == spelled_plainly(before)
-  claim if not (letter is :vowel(_) and (old self).ends_in_pair()) {
-    spelled(result) + spelled(@shown()) == spelled(before) + parts(Int(letter.char()))
-      and @without_last() is some(rest)
-      and spelled(result) + spelled(rest.shown()) == spelled(before)
-  }
+    and same_letters(
+      letters_in(result).then(letters_in(rest.shown())),
+      letters_in(before),
+      has_pair,
+    )
 
   claim if not result.is_empty() and not (letter is :vowel(_) and old self is :closed(_, _, _)) {
     result == before and @codes() == [Int(letter.char())]
@@ -99,13 +111,7 @@ pub fn Draft.pair(edit self, letter: Letter) -> Bool {
 // Returns the draft without its last keystroke, or none if it's empty.
 pub fn Draft.without_last(self) -> Draft? {
   claim if result is some(rest) {
-    spelled_plainly(rest.shown()).is_prefix_of(spelled_plainly(@shown()))
-      and spelled_plainly(rest.shown()).size < spelled_plainly(@shown()).size
-  }
-
-  claim if result is some(rest) and not @has_pair() {
-    spelled(rest.shown()).is_prefix_of(spelled(@shown()))
-      and spelled(rest.shown()).size < spelled(@shown()).size
+    fewer_letters(letters_in(rest.shown()), letters_in(@shown()), @has_pair())
   }
 
   match self {
@@ -199,8 +205,7 @@ pub spec fn Draft.has_pair(self) -> Bool {
   @ends_in_pair() or self is :open(:pair(_), _) | :closed(:pair(_), _, _)
 }
 
-// The characters that are shown. This and the next two let a proof look at a draft and not its
-// text.
+// The characters that are shown. This and `letters` let a proof look at a draft and not its text.
 spec fn Draft.codes(self) -> [Int] {
   match self {
     :empty => []
@@ -214,7 +219,11 @@ spec fn Draft.codes(self) -> [Int] {
   }
 }
 
-spec fn Draft.simple_letters(self) -> [Int] {
+spec fn Draft.letters(self) -> Letters {
+  Letters { exact: @exact_letters(), plain: @plain_letters() }
+}
+
+spec fn Draft.exact_letters(self) -> [Int] {
   match self {
     :empty | :consonant(_) => @codes()
     :vowel(medial) => parts(Int(medial.vowel))
@@ -236,16 +245,21 @@ spec fn Draft.plain_letters(self) -> [Int] {
   }
 }
 
-// The two parts have the letters of the draft before, and then the new one.
+// What it takes for a letter to turn a draft into a settled part and a forming one:
+// - The two parts have the draft's letters, and then the new one.
+// - After a backspace, they have just the draft's letters.
+// - Nothing is settled exactly when the draft has room for the letter.
+// - If nothing is settled, a backspace gives the draft back as it was.
 spec fn adds(before: Draft, letter: Letter, settled: Draft, forming: Draft) -> Bool {
   code = Int(letter.char())
+  has_pair = letter is :vowel(_) and before.ends_in_pair()
   rest = forming.without_last() else return false
-  settled.plain_letters() + forming.plain_letters() == before.plain_letters() + plain_parts(code)
-    and settled.plain_letters() + rest.plain_letters() == before.plain_letters()
-    and (letter is :vowel(_) and before.ends_in_pair()
-      or settled.simple_letters() + forming.simple_letters()
-          == before.simple_letters() + parts(code)
-        and settled.simple_letters() + rest.simple_letters() == before.simple_letters())
+  same_letters(
+    settled.letters().then(forming.letters()),
+    before.letters().then(letters_of(code)),
+    has_pair,
+  )
+    and same_letters(settled.letters().then(rest.letters()), before.letters(), has_pair)
     and (settled is :empty) == spelling.has_room(before.codes(), code)
     and (settled is not :empty or rest == before)
 }

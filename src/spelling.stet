@@ -28,12 +28,37 @@ pub spec fn plain_spelling(code: Int) -> [Int] {
     + if has_final(code) { plain_parts(final_of(code)) } else { [] }
 }
 
+// Some letters, spelled both ways. The top of draft.stet says why the claims need both.
+pub spec data Letters { exact: [Int], plain: [Int] }
+
+pub spec fn letters_in(text: [u8]) -> Letters {
+  Letters { exact: spelled(text), plain: spelled_plainly(text) }
+}
+
+pub spec fn letters_of(code: Int) -> Letters {
+  Letters { exact: spelling(code), plain: plain_spelling(code) }
+}
+
+pub spec fn Letters.then(self, next: Letters) -> Letters {
+  Letters { exact: @exact + next.exact, plain: @plain + next.plain }
+}
+
+// Both are the same letters in the same order, though a pair may be spelled the other way.
+pub spec fn same_letters(a: Letters, b: Letters, has_pair: Bool) -> Bool {
+  a.plain == b.plain and (has_pair or a.exact == b.exact)
+}
+
+// The same, except that `rest` lacks one or more of the last letters.
+pub spec fn fewer_letters(rest: Letters, all: Letters, has_pair: Bool) -> Bool {
+  is_shorter_start(rest.plain, all.plain) and (has_pair or is_shorter_start(rest.exact, all.exact))
+}
+
+spec fn is_shorter_start(start: [Int], whole: [Int]) -> Bool {
+  start.is_prefix_of(whole) and start.size < whole.size
+}
+
 pub spec fn is_one_syllable(text: [u8]) -> Bool { utf8_chars(text) is [code] and is_syllable(code) }
 pub spec fn shows_final(text: [u8]) -> Bool { utf8_chars(text) is [code] and has_final(code) }
-
-pub spec fn shows_lone_letter(text: [u8]) -> Bool {
-  utf8_chars(text) is [code] and not is_syllable(code)
-}
 
 // The letter can be typed without settling any of the characters that are shown.
 pub spec fn has_room(shown: [Int], letter: Int) -> Bool {
