@@ -75,7 +75,9 @@ static void letter_balloons(hangul_Composer *composer, const hangul_WordList *wo
       hangul_UpdateOrNone erased = hangul_Composer_backspace(composer);
       if (erased.is_some) apply(&balloon, erased.value);
       else delete_last_character(&balloon);
-    } else if (is_korean && key >= ' ' && key < DELETE && key != '|') {
+    } else if (is_korean && key == '|') {
+      apply(&balloon, hangul_Composer_settle(composer));
+    } else if (is_korean && key >= ' ' && key < DELETE) {
       apply(&balloon, hangul_Composer_press(composer, (uint32_t)key));
     } else {
       apply(&balloon, hangul_Composer_settle(composer));
@@ -84,7 +86,7 @@ static void letter_balloons(hangul_Composer *composer, const hangul_WordList *wo
         balloon.size = 0;
       } else if (key == '\t') {
         is_korean = !is_korean;
-      } else if (!is_korean || key != '|') {
+      } else {
         append(&balloon, &(char){(char)key}, 1);  // This is Latin mode, or a byte of pasted text.
       }
     }
