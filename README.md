@@ -115,8 +115,13 @@ heap, all that was made with it is lost too, so make the keyboard outside it. Wi
 the lost composer's memory leaks.
 
 ## Limits
+
+### In typing
 - A sound effect can have the keystrokes of a syllable, and then the syllable is formed. ㅋㅋㅋㅠㅠ comes
-  out as ㅋㅋ큐ㅠ unless you call `Composer_settle` before the first ㅠ, so give writers a way to do that.
+  out as ㅋㅋ큐ㅠ, 와ㅋ as 왘 and 슬픔ㅠㅠ as 슬프뮤ㅠ, unless you call `Composer_settle` in between. So give
+  writers a way to do that. Double presses add more cases: 헉ㄱㄱ becomes 헊ㄱ, and ㅎㄷㄷㅠㅠ becomes ㅎ뜌ㅠ.
+- Erasing a stray vowel doesn't give back the consonant that it moved, since the syllable before is
+  already settled. `dksk`, a backspace and `sud` give 아ㄴ녕, and not 안녕.
 - Double presses miss many everyday words, since a first press that can end the syllable before it does
   so. `dhqqk` gives 옵바 for 오빠, `wlswwk` 짅자 for 진짜, and `qjfttj` 벐서 for 벌써. Of 40 common words
   with a tense consonant, 20 were like these. After another syllable, one that starts with a tense
@@ -127,19 +132,32 @@ the lost composer's memory leaks.
   - ㅆ after the final ㄱ, ㄹ, ㅂ or ㅅ
   - ㅉ after the final ㄴ
 - A standalone ㄲ needs shift too, since `rr` stays ㄱㄱ.
+
+### In suggestions
 - Suggestions know nothing of double presses. `rrk` in Latin mode isn't offered 까, and "error" in
   Korean mode becomes ㄷ깩, which isn't offered "error".
+- A listed capital has to be typed if shift changes that key. "paris" in Korean mode isn't offered
+  Paris, since p types ㅔ and P types ㅖ. But "seoul" is offered Seoul, since s and S both type ㄴ.
+- Caps Lock is missed if most of a word's keys are shifted. 껐 is `RjT`, which Caps Lock turns into
+  `rJt`, and that gets no offer.
 - Unless it's listed, a sound effect is only spared suggestions if it's one letter, alone or repeated.
   So list the others, or ㅎㄷㄷ may be offered "gee". And ㅁ and ㅑ are never offered "a" and "I".
 - Endings have a price, since grammar isn't checked. An unlisted word may be offered a listed one with
   an ending, as "windy" may be offered win요. And a word in the wrong mode is spared if it happens to
-  be built: with 재 listed and the ending 가, 재가 isn't offered "work".
+  be built: with 재 listed and the ending 가, 재가 isn't offered "work". Nor is 내ㅜ offered "son", with
+  내 listed and the tail letter ㅜ.
+- A mixed tail such as ㅋㅋㅠㅠ stops a repair, so `rhakdnjzzbb` isn't offered 고마워ㅋㅋㅠㅠ. So does the
+  dash ー (U+30FC), which counts as a letter of the word.
+- Endings are split as words are, with no warning. So the ending `(으)로` is read as two endings, 으 and
+  로, and `gkrrydm` is offered 학교으. Write `으로 로` instead.
 - Punctuation that has a key in your table, as on Dvorak's, is part of a word. If the comma types ㅈ,
   "나," may be offered 낮, and a word in the wrong mode gets no repair before a comma.
 - A closing quote can't be told from an apostrophe. So a word that isn't listed and has no repair is
   cut at each one that has no key, which finds 안녕 in ‘dkssud’이라고. But half of an unlisted
   contraction may get an offer: do's may be offered 애 for "do". A listed contraction is cut too if a
   quote joins it to a particle, as in ‘do's’라고, since the whole of that isn't listed.
+- Only ' and ’ are apostrophes. ‘, ´ and a backtick separate words, so a listed do's that's written
+  with one of them may be offered 애 for "do".
 
 ## What's proved
 These hold for every keyboard table, sequence of keys, word list, text of endings and text. The claims
