@@ -1,34 +1,75 @@
 # hangul
-A library for C that assembles keystrokes into Korean syllables, and suggests repairs for words
-that were typed in the wrong keyboard mode. Your program keeps the window and the text, and supplies
-the keyboard table, the word list and any endings.
+This is a library for C programs in which people type Korean, such as a tool for lettering comics. It
+assembles keystrokes into syllables, and it suggests repairs for words that were typed in the wrong
+keyboard mode. Your program keeps the window and the text, and supplies the keyboard table and a list
+of words.
+
+Korean is typed one letter at a time, and the letters gather into syllables. A syllable has an initial
+consonant and a vowel, and may end in a consonant, which is called its *final*. So 달 is ㄷ, ㅏ and the
+final ㄹ. A final may be a *compound* of two consonants, as in 닭, and a vowel may be one too, as in 과.
+A letter that's in no syllable, as in the sound effect ㅋㅋㅋ, is *standalone*.
+
+The last syllable that was typed is still *forming*, since the next key may change it. The text before
+it is *settled*, and the library never changes that. For example, a vowel takes the last consonant of a
+final, so ㅑ after 닭 settles 달 and leaves 갸 forming.
 
 ## Build it and try it
+These commands build the library and the *letterer*, a small C program that calls it.
 ```sh
 stet release --lib c hangul.stet -o dist/c
 cc -O2 -iquote dist/c hosts/c/letterer.c dist/c/libhangul.a -pthread -o dist/letterer
-printf 'ekfrif zzz\nWhat? \tdkssud\nekfrifdms rhakdnjdyzz\n' |
-  dist/letterer hosts/c/words.txt hosts/c/endings.txt
+```
+
+### Type some Korean
+The letterer reads keystrokes, and prints the text that each line of them types on the standard Korean
+keyboard. There the keys `dkssud` are ㅇ, ㅏ, ㄴ, ㄴ, ㅕ and ㅇ, which make 안녕.
+```sh
+echo 'dkssud ekfrif zzz' | dist/letterer
 ```
 ```text
-달걀 ㅋㅋㅋ
-쫌ㅅ? dkssud
-  쫌ㅅ -> What?
+안녕 달걀 ㅋㅋㅋ
+```
+Backspace works too. The letterer starts in Korean mode, where `|` settles the syllable early. Tab
+switches to Latin mode and back, and in Latin mode every printable key types itself.
+
+### Repair a word
+A writer who forgets to leave Latin mode gets `dkssud` in place of 안녕. If you give the letterer a file
+of words, it prints its suggestions under the line, and leaves the line as it was. Here `\t` is the tab.
+```sh
+printf '\tdkssud\n' | dist/letterer hosts/c/words.txt
+```
+```text
+dkssud
   dkssud -> 안녕?
+```
+It works the other way too. In Korean mode, the keys of "What" are ㅉ, ㅗ, ㅁ and ㅅ, which make 쫌ㅅ.
+```sh
+echo 'What' | dist/letterer hosts/c/words.txt
+```
+```text
+쫌ㅅ
+  쫌ㅅ -> What?
+```
+
+### Allow for endings
+A second file may list *endings*, which are particles such as 은 and 에서, and *tail letters*, such as
+ㅋ. A listed word with up to three endings, and then perhaps a *tail* of one such letter any number of
+times, is a *built* word. It counts as listed, and can be offered as a repair. Here only 달걀 and 고마워
+are in the list.
+```sh
+printf '\tekfrifdms rhakdnjdyzz\n' | dist/letterer hosts/c/words.txt hosts/c/endings.txt
+```
+```text
 ekfrifdms rhakdnjdyzz
   ekfrifdms -> 달걀은?
   rhakdnjdyzz -> 고마워요ㅋㅋ?
 ```
-The letterer prints each line of keystrokes as a balloon. Tab switches its mode, backspace works,
-and in Korean mode `|` ends a syllable early. In Latin mode `|` types itself.
-
-The second file is optional. It lists endings, such as 은 and 에서, and tail letters, such as ㅋ, and
-hosts/c/endings.txt is a starter. A listed word with up to three endings, and then perhaps one tail
-letter any number of times, is a *built* word. It counts as listed, and can be offered as a repair.
 If the file has any other kind of entry, the letterer gives its byte offset and exits with 1.
 
-With `--double`, given before any files, pressing ㄱ, ㄷ, ㅂ, ㅅ or ㅈ twice makes a *pair*, which gives a
-syllable ㄲ, ㄸ, ㅃ, ㅆ or ㅉ without shift. A pair with no vowel stays two letters, as a sound effect.
+### Type without shift
+The *tense* consonants ㄲ, ㄸ, ㅃ, ㅆ and ㅉ usually need shift. With `--double`, given before any files,
+*double presses* are on. Pressing ㄱ, ㄷ, ㅂ, ㅅ or ㅈ twice then makes a *pair*, which gives a syllable
+the tense consonant. A pair that's in no syllable stays two letters, as a sound effect.
 ```sh
 echo 'rrhkd wwkd dlttek gkrry gee' | dist/letterer --double
 ```
@@ -37,8 +78,9 @@ echo 'rrhkd wwkd dlttek gkrry gee' | dist/letterer --double
 ```
 
 ## Call it from C
-Save this as hosts/c/example.c, and compile it as you did the letterer. two_set.h has the table of
-the standard keyboard, and dist/c/hangul.h describes each call.
+This program types five keys, and prints the settled text of each with the forming syllable in
+brackets. Then it asks for a repair. Save it as hosts/c/example.c. two_set.h has the table of the
+standard keyboard, and dist/c/hangul.h describes each call.
 ```c
 #include <stdio.h>
 #include <string.h>
@@ -56,7 +98,7 @@ int main(void) {
   for (const char *key = "ekfri"; *key; key++) {
     hangul_Update update = hangul_Composer_press(&composer, *key);
     printf("%.*s[%.*s]\n", (int)update.settled.size, update.settled.data,
-           (int)update.forming.size, update.forming.data);  // [ㄷ] [다] [달] [닭] 달[갸]
+           (int)update.forming.size, update.forming.data);
     hangul_drop_Update(&update);
   }
 
@@ -66,7 +108,7 @@ int main(void) {
   for (size_t i = 0; i < found.size; i++) {
     const hangul_Suggestion *offer = &found.data[i];
     printf("bytes %d to %d: %.*s?\n", (int)offer->start, (int)offer->end,
-           (int)offer->replacement.size, offer->replacement.data);  // bytes 0 to 6: 안녕?
+           (int)offer->replacement.size, offer->replacement.data);
   }
 
   hangul_drop_SuggestionList(&found);
@@ -75,22 +117,35 @@ int main(void) {
   hangul_drop_Keyboard(&keyboard.ok);
 }
 ```
+```sh
+cc -O2 -iquote dist/c hosts/c/example.c dist/c/libhangul.a -pthread -o dist/example
+dist/example
+```
+```text
+[ㄷ]
+[다]
+[달]
+[닭]
+달[갸]
+bytes 0 to 6: 안녕?
+```
 
 | Call | What it does |
 |-|-|
-| `Keyboard_new` | Checks your table. A row gives a key's Latin character, and the Korean letter that it types: one of the 19 initial consonants or 21 vowels. |
+| `Keyboard_new` | Checks your table. A row gives a key's Latin character, and the Korean letter that it types: one of the 19 initial consonants or 21 vowels. A shifted key, such as R, needs a row of its own. |
+| `Composer_new` | Makes a *composer*, which holds the forming syllable of one text field. |
 | `Composer_with_double_presses` | Takes the place of `Composer_new`, and makes a composer with double presses on. Its `forming` is two letters while a pair waits for its vowel, so `rrk` shows ㄱ, ㄱㄱ and 까. |
 | `Composer_press` | Types a key in Korean mode. Insert `settled`, and draw `forming` after it. A key that isn't in the table ends the syllable and types itself. |
-| `Composer_backspace` | Removes the last keystroke of the unfinished syllable. If it gives none, delete from your own text. |
+| `Composer_backspace` | Removes the last keystroke of the forming syllable. If it gives none, delete from your own text. |
 | `Composer_settle` | Ends the syllable. Call it before the cursor moves or the mode changes, or to get 와ㅋ and not 왘. |
-| `Composer_forming` | Gives the unfinished syllable again, for a redraw. |
+| `Composer_forming` | Gives the forming syllable again, for a redraw. |
 | `WordList_new` | Reads a list of words, in both languages. Half a million Korean words took 0.5 s and 190 MB, and as many Latin ones 0.8 s and 300 MB. |
 | `WordList_with_endings` | Does the same with a text of endings too, so that gkrrydptj is offered 학교에서. Each entry has to be whole syllables, or one standalone letter that isn't a compound. Otherwise it fails with a `BadEnding`, whose `offset` is the byte where the first bad entry starts. 200 endings add nothing noticeable to the time or the memory. |
 | `WordList_suggest` | Offers replacements for ranges of bytes in a text. It allows for Caps Lock and an automatic capital, so RHAKDNJ and Rhakdnj are both offered 고마워. If the writer accepts one, make the edit yourself and ask again, since the offsets may have moved. |
 
-A soft hyphen (U+00AD) or a word joiner (U+2060) is *invisible*, unless your table has a key for it. The
-text, the list and the endings are read as if it weren't there, but offsets still count it. A suggestion
-covers the marks inside its word, so accepting it removes them.
+A soft hyphen (U+00AD) or a word joiner (U+2060) is an *invisible mark*, unless your table has a key for
+it. The text, the list and the endings are read as if it weren't there, but offsets still count it. A
+suggestion covers the invisible marks inside its word, so accepting it removes them.
 
 Text is UTF-8, with no zero byte after it, and a key is a code point. Free each result with its
 `hangul_drop_` function. Invalid UTF-8, an invalid code point or a lack of memory aborts the process,
@@ -171,11 +226,11 @@ apart from the code.
 **Typing**
 - A keystroke adds its own letters at the end, and no letter is lost, repeated or reordered. A pair
   counts as both of its letters.
-- A letter joins the unfinished character whenever it can. On a new composer, any keys that spell a
+- A letter joins the forming character whenever it can. On a new composer, any keys that spell a
   syllable give that one character.
 - A character is settled just as it was shown, unless a vowel takes a consonant from it.
 - Backspace after a letter removes that key's letters and no others. If the key had settled nothing,
-  the composer is exactly as it was before the key. Any other backspace in an unfinished syllable
+  the composer is exactly as it was before the key. Any other backspace in a forming syllable
   also removes letters only from its end.
 - A vowel after a final consonant takes just its last part, and leaves two whole syllables.
 - A consonant typed after standalone letters stands alone too, even if it makes a pair, and a repeated
@@ -184,7 +239,7 @@ apart from the code.
 
 **Double presses**
 - The rules of typing hold with them on or off. With them off, nothing ever pairs.
-- With them on, a second press makes a pair in just two cases: the unfinished character is that same
+- With them on, a second press makes a pair in just two cases: the forming character is that same
   ㄱ, ㄷ, ㅂ, ㅅ or ㅈ alone, or its whole final is that same ㄱ or ㅅ.
 - A vowel after a final pair takes just its second press, so 핚 and ㅛ give 학교.
 - On a new composer, any one syllable can be typed with pairs in place of its tense consonants, even if
@@ -210,8 +265,8 @@ apart from the code.
   letter or all its letters may be made capitals, if that takes other keystrokes. Your list is read in
   composed form (NFC), with ' for ’ unless ’ has a key.
 - An offer has the keystrokes of one of the word's *readings*, and at least one keystroke is in the
-  other mode. The readings are the word as it's written, with its first capital made small if it starts
-  with one, and with Caps Lock undone if at least half of its letters A to Z are capitals.
+  other mode. The readings are the word as it's written, with its first letter made small if that's a
+  capital from A to Z, and with Caps Lock undone if at least half of its letters A to Z are capitals.
 - An offer's tail follows a Korean character, and is one of your tail letters, standing alone, once
   for each of its keystrokes.
 - No suggestion covers a listed or built word or any part of it. Nor does one cover a word that's one
@@ -223,9 +278,9 @@ your text and never sees a composer.
 
 ### Where the proofs stop
 - They're about calls that return, so they don't cover running out of memory.
-- They trust Stet's unicode package for what a letter, a mark, a capital and the composed form are.
-  Keystrokes are compared in that form, with apostrophes as NOTES.md says. They also rest on a few
-  claims of Stet's library that are assumed and not proved.
+- They trust Stet's unicode package for what a letter, a combining mark, a capital and the composed
+  form are. Keystrokes are compared in that form, with apostrophes as NOTES.md says. They also rest on
+  a few claims of Stet's library that are assumed and not proved.
 - A "word" of the text, or an entry in your list or endings, is a run of letters, as NOTES.md says. It
   takes in an inner apostrophe, and any punctuation that has a key in your table. So ‘do's’라고 is one
   word, and listing "e-mail" lists two.
@@ -236,19 +291,21 @@ your text and never sees a composer.
   tested too, after every character.
 
 ## What's only tested
-- That a run of several syllables comes out as it was meant, with double presses off. The tests type
-  every final consonant before every initial, and drawn runs.
-- That Limits lists just the cases in which a pair can't follow a syllable. The test tries each pair
-  after every syllable.
-- Whole runs that mix keys, backspaces and settles, against a model, on drawn layouts, with double
-  presses on and off.
-- The order of suggestions, against a model, on drawn tables, lists, endings and mixed words, with
-  invisible marks and without. Those tests also check that no replacement has such a mark, and that an
-  accepted repair is never offered another.
-- That no emoji, blank, digit or symbol is taken for a letter. The test tries every one.
-- Carrying on from a lost composer. The test fails each allocation of some typing in turn.
-- The C interface, the table in two_set.h and the letterer, which also runs on half a million words,
-  with 200 endings and without, with `--double`, with a word joiner between every two characters, and
-  on a tail of a million letters.
+- A run of several syllables comes out as it was meant, with double presses off. The tests type every
+  final before every initial consonant, and random runs of syllables.
+- Limits lists just the cases in which a pair can't follow a syllable. The test tries each pair after
+  every syllable.
+- Whole runs that mix keys, backspaces and settles agree with a simple model, on random layouts, with
+  double presses on and off.
+- Suggestions come in the same order as a model's, on random tables, lists, endings and mixed words,
+  with invisible marks and without. Those tests also check that no replacement has an invisible mark,
+  and that an accepted repair is never offered another.
+- No emoji, blank, digit or symbol is taken for a letter. The test tries every one.
+- The steps above carry on from a lost composer. The test fails each allocation of some typing in turn.
+- The C interface, the table in two_set.h and the letterer work. The letterer also runs on half a
+  million words, with 200 endings and without, with `--double`, with a word joiner between every two
+  characters, and on a tail of a million letters.
 
 Characters and UTF-8 from C are checked on every call.
+
+To check it all yourself, run `stet prove --thorough` and then `stet test --thorough --scripts`.

@@ -26,6 +26,11 @@ prints() {
 # The same, with the sample word list. A third argument is a file of endings.
 letters() { prints "$1" "$2" hosts/c/words.txt ${3:+"$3"}; }
 
+# The first examples in README.md.
+prints 'dkssud ekfrif zzz\n' '안녕 달걀 ㅋㅋㅋ\n'
+letters '\tdkssud\n' 'dkssud\n  dkssud -> 안녕?\n'
+letters 'What\n' '쫌ㅅ\n  쫌ㅅ -> What?\n'
+
 letters '' ''
 letters 'dkssudgktpdy!\nekfrif zzz' '안녕하세요!\n달걀 ㅋㅋㅋ\n'
 letters 'Q W E R T Y U I O P\n' 'ㅃ ㅉ ㄸ ㄲ ㅆ ㅛ ㅕ ㅑ ㅒ ㅖ\n'
