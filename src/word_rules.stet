@@ -1,4 +1,4 @@
-// What the rules in NOTES.md say about a word, for the claims to use. Like spelling.stet, this
+// What README.md and NOTES.md say about a word, for the claims to use. Like spelling.stet, this
 // calls none of the code that it judges. It looks keys up, which Keyboard.new's claims cover.
 
 part proofs/word_rules
