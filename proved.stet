@@ -185,6 +185,8 @@ pub proof fn a_built_word_is_left_whole(
     prove are_the_words_of(keyboard, vocabulary(word_list).endings, visible_text(keyboard, endings))
     joins.pieces_make_a_built_word(vocabulary(word_list).endings, stem, chosen, tail)
     prove is_built_on(vocabulary(word_list).endings, stem, folded(read))
+    prove vocabulary(word_list).entries.has(word_at(keyboard, list, entry))
+    prove vocabulary(word_list).counts_as_listed(read)
     what_counts_as_listed_is_left_whole(word_list, text, word)
   }
 }

@@ -49,6 +49,7 @@ pub spec fn Vocabulary.is_repair_of_word(self, repair: Str, word: Str) -> Bool {
   }
 }
 
+// Only a word that doesn't count as listed, and has no repair, is cut into parts.
 pub spec fn Vocabulary.may_cut(self, word: Str) -> Bool {
   not @counts_as_listed(word) and every repair: Text { not @is_repair_of_word(repair, word) }
 }
