@@ -100,8 +100,6 @@ pub fn parts(keyboard: Keyboard, visible: Str, word: Span) -> List<Span> {
       and visible.is_boundary(at)
     invariant start == word.start or is_in_a_cut(keyboard, visible, start - 1)
     invariant every byte in start..at { not is_in_a_cut(keyboard, visible, byte) }
-    invariant every part in spans { part.end < start }
-    invariant every i in 1..spans.size { spans[i - 1].end < spans[i].start }
     invariant every part: Span {
       spans.has(part)
         == (part.start < start and is_whole_part(keyboard, visible, word, part.start, part.end))
@@ -255,11 +253,7 @@ pub fn spell(word: Str) -> Text {
   claim utf8_chars(result) == spelled(word)
 
   var text = ""
-  for char in word.chars {
-    invariant utf8_chars(text) + spelled(_rest) == spelled(word)
-
-    letters.spell(edit text, char)
-  }
+  for char in word.chars { letters.spell(edit text, char) }
 
   text
 }

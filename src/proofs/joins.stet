@@ -144,12 +144,7 @@ pub proof fn stems_are_prefixes(endings: [Text], word: Str) {
         and word.is_boundary(stem.size)
         and (stem == word or not endings.is_empty())
     }
-  } by {
-    a_suffix_is_korean(endings, stem, word)
-    cut_after(word, stem)
   }
-
-  if endings.is_empty() { nothing_is_built_without_endings(endings) }
 }
 
 pub spec fn joined(texts: [Text]) -> [u8] {

@@ -92,7 +92,6 @@ fn WordList.built_on(self, stem: Form, keystrokes: Str) -> List<Built> {
     result.any(word => word.text == text) == @grows_into(stem, keystrokes, text)
   }
 
-  proof joins.cut_after(keystrokes, stem.keystrokes)
   @endings.build(stem.text, keystrokes[stem.keystrokes.size..])
 }
 
